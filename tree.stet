@@ -1,0 +1,165 @@
+// A list of rows that knows its running heights. It's an AVL tree with short runs of rows as its
+// leaves and a summary in each node, so a lookup or an edit takes logarithmic time.
+
+import ./layout { Row, Summary }
+
+// A lookup scans one leaf, so larger leaves would save memory and cost time.
+const max_leaf_size = 32
+
+pub type Tree { pub readonly summary: Summary, depth: Size, shape: Shape }
+
+type Shape = leaf(List<Row>) | fork(Tree, Tree)
+
+// A row, and the distance from the top of the list to the top of it.
+pub data Located { index: Size, top: Int, row: Row }
+
+pub fn Tree.of(rows: [Row]) -> Tree {
+  if rows.size <= max_leaf_size { return leaf(rows) }
+
+  middle = rows.size / 2
+  join(Tree.of(rows[..middle]), Tree.of(rows[middle..]))
+}
+
+pub fn Tree.count(self) -> Size { @summary.count }
+
+pub fn Tree.height(self) -> Int { @summary.height(false) }
+
+pub fn Tree.row(self, index: Size) -> Row {
+  require index < @count()
+
+  match @shape {
+    :leaf(rows) => rows[index]
+    :fork(left, right) => {
+      if index < left.count() { left.row(index) } else { right.row(index - left.count()) }
+    }
+  }
+}
+
+// Returns the summary of the rows before `index`.
+pub fn Tree.above(self, index: Size) -> Summary {
+  require index <= @count()
+
+  match @shape {
+    :leaf(rows) => Summary.of(rows[..index])
+    :fork(left, right) => {
+      if index <= left.count() { return left.above(index) }
+      left.summary.followed_by(right.above(index - left.count()))
+    }
+  }
+}
+
+// Returns the row that covers pixel `y`, which is never a hidden one.
+pub fn Tree.row_at(self, y: Int, starts_collapsed: Bool = false) -> Located {
+  require 0 <= y < @summary.height(starts_collapsed)
+
+  match @shape {
+    :leaf(rows) => scan_for(rows, y, starts_collapsed)
+    :fork(left, right) => {
+      left_height = left.summary.height(starts_collapsed)
+      if y < left_height { return left.row_at(y, starts_collapsed) }
+
+      found = right.row_at(y - left_height, left.summary.ends_collapsed(starts_collapsed))
+      Located { ..found, index: left.count() + found.index, top: left_height + found.top }
+    }
+  }
+}
+
+fn scan_for(rows: [Row], y: Int, starts_collapsed: Bool) -> Located {
+  var top = 0, is_collapsed = starts_collapsed
+  for index, row in rows {
+    summary = Summary.of_row(row)
+    bottom = top + summary.height(is_collapsed)
+    if y < bottom { return Located { index, top, row } }
+
+    top = bottom
+    is_collapsed = summary.ends_collapsed(is_collapsed)
+  }
+
+  panic("a leaf is as tall as its summary says")
+}
+
+// Replaces the rows in `start..end` with `added`.
+pub fn Tree.splice(edit self, start: Size, end: Size, added: [Row]) {
+  require start <= end <= @count()
+
+  self = spliced(replace(edit self, leaf([])), start, end, added)
+}
+
+fn spliced(take tree: Tree, start: Size, end: Size, added: [Row]) -> Tree {
+  if start == 0 and end == tree.count() { return Tree.of(added) }
+
+  match take tree.shape {
+    :leaf(rows) => Tree.of(rows[..start] + added + rows[end..])
+    :fork(left, right) => {
+      middle = left.count()
+      if end <= middle {
+        join(spliced(left, start, end, added), right)
+      } else if start >= middle {
+        join(left, spliced(right, start - middle, end - middle, added))
+      } else {
+        join(spliced(left, start, middle, added), spliced(right, 0, end - middle, []))
+      }
+    }
+  }
+}
+
+// Makes one balanced tree of two, whatever their depths.
+fn join(take left: Tree, take right: Tree) -> Tree {
+  if left.count() == 0 { return right }
+  if right.count() == 0 { return left }
+
+  if left.depth > right.depth + 1 {
+    (outer, inner) = children(left)
+    return rebalanced(outer, join(inner, right))
+  }
+
+  if right.depth > left.depth + 1 {
+    (inner, outer) = children(right)
+    return rebalanced(join(left, inner), outer)
+  }
+
+  // Leaves that removals have thinned out are merged, to give their memory back.
+  if left.count() + right.count() <= max_leaf_size {
+    if left.shape is :leaf(first) and right.shape is :leaf(second) { return leaf(first + second) }
+  }
+
+  fork(left, right)
+}
+
+// Makes one balanced tree of two whose depths differ by at most 2.
+fn rebalanced(take left: Tree, take right: Tree) -> Tree {
+  if left.depth > right.depth + 1 {
+    (outer, inner) = children(left)
+    if inner.depth <= outer.depth { return fork(outer, fork(inner, right)) }
+
+    (first, second) = children(inner)
+    return fork(fork(outer, first), fork(second, right))
+  }
+
+  if right.depth > left.depth + 1 {
+    (inner, outer) = children(right)
+    if inner.depth <= outer.depth { return fork(fork(left, inner), outer) }
+
+    (first, second) = children(inner)
+    return fork(fork(left, first), fork(second, outer))
+  }
+
+  fork(left, right)
+}
+
+fn children(take tree: Tree) -> (Tree, Tree) {
+  :fork(left, right) = take tree.shape else panic("a tree that's deeper than another is a fork")
+  (left, right)
+}
+
+fn leaf(take rows: List<Row>) -> Tree {
+  Tree { summary: Summary.of(rows), depth: 0, shape: :leaf(rows) }
+}
+
+fn fork(take left: Tree, take right: Tree) -> Tree {
+  Tree {
+    summary: left.summary.followed_by(right.summary),
+    depth: max(left.depth, right.depth) + 1,
+    shape: :fork(left, right),
+  }
+}
