@@ -1,8 +1,9 @@
 // The scroll model of a long list, for a viewer that draws only the rows on screen.
 
 import ./layout { Height, Row }
+import ./place { Place }
 import ./tree { Tree }
-import ./view { PlacedRow, max_offset, rows_in_view }
+import ./view { PlacedRow, rows_in_view }
 
 // A row that hasn't been drawn yet. A heading starts a group, which is open at first.
 pub data NewRow { estimate: Height, is_heading: Bool }
@@ -11,18 +12,31 @@ pub data NewRow { estimate: Height, is_heading: Bool }
 pub data Frame {
   // The rows that are at least partly in view, from top to bottom.
   rows: List<PlacedRow>,
+  // The index of the row that's held still. It's one of `rows`, unless the list is empty.
+  anchor: Size?,
   // How many pixels of the list are above the viewport.
   offset: Int,
   // The height of all the rows that aren't hidden.
   total_height: Int,
 }
 
+// Why a call was refused. A call that's refused changes nothing.
+pub type Problem = no_such_row(Size)
+
+Problem is Shown {
+  fn text(self) -> Text {
+    match self {
+      :no_such_row(index) => "there's no row {index}"
+    }
+  }
+}
+
 // A list of rows, and the reader's place in it.
-pub type ScrollList { rows: Tree, viewport: Height, offset: Int }
+pub type ScrollList { rows: Tree, viewport: Height, place: Place }
 
 // Makes a list that's scrolled to its top, in a viewport that's `viewport` pixels tall.
 export fn ScrollList.new(rows: [NewRow], viewport: Height) -> ScrollList {
-  ScrollList { rows: Tree.of(rows.map(estimated)), viewport, offset: 0 }
+  ScrollList { rows: Tree.of(rows.map(estimated)), viewport, place: Place { offset: 0, anchor: 0 } }
 }
 
 fn estimated(row: NewRow) -> Row {
@@ -39,13 +53,33 @@ export fn ScrollList.count(self) -> Size { @rows.count() }
 // Returns what to draw.
 export fn ScrollList.frame(self) -> Frame {
   Frame {
-    rows: rows_in_view(@rows, @viewport, @offset),
-    offset: @offset,
+    rows: rows_in_view(@rows, @viewport, @place.offset),
+    anchor: if @count() == 0 { none } else { @place.anchor },
+    offset: @place.offset,
     total_height: @rows.height(),
   }
 }
 
 // Scrolls down, or up if `pixels` is negative, and stops at the end of the list.
 export fn ScrollList.scroll_by(edit self, pixels: Int) {
-  @offset += pixels.clamp(-@offset, max_offset(@rows, @viewport) - @offset)
+  @place = @place.scrolled(@rows, @viewport, pixels)
 }
+
+// Reports the true height of a row. It can be reported again whenever it changes.
+export fn ScrollList.measure(edit self, index: Size, height: Height) fails Problem {
+  if index >= @count() { fail :no_such_row(index) }
+
+  y = @anchor_y()
+  row = Row { ..@rows.row(index), height, is_measured: true }
+  @rows.splice(index, index + 1, [row])
+  @place = Place.holding(@rows, @viewport, @place.anchor, y)
+}
+
+// Changes the viewport's height, and keeps its top edge where it is in the list.
+export fn ScrollList.resize(edit self, viewport: Height) {
+  @place = Place.holding(@rows, viewport, @place.anchor, @anchor_y())
+  @viewport = viewport
+}
+
+// Returns where the top of the anchor is on screen.
+fn ScrollList.anchor_y(self) -> Int { @rows.top(@place.anchor) - @place.offset }

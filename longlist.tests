@@ -38,3 +38,92 @@ test "an empty list has an empty frame" {
   list.scroll_by(5)
   expect list.screen() == "" and list.count() == 0
 }
+
+// Makes a list in a viewport of 30 pixels, with row `anchor` at the top of it.
+fn scrolled_to(rows: [NewRow], anchor: Size) -> ScrollList {
+  var list = ScrollList.new(rows, 30)
+  list.scroll_by(anchor * 10)
+  expect list.frame().anchor == anchor
+  list
+}
+
+test "the anchor is the first row that starts in view, or else the one that fills it" {
+  var list = ScrollList.new(items(100), 30)
+  list.scroll_by(15)
+  expect list.frame().anchor == 2
+
+  list.measure(2, 500)
+  list.scroll_by(100)
+  expect list.screen() == "2@-95" and list.frame().anchor == 2
+}
+
+test "measuring a row above the anchor moves only what's above" {
+  var list = ScrollList.new(items(100), 30)
+  list.scroll_by(55)
+  list.measure(0, 1000)
+  list.measure(5, 2)
+  expect list.screen() == "4@-7 5@3 6@5 7@15 8@25"
+}
+
+test "measuring the anchor or a row below it moves only what's below" {
+  var list = scrolled_to(items(100), 5)
+  list.measure(5, 4)
+  list.measure(6, 20)
+  expect list.screen() == "5@0 6@4 7@24"
+}
+
+test "the anchor moves when the list runs out of room above or below" {
+  var list = ScrollList.new(items(4), 30)
+  list.scroll_by(5)
+  list.measure(0, 2)
+  expect list.screen() == "0@0 1@2 2@12 3@22"
+
+  list.measure(0, 20)
+  expect list.screen() == "0@-18 1@2 2@12 3@22"
+  list.measure(3, 1)
+  expect list.screen() == "0@-11 1@9 2@19 3@29" and list.frame().anchor == 1
+}
+
+test "rows that are uncovered by scrolling up don't push the rows that were in view" {
+  var list = scrolled_to(items(100), 50)
+  list.scroll_by(-10)
+  list.scroll_by(-10)
+  list.measure(48, 33)
+  list.measure(49, 7)
+  expect list.screen() == "48@-20 49@13 50@20"
+
+  // Now that those have been seen, the anchor goes back to the top.
+  list.scroll_by(-1)
+  expect list.frame().anchor == 49
+}
+
+test "nor does one whose old measurement is out of date" {
+  var list = scrolled_to(items(100), 50)
+  list.measure(49, 10)
+  list.scroll_by(-10)
+  list.measure(49, 15)
+  expect list.screen() == "49@-5 50@10 51@20"
+}
+
+test "an anchor that shrinks out of view is replaced by the top row" {
+  var list = ScrollList.new(items(100), 30)
+  list.measure(0, 500)
+  list.scroll_by(100)
+  list.measure(0, 15)
+  expect list.screen() == "9@-5 10@5 11@15 12@25" and list.frame().anchor == 9
+}
+
+test "resizing keeps the top edge, unless the list runs out" {
+  var list = ScrollList.new(items(5), 30)
+  list.scroll_by(15)
+  list.resize(3)
+  expect list.screen() == "1@-5" and list.frame().anchor == 1
+
+  list.resize(45)
+  expect list.screen() == "0@-5 1@5 2@15 3@25 4@35"
+}
+
+test "a row that isn't there can't be measured" {
+  var list = ScrollList.new(items(3), 30)
+  expect list.measure(3, 10) fails :no_such_row(3)
+}

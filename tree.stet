@@ -48,6 +48,9 @@ pub fn Tree.above(self, index: Size) -> Summary {
   }
 }
 
+// Returns the distance from the top of the list to row `index`.
+pub fn Tree.top(self, index: Size) -> Int { @above(index).height(false) }
+
 // Returns the row that covers pixel `y`, which is never a hidden one.
 pub fn Tree.row_at(self, y: Int, starts_collapsed: Bool = false) -> Located {
   require 0 <= y < @summary.height(starts_collapsed)
