@@ -21,12 +21,13 @@ pub data Frame {
 }
 
 // Why a call was refused. A call that's refused changes nothing.
-pub type Problem = no_such_row(Size)
+pub type Problem = no_such_row(Size) | bad_range(Size, Size)
 
 Problem is Shown {
   fn text(self) -> Text {
     match self {
       :no_such_row(index) => "there's no row {index}"
+      :bad_range(start, end) => "{start}..{end} isn't a range of the list's rows"
     }
   }
 }
@@ -73,6 +74,34 @@ export fn ScrollList.measure(edit self, index: Size, height: Height) fails Probl
   row = Row { ..@rows.row(index), height, is_measured: true }
   @rows.splice(index, index + 1, [row])
   @place = Place.holding(@rows, @viewport, @place.anchor, y)
+}
+
+// Inserts rows before row `index`, or at the end if that's the count. Items join the group above
+// them, and a heading takes over the items below it.
+export fn ScrollList.insert(edit self, index: Size, rows: [NewRow]) fails Problem {
+  if index > @count() { fail :no_such_row(index) }
+
+  y = @anchor_y()
+  is_above = index <= @place.anchor and @count() > 0
+  anchor = if is_above { @place.anchor + rows.size } else { @place.anchor }
+  @rows.splice(index, index, rows.map(estimated))
+  @place = Place.holding(@rows, @viewport, anchor, y)
+}
+
+// Removes the rows in `start..end`. If the anchor is one of them, the next row takes its place.
+export fn ScrollList.remove(edit self, start: Size, end: Size) fails Problem {
+  if not start <= end <= @count() { fail :bad_range(start, end) }
+
+  y = @anchor_y()
+  @rows.splice(start, end, [])
+  @place = if @place.anchor < start {
+    Place.holding(@rows, @viewport, @place.anchor, y)
+  } else if @place.anchor >= end {
+    Place.holding(@rows, @viewport, @place.anchor - (end - start), y)
+  } else {
+    // If the anchor was cut off at the top, a shorter row in its place could be out of view.
+    Place.holding(@rows, @viewport, start, max(y, 0))
+  }
 }
 
 // Changes the viewport's height, and keeps its top edge where it is in the list.

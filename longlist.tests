@@ -127,3 +127,61 @@ test "a row that isn't there can't be measured" {
   var list = ScrollList.new(items(3), 30)
   expect list.measure(3, 10) fails :no_such_row(3)
 }
+
+test "inserting above the anchor renumbers it and doesn't move it" {
+  var list = scrolled_to(items(100), 5)
+  list.insert(each(0, 5), items(1000))
+  expect list.screen() == "1005@0 1006@10 1007@20" and list.frame().anchor == 1005
+}
+
+test "inserting below the anchor pushes down only what's below" {
+  var list = scrolled_to(items(100), 5)
+  list.insert(6, [NewRow { estimate: 3, is_heading: false }])
+  expect list.screen() == "5@0 6@10 7@13 8@23" and list.frame().anchor == 5
+}
+
+test "a list that was empty is shown from its top" {
+  var list = scrolled_to(items(100), 5)
+  list.remove(0, 100)
+  expect list.screen() == "" and list.frame().anchor is none
+
+  list.insert(0, items(100))
+  expect list.screen() == "0@0 1@10 2@20" and list.frame().anchor == 0
+}
+
+test "removing above the anchor renumbers it and doesn't move it" {
+  var list = ScrollList.new(items(100), 30)
+  list.scroll_by(505)
+  list.remove(10, 51)
+  expect list.screen() == "9@-5 10@5 11@15 12@25" and list.frame().anchor == 10
+}
+
+test "the next surviving row takes a removed anchor's place" {
+  var list = ScrollList.new(items(100), 30)
+  list.measure(90, 7)
+  list.scroll_by(505)
+  list.remove(40, 90)
+  expect list.screen() == "39@-5 40@5 41@12 42@22" and list.frame().anchor == 40
+}
+
+test "it starts at the top if the anchor was cut off" {
+  var list = ScrollList.new(items(100), 30)
+  list.measure(0, 500)
+  list.scroll_by(100)
+  list.remove(0, 1)
+  expect list.screen() == "0@0 1@10 2@20" and list.frame().anchor == 0
+}
+
+test "the last row takes over if none survives below the anchor" {
+  var list = scrolled_to(items(100), 50)
+  list.remove(20, 100)
+  expect list.screen() == "17@0 18@10 19@20" and list.frame().anchor == 19
+}
+
+test "a position outside the list is refused" {
+  var list = ScrollList.new(items(3), 30)
+  expect list.insert(4, items(1)) fails :no_such_row(4)
+  expect list.remove(2, 4) fails :bad_range(2, 4)
+  expect list.remove(2, 1) fails :bad_range(2, 1)
+  expect list.count() == 3
+}
