@@ -1,6 +1,6 @@
 // The scroll model of a long list, for a viewer that draws only the rows on screen.
 
-import ./layout { Height, Row }
+import ./layout { Height, Kind, Row }
 import ./place { Place }
 import ./tree { Tree }
 import ./view { PlacedRow, rows_in_view }
@@ -21,13 +21,14 @@ pub data Frame {
 }
 
 // Why a call was refused. A call that's refused changes nothing.
-pub type Problem = no_such_row(Size) | bad_range(Size, Size)
+pub type Problem = no_such_row(Size) | bad_range(Size, Size) | not_a_heading(Size)
 
 Problem is Shown {
   fn text(self) -> Text {
     match self {
       :no_such_row(index) => "there's no row {index}"
       :bad_range(start, end) => "{start}..{end} isn't a range of the list's rows"
+      :not_a_heading(index) => "row {index} isn't a heading"
     }
   }
 }
@@ -71,8 +72,7 @@ export fn ScrollList.measure(edit self, index: Size, height: Height) fails Probl
   if index >= @count() { fail :no_such_row(index) }
 
   y = @anchor_y()
-  row = Row { ..@rows.row(index), height, is_measured: true }
-  @rows.splice(index, index + 1, [row])
+  @rows.put(index, Row { ..@rows.row(index), height, is_measured: true })
   @place = Place.holding(@rows, @viewport, @place.anchor, y)
 }
 
@@ -89,11 +89,12 @@ export fn ScrollList.insert(edit self, index: Size, rows: [NewRow]) fails Proble
 }
 
 // Removes the rows in `start..end`. If the anchor is one of them, the next row takes its place.
+// Items that lose their heading join the group above them, which opens if it would hide them.
 export fn ScrollList.remove(edit self, start: Size, end: Size) fails Problem {
   if not start <= end <= @count() { fail :bad_range(start, end) }
 
   y = @anchor_y()
-  @rows.splice(start, end, [])
+  remove_without_hiding(edit @rows, start, end)
   @place = if @place.anchor < start {
     Place.holding(@rows, @viewport, @place.anchor, y)
   } else if @place.anchor >= end {
@@ -102,6 +103,40 @@ export fn ScrollList.remove(edit self, start: Size, end: Size) fails Problem {
     // If the anchor was cut off at the top, a shorter row in its place could be out of view.
     Place.holding(@rows, @viewport, start, max(y, 0))
   }
+}
+
+// Without this, removing a heading far above the anchor could hide all that's on screen.
+fn remove_without_hiding(edit rows: Tree, start: Size, end: Size) {
+  was_next_shown = end < rows.count() and rows.hidden_by(end) is none
+  rows.splice(start, end, [])
+  if was_next_shown and rows.hidden_by(start) is some(heading) {
+    rows.put(heading, Row { ..rows.row(heading), kind: :open_heading })
+  }
+}
+
+// Collapses or opens the group whose heading is row `index`. If that hides the anchor, the heading
+// takes over, where it is on screen or else at the top.
+export fn ScrollList.set_collapsed(edit self, index: Size, is_collapsed: Bool) fails Problem {
+  if index >= @count() { fail :no_such_row(index) }
+  heading = @rows.row(index)
+  if heading.kind is :item { fail :not_a_heading(index) }
+
+  y = @anchor_y()
+  kind: Kind = if is_collapsed { :collapsed_heading } else { :open_heading }
+  @rows.put(index, Row { ..heading, kind })
+  @place = if @rows.hidden_by(@place.anchor) is none {
+    Place.holding(@rows, @viewport, @place.anchor, y)
+  } else {
+    Place.holding(@rows, @viewport, index, max(@rows.top(index) - @place.offset, 0))
+  }
+}
+
+// Puts the top of row `index` at `y` on screen, or as near as the list has room for, and makes it
+// the anchor if it's then in view. A hidden row's heading stands in for it.
+export fn ScrollList.scroll_to_row(edit self, index: Size, y: Int) fails Problem {
+  if index >= @count() { fail :no_such_row(index) }
+
+  @place = Place.holding(@rows, @viewport, @rows.hidden_by(index) else index, y)
 }
 
 // Changes the viewport's height, and keeps its top edge where it is in the list.

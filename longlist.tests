@@ -185,3 +185,82 @@ test "a position outside the list is refused" {
   expect list.remove(2, 1) fails :bad_range(2, 1)
   expect list.count() == 3
 }
+
+// Its headings are rows 0, 5, 10 and so on.
+fn groups() -> List<NewRow> { sketch("H....".repeat(20)) }
+
+test "collapsing or opening a group above the anchor doesn't move it" {
+  var list = scrolled_to(groups(), 12)
+  list.set_collapsed(5, true)
+  expect list.screen() == "12@0 13@10 14@20" and list.frame().total_height == 960
+
+  list.set_collapsed(5, false)
+  expect list.screen() == "12@0 13@10 14@20" and list.frame().total_height == 1000
+}
+
+test "a hidden row keeps a measurement for when its group opens" {
+  var list = scrolled_to(groups(), 4)
+  list.set_collapsed(5, true)
+  list.measure(6, 3)
+  expect list.screen() == "4@0 5@10 10@20"
+
+  list.set_collapsed(5, false)
+  expect list.screen() == "4@0 5@10 6@20 7@23"
+}
+
+test "a heading that hides the anchor takes over, at the top or where it was in view" {
+  var list = scrolled_to(groups(), 13)
+  list.set_collapsed(10, true)
+  expect list.screen() == "10@0 15@10 16@20" and list.frame().anchor == 10
+
+  list.scroll_to_row(21, 15)
+  list.set_collapsed(20, true)
+  expect list.screen() == "19@-5 20@5 25@15 26@25" and list.frame().anchor == 20
+}
+
+test "items that are inserted in a collapsed group are hidden, until a heading splits it" {
+  var list = ScrollList.new(groups(), 40)
+  list.set_collapsed(0, true)
+  list.insert(1, items(2))
+  expect list.screen() == "0@0 7@10 8@20 9@30"
+
+  list.insert(6, sketch("H"))
+  expect list.screen() == "0@0 6@10 7@20 8@30"
+}
+
+test "removing a heading opens the group that would hide its items" {
+  var list = scrolled_to(groups(), 12)
+  list.set_collapsed(5, true)
+  list.remove(10, 11)
+  expect list.screen() == "11@0 12@10 13@20" and list.frame().total_height == 990
+}
+
+test "removing a whole group leaves the one above it collapsed" {
+  var list = scrolled_to(groups(), 5)
+  list.set_collapsed(5, true)
+  list.remove(10, 15)
+  expect list.screen() == "5@0 10@10 11@20"
+}
+
+test "a hidden row doesn't take over from a removed anchor" {
+  var list = ScrollList.new(groups(), 30)
+  list.set_collapsed(5, true)
+  list.set_collapsed(10, true)
+  list.scroll_to_row(10, 10)
+  list.remove(10, 11)
+  expect list.screen() == "5@0 14@10 15@20" and list.frame().anchor == 14
+}
+
+test "scrolling to a hidden row shows its heading" {
+  var list = ScrollList.new(groups(), 30)
+  list.set_collapsed(50, true)
+  list.scroll_to_row(53, 0)
+  expect list.screen() == "50@0 55@10 56@20" and list.frame().anchor == 50
+}
+
+test "only a heading can be collapsed" {
+  var list = ScrollList.new(groups(), 30)
+  expect list.set_collapsed(1, true) fails :not_a_heading(1)
+  expect list.set_collapsed(100, true) fails :no_such_row(100)
+  expect list.scroll_to_row(100, 0) fails :no_such_row(100)
+}

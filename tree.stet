@@ -51,6 +51,14 @@ pub fn Tree.above(self, index: Size) -> Summary {
 // Returns the distance from the top of the list to row `index`.
 pub fn Tree.top(self, index: Size) -> Int { @above(index).height(false) }
 
+// Returns the index of the heading whose collapse hides row `index`, or none if that row is shown.
+pub fn Tree.hidden_by(self, index: Size) -> Size? {
+  if @row(index).kind is not :item { return none }
+
+  heading = try @above(index).last_heading
+  if heading.is_collapsed { heading.index } else { none }
+}
+
 // Returns the row that covers pixel `y`, which is never a hidden one.
 pub fn Tree.row_at(self, y: Int, starts_collapsed: Bool = false) -> Located {
   require 0 <= y < @summary.height(starts_collapsed)
@@ -80,6 +88,8 @@ fn scan_for(rows: [Row], y: Int, starts_collapsed: Bool) -> Located {
 
   panic("a leaf is as tall as its summary says")
 }
+
+pub fn Tree.put(edit self, index: Size, row: Row) { @splice(index, index + 1, [row]) }
 
 // Replaces the rows in `start..end` with `added`.
 pub fn Tree.splice(edit self, start: Size, end: Size, added: [Row]) {
