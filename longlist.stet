@@ -3,7 +3,7 @@
 import ./layout { Height, Kind, Row }
 import ./place { Place }
 import ./tree { Tree }
-import ./view { PlacedRow, rows_in_view }
+import ./view { PlacedRow, pinned_heading, rows_in_view }
 
 // A row that hasn't been drawn yet. A heading starts a group, which is open at first.
 pub data NewRow { estimate: Height, is_heading: Bool }
@@ -12,6 +12,8 @@ pub data NewRow { estimate: Height, is_heading: Bool }
 pub data Frame {
   // The rows that are at least partly in view, from top to bottom.
   rows: List<PlacedRow>,
+  // The heading to draw over the top of `rows`. It's none if the top row isn't in a group.
+  pinned: PlacedRow?,
   // The index of the row that's held still. It's one of `rows`, unless the list is empty.
   anchor: Size?,
   // How many pixels of the list are above the viewport.
@@ -54,8 +56,11 @@ export fn ScrollList.count(self) -> Size { @rows.count() }
 
 // Returns what to draw.
 export fn ScrollList.frame(self) -> Frame {
+  rows = rows_in_view(@rows, @viewport, @place.offset)
+  pinned = pinned_heading(@rows, rows)
   Frame {
-    rows: rows_in_view(@rows, @viewport, @place.offset),
+    rows,
+    pinned,
     anchor: if @count() == 0 { none } else { @place.anchor },
     offset: @place.offset,
     total_height: @rows.height(),

@@ -264,3 +264,28 @@ test "only a heading can be collapsed" {
   expect list.set_collapsed(100, true) fails :no_such_row(100)
   expect list.scroll_to_row(100, 0) fails :no_such_row(100)
 }
+
+fn ScrollList.pin(self) -> Text? { @frame().pinned.map(row => "{row.index}@{row.top}") }
+
+test "the top row's heading is pinned, until the next one pushes it out" {
+  var list = scrolled_to(groups(), 7)
+  expect list.pin() == "5@0"
+
+  list.scroll_by(20)
+  expect list.pin() == "5@0"
+  list.scroll_by(9)
+  expect list.pin() == "5@-9"
+  list.scroll_by(1)
+  expect list.pin() == "10@0"
+}
+
+test "a collapsed heading scrolls away like any other row" {
+  var list = ScrollList.new(groups(), 30)
+  list.set_collapsed(0, true)
+  list.scroll_by(4)
+  expect list.screen() == "0@-4 5@6 6@16 7@26" and list.pin() == "0@-4"
+}
+
+test "nothing is pinned above the first heading" {
+  expect ScrollList.new(sketch(each("", "...", ".H.")), 30).pin() is none
+}

@@ -30,6 +30,17 @@ pub fn rows_in_view(rows: Tree, viewport: Height, offset: Int) -> List<PlacedRow
   placed
 }
 
+// Returns the heading of the top row's group, placed at the top of the viewport, or higher if the
+// next heading in `view` is pushing it out.
+pub fn pinned_heading(rows: Tree, view: [PlacedRow]) -> PlacedRow? {
+  first = try view.first()
+  index = (try rows.above(first.index + 1).last_heading).index
+  heading = rows.row(index)
+
+  next = view[1..].first_where(row => row.kind is not :item) else return place(heading, index, 0)
+  place(heading, index, min(next.top - heading.height, 0))
+}
+
 fn place(row: Row, index: Size, top: Int) -> PlacedRow {
   PlacedRow { index, top, height: row.height, kind: row.kind, is_measured: row.is_measured }
 }
