@@ -2,6 +2,7 @@
 
 import ./layout { Height, Kind, Row }
 import ./place { Place }
+import ./scrollbar { Thumb, Track }
 import ./tree { Tree }
 import ./view { PlacedRow, pinned_heading, rows_in_view }
 
@@ -14,6 +15,8 @@ pub data Frame {
   rows: List<PlacedRow>,
   // The heading to draw over the top of `rows`. It's none if the top row isn't in a group.
   pinned: PlacedRow?,
+  // The scrollbar's thumb. It's none if the whole list fits in the viewport.
+  thumb: Thumb?,
   // The index of the row that's held still. It's one of `rows`, unless the list is empty.
   anchor: Size?,
   // How many pixels of the list are above the viewport.
@@ -36,11 +39,13 @@ Problem is Shown {
 }
 
 // A list of rows, and the reader's place in it.
-pub type ScrollList { rows: Tree, viewport: Height, place: Place }
+pub type ScrollList { rows: Tree, viewport: Height, min_thumb: Height, place: Place }
 
 // Makes a list that's scrolled to its top, in a viewport that's `viewport` pixels tall.
-export fn ScrollList.new(rows: [NewRow], viewport: Height) -> ScrollList {
-  ScrollList { rows: Tree.of(rows.map(estimated)), viewport, place: Place { offset: 0, anchor: 0 } }
+// `min_thumb` is the shortest that the scrollbar's thumb may get.
+export fn ScrollList.new(rows: [NewRow], viewport: Height, min_thumb: Height = 16) -> ScrollList {
+  place = Place { offset: 0, anchor: 0 }
+  ScrollList { rows: Tree.of(rows.map(estimated)), viewport, min_thumb, place }
 }
 
 fn estimated(row: NewRow) -> Row {
@@ -61,6 +66,7 @@ export fn ScrollList.frame(self) -> Frame {
   Frame {
     rows,
     pinned,
+    thumb: @track().map(track => track.thumb(@place.offset)),
     anchor: if @count() == 0 { none } else { @place.anchor },
     offset: @place.offset,
     total_height: @rows.height(),
@@ -71,6 +77,15 @@ export fn ScrollList.frame(self) -> Frame {
 export fn ScrollList.scroll_by(edit self, pixels: Int) {
   @place = @place.scrolled(@rows, @viewport, pixels)
 }
+
+// Scrolls so that the top of the scrollbar's thumb is at `top`, or as near as its track allows.
+export fn ScrollList.drag_thumb(edit self, top: Int) {
+  track = @track() else return
+  offset = track.dragged(@place.offset, top)
+  if offset != @place.offset { @place = Place.jumped(@rows, @viewport, offset) }
+}
+
+fn ScrollList.track(self) -> Track? { Track.of(@viewport, @min_thumb, @rows.height()) }
 
 // Reports the true height of a row. It can be reported again whenever it changes.
 export fn ScrollList.measure(edit self, index: Size, height: Height) fails Problem {

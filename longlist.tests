@@ -289,3 +289,22 @@ test "a collapsed heading scrolls away like any other row" {
 test "nothing is pinned above the first heading" {
   expect ScrollList.new(sketch(each("", "...", ".H.")), 30).pin() is none
 }
+
+test "dragging the thumb scrolls the list" {
+  var list = ScrollList.new(items(100), 30, min_thumb: 10)
+  list.drag_thumb(10)
+  expect list.screen() == "48@-5 49@5 50@15 51@25" and list.frame().anchor == 49
+  expect list.frame().thumb == Thumb { top: 10, length: 10 }
+}
+
+test "a drag to either end stays there while the other rows in view are measured" {
+  var list = ScrollList.new(items(100), 30)
+  list.drag_thumb(1000)
+  list.measure(97, 50)
+  list.measure(98, 50)
+  expect list.screen() == "98@-30 99@20"
+
+  list.drag_thumb(-1000)
+  list.measure(0, 25)
+  expect list.screen() == "0@0 1@25"
+}

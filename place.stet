@@ -29,6 +29,14 @@ pub fn Place.scrolled(self, rows: Tree, viewport: Height, pixels: Int) -> Place 
   Place { offset, anchor: choose_anchor(view, @anchor, -moved).index }
 }
 
+// Returns the place after a jump to `offset`, where what was in view before doesn't matter. A jump
+// to the end anchors the last row, so that measuring the rows above it can't push it out of view.
+pub fn Place.jumped(rows: Tree, viewport: Height, offset: Int) -> Place {
+  view = rows_in_view(rows, viewport, offset)
+  is_at_end = offset == max_offset(rows, viewport)
+  Place { offset, anchor: view[if is_at_end { view.size - 1 } else { uncut(view, 0) }].index }
+}
+
 // The anchor should be near the top. But the rows that a scroll has just uncovered there are about
 // to be measured, and would push what the reader was looking at if they were below the anchor. So
 // it climbs from the old anchor only over rows that have been measured and were already in view.
@@ -36,7 +44,11 @@ pub fn Place.scrolled(self, rows: Tree, viewport: Height, pixels: Int) -> Place 
 fn choose_anchor(view: [PlacedRow], old_anchor: Size, old_edge: Int) -> PlacedRow {
   var at = view.find_last_where(row => row.index <= old_anchor) else 0
   while at > 0 and view[at - 1].is_measured and view[at].top > old_edge { at -= 1 }
+  view[uncut(view, at)]
+}
 
-  // A row that's cut off is a poor anchor, since it grows downward into the rows being read.
-  if view[at].top < 0 and at + 1 < view.size { view[at + 1] } else { view[at] }
+// Steps past a row that's cut off at the top, if there's another. It would be a poor anchor, since
+// it would grow downward into the rows being read.
+fn uncut(view: [PlacedRow], at: Size) -> Size {
+  if view[at].top < 0 and at + 1 < view.size { at + 1 } else { at }
 }
