@@ -1,0 +1,234 @@
+// Runs a ScrollList beside a plain model that's written from the rules in NOTES.md. The model lays
+// out the whole list each time, and follows the anchor by an id and not by its index.
+
+import random
+import ../longlist { Frame, NewRow, ScrollList }
+
+type Pixels = u32 where 1 <= it <= 60
+
+// A position is taken modulo the list's length.
+type Step =
+  | insert(u16, List<(Pixels, Bool)>)
+  | remove(u16, u8)
+  | measure(u16, Pixels)
+  | toggle(u16)
+  | resize(Pixels)
+  | scroll_by(i8)
+  | scroll_to_row(u16, i8)
+  | drag_thumb(i8)
+
+data Entry {
+  id: Int,
+  height: Int,
+  is_heading: Bool,
+  is_collapsed: Bool = false,
+  is_measured: Bool = false,
+}
+
+// Where a row that isn't hidden is in the whole list, and the index of its group's heading.
+data Slot { id: Int, index: Int, top: Int, bottom: Int, heading: Int? }
+
+data Model { entries: List<Entry> = [], next_id: Int = 0, viewport: Int, offset: Int = 0 }
+
+const min_thumb = 4
+
+fn Model.slots(self) -> List<Slot> {
+  var slots = List<Slot>(), top = 0, heading: Int? = none
+  for index, entry in @entries {
+    if entry.is_heading { heading = index }
+    if not entry.is_heading and heading is some(at) and @entries[at].is_collapsed { continue }
+
+    slots.push(Slot { id: entry.id, index, top, bottom: top + entry.height, heading })
+    top += entry.height
+  }
+
+  slots
+}
+
+fn Model.slot(self, id: Int) -> Slot? { @slots().first_where(slot => slot.id == id) }
+
+fn Model.total(self) -> Int { @slots().last()?.bottom else 0 }
+
+fn Model.scroll_to(edit self, offset: Int) {
+  @offset = offset.clamp(0, max(@total() - @viewport, 0))
+}
+
+fn Model.is_in_view(self, slot: Slot) -> Bool {
+  slot.bottom > @offset and slot.top < @offset + @viewport
+}
+
+fn Model.heading_of(self, index: Int) -> Int? {
+  @entries[..index + 1].find_last_where(entry => entry.is_heading)
+}
+
+// Puts a row at `y` on screen, and expects it to be the anchor if that's in view.
+fn Model.hold(edit self, slot: Slot, y: Int, frame: Frame) {
+  @scroll_to(slot.top - y)
+  if @is_in_view(slot) { expect frame.anchor == slot.index }
+}
+
+// Finds the reader's place after an edit, given the model and the anchor from before it.
+fn Model.keep_place(edit self, before: Model, anchor: Int, frame: Frame) {
+  id = before.entries[anchor].id
+  y = (before.slot(id) else panic("the anchor was hidden")).top - before.offset
+  if @slot(id) is some(slot) { return @hold(slot, y, frame) }
+
+  if @entries.find_where(entry => entry.id == id) is some(hidden) {
+    heading = @slots().last_where(slot => slot.index < hidden) else panic("nothing hides it")
+    return @hold(heading, max(heading.top - before.offset, 0), frame)
+  }
+
+  below = Set.of(before.entries[anchor..].map(entry => entry.id))
+  if @slots().first_where(slot => below.has(slot.id)) is some(next) {
+    return @hold(next, max(y, 0), frame)
+  }
+
+  @scroll_to(@total())
+  expect frame.anchor == @slots().last()?.index
+}
+
+// Takes a step in both the model and the list, and expects them to agree.
+fn Model.take_step(edit self, edit list: ScrollList, step: Step) {
+  before = copy self
+  anchor = list.frame().anchor
+  count = @entries.size
+  var is_edit = true
+
+  match step {
+    :insert(at, rows) => {
+      index = Int(at) % (count + 1)
+      list.insert(index, rows.map(((estimate, is_heading)) => NewRow { estimate, is_heading }))
+      for i, (height, is_heading) in rows {
+        @entries.insert(index + i, Entry { id: @next_id + i, height, is_heading })
+      }
+
+      @next_id += rows.size
+    }
+    :remove(at, length) => {
+      start = Int(at) % (count + 1)
+      end = min(start + length, count)
+      list.remove(start, end)
+      shown = Set.of(@slots().map(slot => slot.id))
+      @entries.remove_range(start, end)
+      for index in 0..@entries.size {
+        if not @entries[index].is_heading and shown.has(@entries[index].id) {
+          if @heading_of(index) is some(heading) { @entries[heading].is_collapsed = false }
+        }
+      }
+    }
+    :measure(at, height) => {
+      if count == 0 { return }
+      index = Int(at) % count
+      list.measure(index, height)
+      @entries[index] = Entry { ..@entries[index], height, is_measured: true }
+    }
+    :toggle(at) => {
+      if count == 0 { return }
+      index = @heading_of(Int(at) % count) else return
+      @entries[index].is_collapsed = not @entries[index].is_collapsed
+      list.set_collapsed(index, @entries[index].is_collapsed)
+    }
+    :resize(third) => {
+      list.resize(3 * third)
+      @viewport = 3 * third
+    }
+    :scroll_by(pixels) => {
+      is_edit = false
+      list.scroll_by(pixels)
+      @scroll_to(@offset + pixels)
+    }
+    :scroll_to_row(at, y) => {
+      if count == 0 { return }
+      is_edit = false
+      index = Int(at) % count
+      list.scroll_to_row(index, y)
+      slot = @slots().last_where(slot => slot.index <= index) else panic("row 0 is always shown")
+      @hold(slot, y, list.frame())
+    }
+    :drag_thumb(top) => {
+      is_edit = false
+      list.drag_thumb(top)
+      @scroll_to(list.frame().offset)
+      if list.frame().thumb is some(thumb) {
+        expect thumb.top == Int(top).clamp(0, @viewport - thumb.length)
+      }
+    }
+  }
+
+  if is_edit and anchor is some(index) { @keep_place(before, index, list.frame()) }
+  expect list.count() == @entries.size
+  @expect_rows(list.frame())
+  @expect_pinned(list.frame())
+  @expect_thumb(list.frame())
+}
+
+fn Model.expect_rows(self, frame: Frame) {
+  expect frame.offset == @offset and frame.total_height == @total()
+
+  in_view = @slots().filter(slot => @is_in_view(slot))
+  expect frame.rows.map(row => row.index) == in_view.map(slot => slot.index)
+  for at, row in frame.rows {
+    entry = @entries[row.index]
+    expect row.top == in_view[at].top - @offset and row.height == entry.height
+    expect (row.kind is not :item) == entry.is_heading
+    expect (row.kind is :collapsed_heading) == entry.is_collapsed
+    expect row.is_measured == entry.is_measured
+  }
+
+  expect (frame.anchor is none) == @entries.is_empty()
+  if frame.anchor is some(anchor) { expect in_view.any(slot => slot.index == anchor) }
+}
+
+fn Model.expect_pinned(self, frame: Frame) {
+  in_view = @slots().filter(slot => @is_in_view(slot))
+  heading = in_view.first()?.heading
+  expect frame.pinned?.index == heading
+
+  pinned = frame.pinned else return
+  height = @entries[pinned.index].height
+  group_end = in_view.first_where(slot => slot.heading != heading)?.top else @offset + height
+  expect pinned.height == height and pinned.top + height == min(height, group_end - @offset)
+}
+
+fn Model.expect_thumb(self, frame: Frame) {
+  expect (frame.thumb is none) == (@total() <= @viewport)
+
+  thumb = frame.thumb else return
+  expect thumb.length == min(max(@viewport * @viewport / @total(), min_thumb), @viewport)
+  expect thumb.top == (@viewport - thumb.length) * @offset / (@total() - @viewport)
+}
+
+test "a short list agrees with the model" (viewport: Pixels, steps: List<Step>) {
+  var list = ScrollList.new([], viewport, min_thumb), model = Model { viewport }
+  for step in steps { model.take_step(edit list, step) }
+}
+
+// Half of the steps land near the anchor, where a mistake would show.
+fn random_step(edit rng: random.Rng, anchor: Int) -> Step {
+  at = u16(if rng.chance(0.5) { max(anchor + rng.between(-4, 4), 0) } else { rng.below(60_000) })
+  pixels = u32(rng.between(1, 60))
+  distance = i8(rng.between(-127, 127))
+  match rng.below(8) {
+    0 => :insert(at, random_rows(edit rng, rng.below(1 << rng.below(7))))
+    1 => :remove(at, u8(rng.below(1 << rng.below(7))))
+    2 => :measure(at, pixels)
+    3 => :toggle(at)
+    4 => :resize(pixels)
+    5 => :scroll_by(distance)
+    6 => :scroll_to_row(at, distance)
+    else => :drag_thumb(distance)
+  }
+}
+
+fn random_rows(edit rng: random.Rng, count: Size) -> List<(Pixels, Bool)> {
+  List<(Pixels, Bool)>.filled_by(count, _ => (u32(rng.between(1, 60)), rng.chance(0.1)))
+}
+
+test "a list of many leaves agrees with the model through a long session" {
+  var rng = random.new(each(1, 2, 3, 4))
+  var list = ScrollList.new([], 100, min_thumb), model = Model { viewport: 100 }
+  model.take_step(edit list, :insert(0, random_rows(edit rng, 300)))
+  for _ in 0..1500 {
+    model.take_step(edit list, random_step(edit rng, list.frame().anchor else 0))
+  }
+}
