@@ -1,0 +1,60 @@
+//! Drives the viewer over a million rows, and looks at what it draws.
+use viewer::Viewer;
+
+fn million_rows() -> Viewer {
+    Viewer::new(1_000_000, 6).unwrap()
+}
+
+/// Runs a command, and returns the screen without its scrollbar.
+fn after(viewer: &mut Viewer, command: &str) -> Vec<String> {
+    viewer.run(command).unwrap();
+    let screen = viewer.draw().unwrap();
+    screen.iter().map(|line| line.trim_end_matches(['|', '#']).trim().to_string()).collect()
+}
+
+#[test]
+fn changes_above_leave_the_screen_as_it_was() {
+    let mut viewer = million_rows();
+    let screen = after(&mut viewer, "goto 600010");
+    assert_eq!(
+        screen,
+        ["- Day 12000", "line 2", "Message 600011", "line 2", "line 3", "Message 600012"]
+    );
+    for command in ["collapse 599950", "insert 7 5000", "remove 100 500000", "collapse 0"] {
+        assert_eq!(after(&mut viewer, command), screen, "after {command}");
+    }
+}
+
+#[test]
+fn scrolling_up_into_estimated_rows_moves_by_just_the_distance_asked() {
+    let mut viewer = million_rows();
+    let mut screen = after(&mut viewer, "goto 600010");
+    for _ in 0..500 {
+        let next = after(&mut viewer, "scroll -3");
+        assert_eq!(next[4..], screen[1..3]); // The pinned heading covers line 0.
+        screen = next;
+    }
+}
+
+#[test]
+fn the_next_row_takes_over_from_a_removed_one() {
+    let mut viewer = million_rows();
+    after(&mut viewer, "goto 600010");
+    let screen = after(&mut viewer, "remove 300001 900000");
+    assert_eq!(screen[..3], ["- Day 18000", "Message 900001", "line 2"]);
+}
+
+#[test]
+fn collapsing_the_pinned_heading_leaves_it_at_the_top() {
+    let mut viewer = million_rows();
+    after(&mut viewer, "goto 600010");
+    assert_eq!(after(&mut viewer, "collapse 600000")[..2], ["+ Day 12000", "- Day 12001"]);
+}
+
+#[test]
+fn dragging_to_the_bottom_shows_all_of_the_last_row() {
+    let mut viewer = million_rows();
+    after(&mut viewer, "remove 999999 1000000");
+    assert_eq!(after(&mut viewer, "drag 6")[3..], ["Message 999998", "line 2", "line 3"]);
+    assert!(viewer.draw().unwrap()[5].ends_with('#'));
+}
