@@ -8,6 +8,33 @@ pub type Kind = item | open_heading | collapsed_heading
 
 pub data Row { height: Height, kind: Kind, is_measured: Bool }
 
+// The spec functions say how a list is laid out, one row at a time, and the claims in every module
+// are stated in them. `starts_collapsed` is whether the run begins inside a collapsed group.
+
+pub spec fn last_heading_in(rows: [Row]) -> Int? {
+  claim if result is some(index) { 0 <= index < rows.size and rows[index].kind is not :item }
+  claim every index in 0..rows.size {
+    if index > (result else -1) { rows[index].kind is :item }
+  }
+
+  last = rows.last() else return none
+  if last.kind is :item { last_heading_in(rows[..rows.size - 1]) } else { rows.size - 1 }
+}
+
+pub spec fn is_collapsed_after(rows: [Row], starts_collapsed: Bool) -> Bool {
+  index = last_heading_in(rows) else return starts_collapsed
+  rows[index].kind is :collapsed_heading
+}
+
+pub spec fn height_of(rows: [Row], starts_collapsed: Bool) -> Int {
+  claim result >= 0
+
+  last = rows.last() else return 0
+  above = rows[..rows.size - 1]
+  is_hidden = last.kind is :item and is_collapsed_after(above, starts_collapsed)
+  height_of(above, starts_collapsed) + if is_hidden { 0 } else { Int(last.height) }
+}
+
 pub data Heading { index: Size, is_collapsed: Bool }
 
 // What the rest of the list needs to know about a run of rows. The items before the run's first
@@ -20,7 +47,22 @@ pub data Summary {
   last_heading: Heading? = none,
 }
 
+pub spec fn Summary.describes(self, rows: [Row]) -> Bool {
+  @count == rows.size
+    and @height_if_open == height_of(rows, false)
+    and @height_if_collapsed == height_of(rows, true)
+    and match @last_heading {
+      some(heading) => {
+        last_heading_in(rows) == heading.index
+          and heading.is_collapsed == is_collapsed_after(rows, false)
+      }
+      none => last_heading_in(rows) is none
+    }
+}
+
 pub fn Summary.of_row(row: Row) -> Summary {
+  claim result.describes([row])
+
   height = Int(row.height)
   if row.kind is :item { return Summary { count: 1, height_if_open: height } }
 
@@ -29,8 +71,17 @@ pub fn Summary.of_row(row: Row) -> Summary {
 }
 
 pub fn Summary.of(rows: [Row]) -> Summary {
+  claim result.describes(rows)
+
   var summary = Summary {}
-  for row in rows { summary = summary.followed_by(Summary.of_row(row)) }
+  for index, row in rows {
+    invariant summary.describes(rows[..index])
+
+    proof runs_add_up(rows[..index], [row])
+    prove rows[..index + 1] == rows[..index] + [row]
+    summary = summary.followed_by(Summary.of_row(row))
+  }
+
   summary
 }
 
@@ -54,4 +105,25 @@ pub fn Summary.height(self, starts_collapsed: Bool) -> Int {
 // Returns whether an item that came straight after this run would be hidden.
 pub fn Summary.ends_collapsed(self, starts_collapsed: Bool) -> Bool {
   @last_heading?.is_collapsed else starts_collapsed
+}
+
+pub proof fn runs_add_up(first: [Row], second: [Row]) {
+  spec both = first + second
+
+  claim last_heading_in(both) == match last_heading_in(second) {
+    some(index) => first.size + index
+    none => last_heading_in(first)
+  }
+
+  claim every starts_collapsed: Bool {
+    spec between = is_collapsed_after(first, starts_collapsed)
+    is_collapsed_after(both, starts_collapsed) == is_collapsed_after(second, between)
+      and height_of(both, starts_collapsed)
+        == height_of(first, starts_collapsed) + height_of(second, between)
+  }
+
+  if second.size > 0 {
+    prove both[..both.size - 1] == first + second[..second.size - 1]
+    runs_add_up(first, second[..second.size - 1])
+  }
 }
