@@ -31,8 +31,14 @@ pub spec fn height_of(rows: [Row], starts_collapsed: Bool) -> Int {
 
   last = rows.last() else return 0
   above = rows[..rows.size - 1]
-  is_hidden = last.kind is :item and is_collapsed_after(above, starts_collapsed)
-  height_of(above, starts_collapsed) + if is_hidden { 0 } else { Int(last.height) }
+  is_left_out = last.kind is :item and is_collapsed_after(above, starts_collapsed)
+  height_of(above, starts_collapsed) + if is_left_out { 0 } else { Int(last.height) }
+}
+
+pub spec fn top_of(rows: [Row], index: Int) -> Int { height_of(rows[..index], false) }
+
+pub spec fn is_hidden(rows: [Row], index: Int) -> Bool {
+  rows[index].kind is :item and is_collapsed_after(rows[..index], false)
 }
 
 pub data Heading { index: Size, is_collapsed: Bool }

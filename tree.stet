@@ -1,19 +1,41 @@
 // A list of rows that knows its running heights. It's an AVL tree with short runs of rows as its
 // leaves and a summary in each node, so a lookup or an edit takes logarithmic time.
 
-import ./layout { Row, Summary }
+import ./layout {
+  Row, Summary, height_of, is_collapsed_after, is_hidden, last_heading_in, runs_add_up, top_of,
+}
 
 // A lookup scans one leaf, so larger leaves would save memory and cost time.
 const max_leaf_size = 32
 
 pub type Tree { pub readonly summary: Summary, depth: Size, shape: Shape }
+  claim @summary.describes(rows_of(@shape))
 
 type Shape = leaf(List<Row>) | fork(Tree, Tree)
+
+spec fn rows_of(shape: Shape) -> [Row] {
+  match shape {
+    :leaf(rows) => rows
+    :fork(left, right) => rows_of(left.shape) + rows_of(right.shape)
+  }
+}
+
+pub spec fn Tree.list(self) -> [Row] { rows_of(@shape) }
 
 // A row, and the distance from the top of the list to the top of it.
 pub data Located { index: Size, top: Int, row: Row }
 
+spec fn Located.covers(self, rows: [Row], y: Int, starts_collapsed: Bool) -> Bool {
+  @index < rows.size
+    and @row == rows[@index]
+    and not (@row.kind is :item and is_collapsed_after(rows[..@index], starts_collapsed))
+    and @top == height_of(rows[..@index], starts_collapsed)
+    and @top <= y < @top + @row.height
+}
+
 pub fn Tree.of(rows: [Row]) -> Tree {
+  claim result.list() == rows
+
   if rows.size <= max_leaf_size { return leaf(rows) }
 
   middle = rows.size / 2
@@ -26,6 +48,7 @@ pub fn Tree.height(self) -> Int { @summary.height(false) }
 
 pub fn Tree.row(self, index: Size) -> Row {
   require index < @count()
+  claim result == @list()[index]
 
   match @shape {
     :leaf(rows) => rows[index]
@@ -38,21 +61,32 @@ pub fn Tree.row(self, index: Size) -> Row {
 // Returns the summary of the rows before `index`.
 pub fn Tree.above(self, index: Size) -> Summary {
   require index <= @count()
+  claim result.describes(@list()[..index])
 
   match @shape {
     :leaf(rows) => Summary.of(rows[..index])
     :fork(left, right) => {
       if index <= left.count() { return left.above(index) }
+
+      proof runs_add_up(left.list(), right.list()[..index - left.count()])
+      prove @list()[..index] == left.list() + right.list()[..index - left.count()]
       left.summary.followed_by(right.above(index - left.count()))
     }
   }
 }
 
 // Returns the distance from the top of the list to row `index`.
-pub fn Tree.top(self, index: Size) -> Int { @above(index).height(false) }
+pub fn Tree.top(self, index: Size) -> Int {
+  claim result == top_of(@list(), index)
+
+  @above(index).height(false)
+}
 
 // Returns the index of the heading whose collapse hides row `index`, or none if that row is shown.
 pub fn Tree.hidden_by(self, index: Size) -> Size? {
+  claim (result is not none) == is_hidden(@list(), index)
+  claim if result is some(heading) { last_heading_in(@list()[..index]) == heading }
+
   if @row(index).kind is not :item { return none }
 
   heading = try @above(index).last_heading
@@ -62,6 +96,7 @@ pub fn Tree.hidden_by(self, index: Size) -> Size? {
 // Returns the row that covers pixel `y`, which is never a hidden one.
 pub fn Tree.row_at(self, y: Int, starts_collapsed: Bool = false) -> Located {
   require 0 <= y < @summary.height(starts_collapsed)
+  claim result.covers(@list(), y, starts_collapsed)
 
   match @shape {
     :leaf(rows) => scan_for(rows, y, starts_collapsed)
@@ -70,14 +105,22 @@ pub fn Tree.row_at(self, y: Int, starts_collapsed: Bool = false) -> Located {
       if y < left_height { return left.row_at(y, starts_collapsed) }
 
       found = right.row_at(y - left_height, left.summary.ends_collapsed(starts_collapsed))
+      proof runs_add_up(left.list(), right.list()[..found.index])
+      prove @list()[..left.count() + found.index] == left.list() + right.list()[..found.index]
       Located { ..found, index: left.count() + found.index, top: left_height + found.top }
     }
   }
 }
 
 fn scan_for(rows: [Row], y: Int, starts_collapsed: Bool) -> Located {
+  proved require y >= 0
+  claim result.covers(rows, y, starts_collapsed)
+
   var top = 0, is_collapsed = starts_collapsed
   for index, row in rows {
+    invariant top == height_of(rows[..index], starts_collapsed) and top <= y
+    invariant is_collapsed == is_collapsed_after(rows[..index], starts_collapsed)
+
     summary = Summary.of_row(row)
     bottom = top + summary.height(is_collapsed)
     if y < bottom { return Located { index, top, row } }
@@ -89,16 +132,24 @@ fn scan_for(rows: [Row], y: Int, starts_collapsed: Bool) -> Located {
   panic("a leaf is as tall as its summary says")
 }
 
-pub fn Tree.put(edit self, index: Size, row: Row) { @splice(index, index + 1, [row]) }
+pub fn Tree.put(edit self, index: Size, row: Row) {
+  claim @list() == (old self).list().with_item_at(index, row)
+
+  @splice(index, index + 1, [row])
+}
 
 // Replaces the rows in `start..end` with `added`.
 pub fn Tree.splice(edit self, start: Size, end: Size, added: [Row]) {
   require start <= end <= @count()
+  claim @list() == (old self).list()[..start] + added + (old self).list()[end..]
 
   self = spliced(replace(edit self, leaf([])), start, end, added)
 }
 
 fn spliced(take tree: Tree, start: Size, end: Size, added: [Row]) -> Tree {
+  proved require start <= end <= tree.count()
+  claim result.list() == tree.list()[..start] + added + tree.list()[end..]
+
   if start == 0 and end == tree.count() { return Tree.of(added) }
 
   match take tree.shape {
@@ -118,6 +169,8 @@ fn spliced(take tree: Tree, start: Size, end: Size, added: [Row]) -> Tree {
 
 // Makes one balanced tree of two, whatever their depths.
 fn join(take left: Tree, take right: Tree) -> Tree {
+  claim result.list() == left.list() + right.list()
+
   if left.count() == 0 { return right }
   if right.count() == 0 { return left }
 
@@ -141,6 +194,8 @@ fn join(take left: Tree, take right: Tree) -> Tree {
 
 // Makes one balanced tree of two whose depths differ by at most 2.
 fn rebalanced(take left: Tree, take right: Tree) -> Tree {
+  claim result.list() == left.list() + right.list()
+
   if left.depth > right.depth + 1 {
     (outer, inner) = children(left)
     if inner.depth <= outer.depth { return fork(outer, fork(inner, right)) }
@@ -170,6 +225,9 @@ fn leaf(take rows: List<Row>) -> Tree {
 }
 
 fn fork(take left: Tree, take right: Tree) -> Tree {
+  claim result.list() == left.list() + right.list()
+
+  proof runs_add_up(left.list(), right.list())
   Tree {
     summary: left.summary.followed_by(right.summary),
     depth: max(left.depth, right.depth) + 1,
