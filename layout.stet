@@ -133,3 +133,30 @@ pub proof fn runs_add_up(first: [Row], second: [Row]) {
     runs_add_up(first, second[..second.size - 1])
   }
 }
+
+// Each row that's shown ends at or above the top of any later row.
+pub proof fn tops_rise(rows: [Row], index: Int, later: Int) {
+  about top_of(rows, index), top_of(rows, later)
+
+  require 0 <= index < later <= rows.size
+  decreases later
+
+  spec bottom = top_of(rows, index)
+    + if is_hidden(rows, index) { 0 } else { Int(rows[index].height) }
+  claim if later == index + 1 {
+    bottom == top_of(rows, later)
+  } else {
+    bottom <= top_of(rows, later)
+  }
+
+  prove rows[..later][..later - 1] == rows[..later - 1]
+  if later > index + 1 { tops_rise(rows, index, later - 1) }
+}
+
+// The first row is always shown, so only an empty list has no height.
+pub proof fn ends_of_list(rows: [Row]) {
+  claim top_of(rows, 0) == 0 and top_of(rows, rows.size) == height_of(rows, false)
+  claim (height_of(rows, false) == 0) == rows.is_empty()
+
+  if rows.size > 0 { tops_rise(rows, 0, rows.size) }
+}

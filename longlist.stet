@@ -1,10 +1,10 @@
 // The scroll model of a long list, for a viewer that draws only the rows on screen.
 
-import ./layout { Height, Kind, Row }
-import ./place { Place }
+import ./layout { Height, Kind, Row, ends_of_list, height_of, is_hidden, top_of }
+import ./place { Place, within_room }
 import ./scrollbar { Thumb, Track }
 import ./tree { Tree }
-import ./view { PlacedRow, pinned_heading, rows_in_view }
+import ./view { PlacedRow, is_pinned_over, is_seamless, is_view_of, pinned_heading, rows_in_view }
 
 // A row that hasn't been drawn yet. A heading starts a group, which is open at first.
 pub data NewRow { estimate: Height, is_heading: Bool }
@@ -40,6 +40,12 @@ Problem is Shown {
 
 // A list of rows, and the reader's place in it.
 pub type ScrollList { rows: Tree, viewport: Height, min_thumb: Height, place: Place }
+  // The list is never scrolled past an end, and its anchor is in view.
+  claim @place.is_valid(@rows.list(), @viewport)
+
+spec fn ScrollList.screen_top(self, index: Int) -> Int {
+  top_of(@rows.list(), index) - @place.offset
+}
 
 // Makes a list that's scrolled to its top, in a viewport that's `viewport` pixels tall.
 // `min_thumb` is the shortest that the scrollbar's thumb may get.
@@ -61,6 +67,32 @@ export fn ScrollList.count(self) -> Size { @rows.count() }
 
 // Returns what to draw.
 export fn ScrollList.frame(self) -> Frame {
+  spec total = height_of(@rows.list(), false)
+
+  // **No gaps.**
+  claim is_seamless(result.rows, min(@viewport, total))
+
+  // **The right rows.**
+  claim is_view_of(result.rows, @rows.list(), @viewport, @place.offset)
+  claim result.offset == @place.offset and result.total_height == total
+
+  // **My place is kept.** The anchor is drawn at its `screen_top`, which the edits' claims are
+  // about.
+  claim match result.anchor {
+    some(anchor) => anchor == @place.anchor
+      and any row in result.rows { row.index == anchor and row.top == @screen_top(anchor) }
+    none => @rows.list().is_empty()
+  }
+
+  // **The right heading.**
+  claim is_pinned_over(result.pinned, result.rows, @rows.list())
+
+  // **An honest scrollbar.**
+  claim match result.thumb {
+    some(thumb) => total > @viewport and thumb.is_honest(@viewport, total, @place.offset)
+    none => total <= @viewport
+  }
+
   rows = rows_in_view(@rows, @viewport, @place.offset)
   pinned = pinned_heading(@rows, rows)
   Frame {
@@ -75,6 +107,8 @@ export fn ScrollList.frame(self) -> Frame {
 
 // Scrolls down, or up if `pixels` is negative, and stops at the end of the list.
 export fn ScrollList.scroll_by(edit self, pixels: Int) {
+  claim @place.offset == within_room(@rows.list(), @viewport, old @place.offset + pixels)
+
   @place = @place.scrolled(@rows, @viewport, pixels)
 }
 

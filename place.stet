@@ -1,16 +1,29 @@
 // The reader's place in a list, and how it's kept through scrolling and changes.
 
-import ./layout { Height }
+import ./layout { Height, Row, ends_of_list, height_of, is_hidden, top_of }
 import ./tree { Tree }
-import ./view { PlacedRow, max_offset, rows_in_view }
+import ./view { PlacedRow, is_in_view, max_offset, rows_in_view }
 
 // `anchor` is the index of a row that's in view, or 0 if the list is empty.
 pub data Place { offset: Int, anchor: Size }
+
+// Returns the offset that's nearest to `wanted` and doesn't scroll past an end of the list.
+pub spec fn within_room(rows: [Row], viewport: Int, wanted: Int) -> Int {
+  max(min(wanted, height_of(rows, false) - viewport), 0)
+}
+
+pub spec fn Place.is_valid(self, rows: [Row], viewport: Int) -> Bool {
+  @offset == within_room(rows, viewport, @offset)
+    and if rows.is_empty() { @anchor == 0 } else { is_in_view(rows, viewport, @offset, @anchor) }
+}
 
 // Returns the place that puts the top of row `index` at `y` on screen, or as near as the list has
 // room for. That row is the anchor if it's then in view, and otherwise the nearest one that is. A
 // hidden row stands for the next one that's shown.
 pub fn Place.holding(rows: Tree, viewport: Height, index: Size, y: Int) -> Place {
+  claim result.is_valid(rows.list(), viewport)
+
+  proof ends_of_list(rows.list())
   if rows.height() == 0 { return Place { offset: 0, anchor: 0 } }
 
   top = rows.top(index)
@@ -21,6 +34,10 @@ pub fn Place.holding(rows: Tree, viewport: Height, index: Size, y: Int) -> Place
 
 // Returns the place after a scroll of `pixels`, which stops at the end of the list.
 pub fn Place.scrolled(self, rows: Tree, viewport: Height, pixels: Int) -> Place {
+  proved require @is_valid(rows.list(), viewport)
+  claim result.is_valid(rows.list(), viewport)
+  claim result.offset == within_room(rows.list(), viewport, @offset + pixels)
+
   moved = pixels.clamp(-@offset, max_offset(rows, viewport) - @offset)
   if moved == 0 { return self }
 
@@ -32,6 +49,9 @@ pub fn Place.scrolled(self, rows: Tree, viewport: Height, pixels: Int) -> Place 
 // Returns the place after a jump to `offset`, where what was in view before doesn't matter. A jump
 // to the end anchors the last row, so that measuring the rows above it can't push it out of view.
 pub fn Place.jumped(rows: Tree, viewport: Height, offset: Int) -> Place {
+  proved require 0 <= offset <= max_offset(rows, viewport)
+  claim result.is_valid(rows.list(), viewport) and result.offset == offset
+
   view = rows_in_view(rows, viewport, offset)
   is_at_end = offset == max_offset(rows, viewport)
   Place { offset, anchor: view[if is_at_end { view.size - 1 } else { uncut(view, 0) }].index }
@@ -42,6 +62,8 @@ pub fn Place.jumped(rows: Tree, viewport: Height, offset: Int) -> Place {
 // it climbs from the old anchor only over rows that have been measured and were already in view.
 // `old_edge` is where the viewport's old top edge now is on screen.
 fn choose_anchor(view: [PlacedRow], old_anchor: Size, old_edge: Int) -> PlacedRow {
+  claim view.has(result)
+
   var at = view.find_last_where(row => row.index <= old_anchor) else 0
   while at > 0 and view[at - 1].is_measured and view[at].top > old_edge { at -= 1 }
   view[uncut(view, at)]

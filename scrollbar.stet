@@ -5,6 +5,18 @@ import ./layout { Height }
 // The part of the scrollbar that moves, in pixels from the top of the viewport.
 pub data Thumb { top: Int, length: Int }
 
+// The thumb is inside its track. It has gone the same share of its way as the list has, to the
+// pixel below, so it's at an end when the list is.
+pub spec fn Thumb.is_honest(self, viewport: Int, total_height: Int, offset: Int) -> Bool {
+  travel = viewport - @length
+  room = total_height - viewport
+  @length >= 1
+    and 0 <= @top <= travel
+    and @top * room <= offset * travel < (@top + 1) * room
+    and (offset > 0 or @top == 0)
+    and (offset < room or @top == travel)
+}
+
 pub data Track { viewport: Height, min_thumb: Height, total_height: Int }
   where total_height > viewport
 
@@ -15,6 +27,8 @@ pub fn Track.of(viewport: Height, min_thumb: Height, total_height: Int) -> Track
 
 pub fn Track.thumb(self, offset: Int) -> Thumb {
   require 0 <= offset <= @max_offset()
+  claim result.is_honest(@viewport, @total_height, offset)
+  claim result.length >= min(@min_thumb, @viewport)
 
   top = @travel().mul_div(offset, @max_offset(), :floor) else never
   Thumb { top, length: @thumb_length() }
@@ -23,6 +37,7 @@ pub fn Track.thumb(self, offset: Int) -> Thumb {
 // Returns the offset after the thumb is dragged to `top`, from where `offset` had it.
 pub fn Track.dragged(self, offset: Int, top: Int) -> Int {
   require 0 <= offset <= @max_offset()
+  claim 0 <= result <= @total_height - @viewport
 
   travel = @travel()
   if travel == 0 { return offset }

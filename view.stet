@@ -1,6 +1,6 @@
 // What a viewport shows of a list. Its `offset` is how far down the list its top edge is.
 
-import ./layout { Height, Kind, Row }
+import ./layout { Height, Kind, Row, ends_of_list, height_of, is_hidden, last_heading_in, top_of }
 import ./tree { Tree }
 
 // A row as it's to be drawn.
@@ -15,13 +15,89 @@ pub data PlacedRow {
   is_measured: Bool,
 }
 
+pub spec fn PlacedRow.is_from(self, rows: [Row]) -> Bool {
+  @index < rows.size
+    and rows[@index] == Row { height: @height, kind: @kind, is_measured: @is_measured }
+}
+
+pub spec fn is_in_view(rows: [Row], viewport: Int, offset: Int, index: Int) -> Bool {
+  0 <= index < rows.size
+    and not is_hidden(rows, index)
+    and -Int(rows[index].height) < top_of(rows, index) - offset < viewport
+}
+
+// `view` has each row that's in view and no other, in order, where the layout puts it.
+pub spec fn is_view_of(view: [PlacedRow], rows: [Row], viewport: Int, offset: Int) -> Bool {
+  (every row in view {
+    row.is_from(rows)
+      and is_in_view(rows, viewport, offset, row.index)
+      and row.top == top_of(rows, row.index) - offset
+  })
+    and (every at in 1..view.size { view[at - 1].index < view[at].index })
+    and (every index in 0..rows.size {
+      if is_in_view(rows, viewport, offset, index) {
+        any row in view { row.index == index }
+      }
+    })
+}
+
+// The rows meet exactly, and cover the screen from its top down to `bottom`.
+pub spec fn is_seamless(view: [PlacedRow], bottom: Int) -> Bool {
+  if view.is_empty() { return bottom == 0 }
+
+  last = view[view.size - 1]
+  view[0].top <= 0
+    and last.top + last.height >= bottom
+    and every at in 1..view.size { view[at].top == view[at - 1].top + view[at - 1].height }
+}
+
+// `pinned` is the last heading at or above the top row. It's at the top of the screen, unless it
+// rests on the next heading, and it covers no later heading.
+pub spec fn is_pinned_over(pinned: PlacedRow?, view: [PlacedRow], rows: [Row]) -> Bool {
+  if view.is_empty() { return pinned is none }
+
+  heading = last_heading_in(rows[..view[0].index + 1])
+  pin = pinned else return heading is none
+  bottom = pin.top + pin.height
+  heading == pin.index
+    and pin.is_from(rows)
+    and pin.top <= 0
+    and (pin.top == 0 or any row in view[1..] { row.kind is not :item and row.top == bottom })
+    and every row in view[1..] { row.kind is :item or row.top >= bottom }
+}
+
 // Returns the offset at which the list runs out.
 pub fn max_offset(rows: Tree, viewport: Height) -> Int { max(rows.height() - viewport, 0) }
 
 pub fn rows_in_view(rows: Tree, viewport: Height, offset: Int) -> List<PlacedRow> {
+  proved require 0 <= offset <= max_offset(rows, viewport)
+  claim is_view_of(result, rows.list(), viewport, offset)
+  claim is_seamless(result, min(viewport, rows.height()))
+
+  proof ends_of_list(rows.list())
   end = min(offset + viewport, rows.height())
   var placed = List<PlacedRow>(), y = offset
   while y < end {
+    invariant is_seamless(placed, y - offset) and y >= offset
+    invariant if placed.last() is some(last) {
+      y == top_of(rows.list(), last.index + 1) and y == offset + last.top + last.height
+    }
+
+    invariant every row in placed {
+      row.is_from(rows.list())
+        and is_in_view(rows.list(), viewport, offset, row.index)
+        and row.top == top_of(rows.list(), row.index) - offset
+    }
+
+    invariant every at in 1..placed.size { placed[at - 1].index < placed[at].index }
+    invariant every index in 0..rows.count() {
+      if is_in_view(rows.list(), viewport, offset, index)
+          and top_of(rows.list(), index) < y
+          and y > offset {
+        any row in placed { row.index == index }
+      }
+    }
+
     found = rows.row_at(y)
     placed.push(place(found.row, found.index, found.top - offset))
     y = found.top + found.row.height
@@ -33,6 +109,13 @@ pub fn rows_in_view(rows: Tree, viewport: Height, offset: Int) -> List<PlacedRow
 // Returns the heading of the top row's group, placed at the top of the viewport, or higher if the
 // next heading in `view` is pushing it out.
 pub fn pinned_heading(rows: Tree, view: [PlacedRow]) -> PlacedRow? {
+  proved require every row in view { row.index < rows.count() }
+  proved require every a in 0..view.size {
+    every b in a..view.size { view[a].top <= view[b].top }
+  }
+
+  claim is_pinned_over(result, view, rows.list())
+
   first = try view.first()
   index = (try rows.above(first.index + 1).last_heading).index
   heading = rows.row(index)
