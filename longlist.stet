@@ -47,6 +47,14 @@ spec fn ScrollList.screen_top(self, index: Int) -> Int {
   top_of(@rows.list(), index) - @place.offset
 }
 
+// Row `index` is the anchor, and it's at `y` on screen unless the list has run out of room: it can
+// be higher only if the list is at its top, and lower only if the list's end is in view.
+spec fn ScrollList.is_anchored(self, index: Int, y: Int) -> Bool {
+  @place.anchor == index
+    and (@screen_top(index) >= y or @place.offset == 0)
+    and (@screen_top(index) <= y or @screen_top(@rows.list().size) <= @viewport)
+}
+
 // Makes a list that's scrolled to its top, in a viewport that's `viewport` pixels tall.
 // `min_thumb` is the shortest that the scrollbar's thumb may get.
 export fn ScrollList.new(rows: [NewRow], viewport: Height, min_thumb: Height = 16) -> ScrollList {
@@ -123,6 +131,22 @@ fn ScrollList.track(self) -> Track? { Track.of(@viewport, @min_thumb, @rows.heig
 
 // Reports the true height of a row. It can be reported again whenever it changes.
 export fn ScrollList.measure(edit self, index: Size, height: Height) fails Problem {
+  spec before = old self
+  spec rows = before.rows.list()
+  spec anchor = before.place.anchor
+
+  claim fails == (index >= rows.size)
+  claim if fails {
+    identical(self, before)
+  } else {
+    @rows.list() == rows.with_item_at(index, Row { ..rows[index], height, is_measured: true })
+  }
+
+  // **My place is kept,** unless the anchor itself shrinks out of view.
+  claim if succeeds and (index != anchor or before.screen_top(anchor) + height > 0) {
+    @is_anchored(anchor, before.screen_top(anchor))
+  }
+
   if index >= @count() { fail :no_such_row(index) }
 
   y = @anchor_y()
@@ -133,6 +157,25 @@ export fn ScrollList.measure(edit self, index: Size, height: Height) fails Probl
 // Inserts rows before row `index`, or at the end if that's the count. Items join the group above
 // them, and a heading takes over the items below it.
 export fn ScrollList.insert(edit self, index: Size, rows: [NewRow]) fails Problem {
+  spec before = old self
+  spec old_rows = before.rows.list()
+  spec old_anchor = before.place.anchor
+
+  claim fails == (index > old_rows.size)
+  claim if fails {
+    identical(self, before)
+  } else {
+    @rows.list() == old_rows[..index] + rows.map(estimated) + old_rows[index..]
+  }
+
+  // **My place is kept.**
+  claim if succeeds and not old_rows.is_empty() {
+    @is_anchored(
+      old_anchor + if index <= old_anchor { rows.size } else { 0 },
+      before.screen_top(old_anchor),
+    )
+  }
+
   if index > @count() { fail :no_such_row(index) }
 
   y = @anchor_y()
@@ -171,6 +214,27 @@ fn remove_without_hiding(edit rows: Tree, start: Size, end: Size) {
 // Collapses or opens the group whose heading is row `index`. If that hides the anchor, the heading
 // takes over, where it is on screen or else at the top.
 export fn ScrollList.set_collapsed(edit self, index: Size, is_collapsed: Bool) fails Problem {
+  spec before = old self
+  spec rows = before.rows.list()
+  spec anchor = before.place.anchor
+  spec new_kind = if is_collapsed { Kind.collapsed_heading } else { Kind.open_heading }
+
+  claim fails == (index >= rows.size or rows[index].kind is :item)
+  claim if fails {
+    identical(self, before)
+  } else {
+    @rows.list() == rows.with_item_at(index, Row { ..rows[index], kind: new_kind })
+  }
+
+  // **My place is kept.**
+  claim if succeeds {
+    if is_hidden(@rows.list(), anchor) {
+      @is_anchored(index, max(before.screen_top(index), 0))
+    } else {
+      @is_anchored(anchor, before.screen_top(anchor))
+    }
+  }
+
   if index >= @count() { fail :no_such_row(index) }
   heading = @rows.row(index)
   if heading.kind is :item { fail :not_a_heading(index) }

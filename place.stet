@@ -21,7 +21,18 @@ pub spec fn Place.is_valid(self, rows: [Row], viewport: Int) -> Bool {
 // room for. That row is the anchor if it's then in view, and otherwise the nearest one that is. A
 // hidden row stands for the next one that's shown.
 pub fn Place.holding(rows: Tree, viewport: Height, index: Size, y: Int) -> Place {
+  spec top_of_row = top_of(rows.list(), index)
+
+  proved require index <= rows.count()
   claim result.is_valid(rows.list(), viewport)
+  claim result.offset == within_room(rows.list(), viewport, top_of_row - y)
+  claim every row in 0..rows.count() {
+    if top_of(rows.list(), row) == top_of_row
+        and not is_hidden(rows.list(), row)
+        and -Int(rows.list()[row].height) < y < viewport {
+      result.anchor == row
+    }
+  }
 
   proof ends_of_list(rows.list())
   if rows.height() == 0 { return Place { offset: 0, anchor: 0 } }
