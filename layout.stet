@@ -41,6 +41,11 @@ pub spec fn is_hidden(rows: [Row], index: Int) -> Bool {
   rows[index].kind is :item and is_collapsed_after(rows[..index], false)
 }
 
+// Row `index` is the first from `start` on that isn't hidden.
+pub spec fn is_first_shown(rows: [Row], start: Int, index: Int) -> Bool {
+  not is_hidden(rows, index) and every skipped in start..index { is_hidden(rows, skipped) }
+}
+
 pub data Heading { index: Size, is_collapsed: Bool }
 
 // What the rest of the list needs to know about a run of rows. The items before the run's first

@@ -1,6 +1,8 @@
 // The scroll model of a long list, for a viewer that draws only the rows on screen.
 
-import ./layout { Height, Kind, Row, ends_of_list, height_of, is_hidden, top_of }
+import ./layout {
+  Height, Kind, Row, ends_of_list, height_of, is_first_shown, is_hidden, last_heading_in, top_of,
+}
 import ./place { Place, within_room }
 import ./scrollbar { Thumb, Track }
 import ./tree { Tree }
@@ -42,6 +44,8 @@ Problem is Shown {
 pub type ScrollList { rows: Tree, viewport: Height, min_thumb: Height, place: Place }
   // The list is never scrolled past an end, and its anchor is in view.
   claim @place.is_valid(@rows.list(), @viewport)
+  claim every method except [measure, insert, remove, set_collapsed] { identical(@rows, old @rows) }
+  claim every method except [resize] { @viewport == old @viewport }
 
 spec fn ScrollList.screen_top(self, index: Int) -> Int {
   top_of(@rows.list(), index) - @place.offset
@@ -58,11 +62,17 @@ spec fn ScrollList.is_anchored(self, index: Int, y: Int) -> Bool {
 // Makes a list that's scrolled to its top, in a viewport that's `viewport` pixels tall.
 // `min_thumb` is the shortest that the scrollbar's thumb may get.
 export fn ScrollList.new(rows: [NewRow], viewport: Height, min_thumb: Height = 16) -> ScrollList {
+  claim result.rows.list() == rows.map(estimated)
+  claim result.viewport == viewport and result.place.offset == 0
+
   place = Place { offset: 0, anchor: 0 }
   ScrollList { rows: Tree.of(rows.map(estimated)), viewport, min_thumb, place }
 }
 
 fn estimated(row: NewRow) -> Row {
+  claim result.height == row.estimate and not result.is_measured
+  claim (result.kind is :item) != row.is_heading and result.kind is not :collapsed_heading
+
   Row {
     height: row.estimate,
     kind: if row.is_heading { :open_heading } else { :item },
@@ -188,6 +198,33 @@ export fn ScrollList.insert(edit self, index: Size, rows: [NewRow]) fails Proble
 // Removes the rows in `start..end`. If the anchor is one of them, the next row takes its place.
 // Items that lose their heading join the group above them, which opens if it would hide them.
 export fn ScrollList.remove(edit self, start: Size, end: Size) fails Problem {
+  spec before = old self
+  spec anchor = before.place.anchor
+  spec y_before = before.screen_top(anchor)
+
+  claim fails == not (start <= end <= before.rows.list().size)
+  claim if fails {
+    identical(self, before)
+  } else {
+    is_removal(before.rows.list(), start, end, @rows.list())
+  }
+
+  // **My place is kept.**
+  claim if succeeds and anchor < min(start, before.rows.list().size) {
+    @is_anchored(anchor, y_before)
+  }
+
+  claim if succeeds and end <= anchor < before.rows.list().size {
+    @is_anchored(anchor - (end - start), y_before)
+  }
+
+  // **The next row takes over.**
+  claim if succeeds and start <= anchor < end {
+    every next in start..@rows.list().size {
+      if is_first_shown(@rows.list(), start, next) { @is_anchored(next, max(y_before, 0)) }
+    }
+  }
+
   if not start <= end <= @count() { fail :bad_range(start, end) }
 
   y = @anchor_y()
@@ -202,8 +239,32 @@ export fn ScrollList.remove(edit self, start: Size, end: Size) fails Problem {
   }
 }
 
+// `after` has the rows of `before` that are outside `start..end`. They're unchanged, except that
+// the group just above may have opened.
+spec fn is_removal(before: [Row], start: Int, end: Int, after: [Row]) -> Bool {
+  survivors = before[..start] + before[end..]
+  if end == before.size or is_hidden(before, end) or not is_hidden(survivors, start) {
+    return after == survivors
+  }
+
+  heading = last_heading_in(survivors[..start]) else return false
+  after == survivors.with_item_at(heading, Row { ..survivors[heading], kind: :open_heading })
+}
+
 // Without this, removing a heading far above the anchor could hide all that's on screen.
 fn remove_without_hiding(edit rows: Tree, start: Size, end: Size) {
+  spec before = (old rows).list()
+
+  proved require start <= end <= rows.count()
+  claim is_removal(before, start, end, rows.list())
+  claim every index in 0..start {
+    is_hidden(before, index) or not is_hidden(rows.list(), index)
+  }
+
+  claim every index in end..before.size {
+    is_hidden(before, index) or not is_hidden(rows.list(), index - (end - start))
+  }
+
   was_next_shown = end < rows.count() and rows.hidden_by(end) is none
   rows.splice(start, end, [])
   if was_next_shown and rows.hidden_by(start) is some(heading) {
@@ -252,6 +313,11 @@ export fn ScrollList.set_collapsed(edit self, index: Size, is_collapsed: Bool) f
 // Puts the top of row `index` at `y` on screen, or as near as the list has room for, and makes it
 // the anchor if it's then in view. A hidden row's heading stands in for it.
 export fn ScrollList.scroll_to_row(edit self, index: Size, y: Int) fails Problem {
+  claim fails == (index >= @rows.list().size)
+  claim if succeeds and not is_hidden(@rows.list(), index) and 0 <= y < @viewport {
+    @is_anchored(index, y)
+  }
+
   if index >= @count() { fail :no_such_row(index) }
 
   @place = Place.holding(@rows, @viewport, @rows.hidden_by(index) else index, y)
@@ -259,6 +325,9 @@ export fn ScrollList.scroll_to_row(edit self, index: Size, y: Int) fails Problem
 
 // Changes the viewport's height, and keeps its top edge where it is in the list.
 export fn ScrollList.resize(edit self, viewport: Height) {
+  claim @viewport == viewport
+  claim @place.offset == within_room(@rows.list(), viewport, old @place.offset)
+
   @place = Place.holding(@rows, viewport, @place.anchor, @anchor_y())
   @viewport = viewport
 }
