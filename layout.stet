@@ -85,13 +85,7 @@ pub fn Summary.of(rows: [Row]) -> Summary {
   claim result.describes(rows)
 
   var summary = Summary {}
-  for index, row in rows {
-    invariant summary.describes(rows[..index])
-
-    proof runs_add_up(rows[..index], [row])
-    prove rows[..index + 1] == rows[..index] + [row]
-    summary = summary.followed_by(Summary.of_row(row))
-  }
+  for row in rows { summary = summary.followed_by(Summary.of_row(row)) }
 
   summary
 }
@@ -133,10 +127,7 @@ pub proof fn runs_add_up(first: [Row], second: [Row]) {
         == height_of(first, starts_collapsed) + height_of(second, between)
   }
 
-  if second.size > 0 {
-    prove both[..both.size - 1] == first + second[..second.size - 1]
-    runs_add_up(first, second[..second.size - 1])
-  }
+  if second.size > 0 { runs_add_up(first, second[..second.size - 1]) }
 }
 
 // Each row that's shown ends at or above the top of any later row.
@@ -154,7 +145,6 @@ pub proof fn tops_rise(rows: [Row], index: Int, later: Int) {
     bottom <= top_of(rows, later)
   }
 
-  prove rows[..later][..later - 1] == rows[..later - 1]
   if later > index + 1 { tops_rise(rows, index, later - 1) }
 }
 
@@ -162,6 +152,4 @@ pub proof fn tops_rise(rows: [Row], index: Int, later: Int) {
 pub proof fn ends_of_list(rows: [Row]) {
   claim top_of(rows, 0) == 0 and top_of(rows, rows.size) == height_of(rows, false)
   claim (height_of(rows, false) == 0) == rows.is_empty()
-
-  if rows.size > 0 { tops_rise(rows, 0, rows.size) }
 }

@@ -69,7 +69,6 @@ pub fn Tree.above(self, index: Size) -> Summary {
       if index <= left.count() { return left.above(index) }
 
       proof runs_add_up(left.list(), right.list()[..index - left.count()])
-      prove @list()[..index] == left.list() + right.list()[..index - left.count()]
       left.summary.followed_by(right.above(index - left.count()))
     }
   }
@@ -106,7 +105,6 @@ pub fn Tree.row_at(self, y: Int, starts_collapsed: Bool = false) -> Located {
 
       found = right.row_at(y - left_height, left.summary.ends_collapsed(starts_collapsed))
       proof runs_add_up(left.list(), right.list()[..found.index])
-      prove @list()[..left.count() + found.index] == left.list() + right.list()[..found.index]
       Located { ..found, index: left.count() + found.index, top: left_height + found.top }
     }
   }
@@ -118,9 +116,6 @@ fn scan_for(rows: [Row], y: Int, starts_collapsed: Bool) -> Located {
 
   var top = 0, is_collapsed = starts_collapsed
   for index, row in rows {
-    invariant top == height_of(rows[..index], starts_collapsed) and top <= y
-    invariant is_collapsed == is_collapsed_after(rows[..index], starts_collapsed)
-
     summary = Summary.of_row(row)
     bottom = top + summary.height(is_collapsed)
     if y < bottom { return Located { index, top, row } }

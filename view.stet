@@ -89,7 +89,6 @@ pub fn rows_in_view(rows: Tree, viewport: Height, offset: Int) -> List<PlacedRow
         and row.top == top_of(rows.list(), row.index) - offset
     }
 
-    invariant every at in 1..placed.size { placed[at - 1].index < placed[at].index }
     invariant every index in 0..rows.count() {
       if is_in_view(rows.list(), viewport, offset, index)
           and top_of(rows.list(), index) < y
