@@ -1,0 +1,62 @@
+//! Checks the rules on a million rows, from what the frames alone show.
+use stet_longlist::{Frame, NewRow, ScrollList};
+
+const COUNT: usize = 1_000_000;
+
+fn million_rows(estimate: u32) -> Vec<NewRow> {
+    (0..COUNT).map(|index| NewRow { estimate, is_heading: index % 50 == 0 }).collect()
+}
+
+fn assert_no_gaps(frame: &Frame, viewport: u32) {
+    let mut y = frame.rows[0].top;
+    assert!(y <= 0);
+    for row in &frame.rows {
+        assert_eq!(row.top, y);
+        y += i64::from(row.height);
+    }
+    assert!(y >= i64::from(viewport));
+}
+
+#[test]
+fn the_anchor_stays_still_through_many_changes_above_it() {
+    let mut list = ScrollList::new(&million_rows(24), 1000, 16).unwrap();
+    let mut anchor = 900_000;
+    list.scroll_to_row(anchor, 333).unwrap();
+
+    // Going up the list keeps the index of each heading that's still to be visited.
+    for heading in (0..anchor).step_by(50).rev() {
+        list.measure(heading + 7, 1 + heading as u32 % 97).unwrap();
+        list.insert(heading + 9, &[NewRow { estimate: 31, is_heading: false }; 2]).unwrap();
+        list.set_collapsed(heading, heading % 150 != 0).unwrap();
+        let start = heading + heading % 7; // This is sometimes the heading itself.
+        list.remove(start, start + 5).unwrap();
+        anchor -= 3;
+
+        let frame = list.frame().unwrap();
+        assert_no_gaps(&frame, 1000);
+        assert_eq!(frame.anchor, Some(anchor));
+        assert!(frame.rows.iter().any(|row| (row.index, row.top) == (anchor, 333)));
+    }
+}
+
+#[test]
+fn the_largest_heights_and_distances_are_exact() {
+    let mut list = ScrollList::new(&million_rows(u32::MAX), u32::MAX, 16).unwrap();
+    let end = (COUNT as i64 - 1) * i64::from(u32::MAX);
+    let expect_offset = |list: &ScrollList, offset| {
+        let frame = list.frame().unwrap();
+        assert_no_gaps(&frame, u32::MAX);
+        assert_eq!(frame.offset, offset);
+    };
+
+    list.drag_thumb(i64::MAX).unwrap();
+    expect_offset(&list, end);
+    list.scroll_by(-1).unwrap();
+    expect_offset(&list, end - 1);
+    list.scroll_to_row(5, i64::MAX).unwrap();
+    expect_offset(&list, 0);
+    list.scroll_to_row(5, i64::MIN).unwrap();
+    expect_offset(&list, end);
+    list.scroll_by(i64::MIN).unwrap();
+    expect_offset(&list, 0);
+}
