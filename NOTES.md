@@ -11,3 +11,16 @@
 4. **The next row takes over.** If the anchor is removed, the next surviving row becomes the anchor.
 5. **The right heading.** The pinned heading is that of the top row's group, and it never covers the next heading.
 6. **An honest scrollbar.** The thumb stays in its track, and is at an end of it when the list is.
+
+## Other rules
+- An edit changes the anchor only if that row is removed, hidden or left out of view.
+- After a scroll, the anchor is the first row that starts in view, or else the row that fills the viewport. But after a scroll upward it stays below any rows that were just uncovered or aren't measured yet, so that measuring those doesn't push what's being read.
+- A drag to the end of the list anchors the last row.
+- Rows that are inserted at the anchor's index go above it, even at the top of the list, where they're then out of view.
+- A row that takes over from an anchor that was cut off at the top starts at the top of the viewport. If no row survives below a removed anchor, the list shows its end, and its last row takes over.
+- Items before the first heading are in no group, and nothing is pinned over them.
+- A new heading is open, and takes over the items below it. A new item joins the group above it, and is hidden if that's collapsed.
+- A removal never hides a row. Items that lose their heading join the group above, which opens if they were showing.
+- Scrolling to a hidden row goes to its heading, and doesn't open the group.
+- Resizing keeps the viewport's top edge where it is in the list. A viewport of 0 is refused, as any height of 0 is.
+- The scrollbar's track is as tall as the viewport. Dragging the thumb to where it already is doesn't scroll, except at an end of the track.

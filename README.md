@@ -1,2 +1,71 @@
 # longlist
-The scroll model of a long list with collapsible groups, as a library for a viewer in Rust.
+The scroll model of a long list, as a library for a viewer in Rust. The list can have millions of rows, in collapsible groups, whose heights are only estimates until they're drawn. The viewer reports measurements, insertions, removals and collapses. The library says which rows to draw and where, which heading to pin and where the scrollbar's thumb is. It holds one visible row, the *anchor*, still on screen while the list changes.
+
+## Using it
+Build the crate, and add `stet_longlist = { path = "dist/rust" }` to your dependencies, with the path adjusted to suit.
+```sh
+stet release --lib rust longlist.stet -o dist/rust
+```
+```rust
+use stet_longlist::{NewRow, ScrollList};
+
+fn main() -> Result<(), Box<dyn std::error::Error>> {
+    let rows: Vec<_> =
+        (0..1_000_000).map(|index| NewRow { estimate: 20, is_heading: index % 50 == 0 }).collect();
+    let mut list = ScrollList::new(&rows, 600, 16)?; // The viewport, and the shortest thumb.
+    list.scroll_to_row(500_010, 100)?;
+
+    // Measuring can bring more rows into view, so repeat it until a frame has no estimates.
+    let frame = loop {
+        let frame = list.frame()?;
+        let mut rows = frame.rows.iter().chain(&frame.pinned);
+        let Some(row) = rows.find(|row| !row.is_measured) else { break frame };
+        list.measure(row.index, 35)?; // Your layout's height for that row goes here.
+    };
+
+    // Draw `frame.rows` at their `top`s, then `frame.pinned` over them, then `frame.thumb`.
+    assert!(frame.rows.iter().any(|row| row.index == 500_010 && row.top == 100));
+    assert_eq!(frame.pinned.map(|heading| heading.index), Some(500_000));
+    Ok(())
+}
+```
+The viewer keeps the rows' contents, and names a row by its index, which counts hidden rows too. A height is a whole number of pixels, and at least 1.
+
+| Call | What it does |
+|-|-|
+| `frame()` | Returns the rows in view, the pinned heading, the thumb and the anchor |
+| `measure(index, height)` | Reports a row's true height, as often as it changes |
+| `insert(index, rows)`, `remove(start, end)` | Adds or removes any number of rows |
+| `set_collapsed(index, is_collapsed)` | Collapses or opens a heading's group |
+| `scroll_by(pixels)`, `drag_thumb(top)` | Scrolls by the wheel, or by the scrollbar |
+| `scroll_to_row(index, y)` | Puts a row at `y` on screen, and makes it the anchor |
+| `resize(viewport)`, `count()` | Changes the viewport's height, and counts the rows |
+
+- To keep a clicked heading under the pointer wherever the anchor is, call `scroll_to_row` with its `index` and `top` before you collapse it.
+- A row grows downward when it's measured. So to show all of the last row after a drag to the end, drag again once it's measured.
+
+## The demo
+hosts/rust/ is a small viewer that draws a million rows as text. Once the crate is built, from that folder:
+```sh
+printf 'goto 600045\nremove 0 300000\ncollapse 300000\n' | cargo run
+cargo test
+cargo run --release --example timing
+```
+On a million rows with 40 in view, a frame, a scroll, a collapse or a change to one row takes under 10 µs, and making the list takes about 10 ms. Rows are kept in a balanced tree, so a collapse costs the same whatever the group's size.
+
+## What's proved
+For every list and every call that returns:
+- **No gaps.** A frame's rows meet exactly, and cover the viewport, or all of the list if that's shorter.
+- **The right rows.** They're all the rows in view, in order and at their latest heights, and no item of a collapsed group is among them. An edit changes only the rows that it names, except that a removal opens a group that would otherwise hide rows. A call that returns a `Problem` changes no row, and does so only for a bad position.
+- **My place is kept.** The anchor is always in view. Measuring, inserting, removing or collapsing never moves it on screen, unless the list runs out of room, or the anchor itself is removed, hidden or shrunk out of view. `scroll_by` moves by just the distance asked, or stops at an end.
+- **The next row takes over.** When the anchor is removed, the next surviving row that isn't hidden becomes the anchor, in its place if there is room, or at the top if the anchor was cut off there. When the anchor is hidden, the collapsed heading takes over.
+- **The right heading.** The pinned heading is that of the top row's group. It's at the top unless the next heading is pushing it out, and covers no later heading that's in view.
+- **An honest scrollbar.** There's a thumb just when the list doesn't fit. It stays in its track, has gone the same share of its way as the list has, and is at an end when the list is.
+
+## What's only tested
+- Which visible row becomes the anchor after a scroll, or when no row survives below a removed one.
+- The thumb's length, and where a drag lands.
+- That the tree stays balanced, and that calls end without a panic. Indexes and sums are checked as they run.
+- The Rust crate and the demo.
+
+tests/model.tests also runs every call beside a plain model that lays out the whole list. NOTES.md has the choices that the spec left open.

@@ -125,3 +125,8 @@ impl Viewer {
         self.contents[row.index].lines(row.kind)
     }
 }
+
+/// This has `cargo test` run the example in the README.
+#[cfg(doctest)]
+#[doc = include_str!("../../../README.md")]
+struct Readme;
