@@ -2,6 +2,7 @@
 ## Open questions about the spec
 - **Where does the row that takes over from a removed anchor go?** It moves up into the anchor's place, as the rows below any deleted row do. The other reading is that it stays where it was, and the rows above come down.
 - **Is an anchor that's hidden by a collapse "removed"?** Not here: its heading takes over, so that a click on the pinned heading leaves that heading under the pointer.
+- **Does a scroll downward also keep the anchor below unmeasured rows?** Yes, or the text would jump when a reader scrolls up and turns back before the next frame. The other reading is that it always anchors the first row that starts in view.
 - **Do groups nest?** Not here. A group is a heading and the items up to the next heading.
 
 ## Rules that must always hold
@@ -13,14 +14,14 @@
 6. **An honest scrollbar.** The thumb stays in its track, and is at an end of it when the list is.
 
 ## Other rules
-- An edit changes the anchor only if that row is removed, hidden or left out of view.
-- After a scroll, the anchor is the first row that starts in view, or else the row that fills the viewport. But after a scroll upward it stays below any rows that were just uncovered or aren't measured yet, so that measuring those doesn't push what's being read.
+- An edit or a resize changes the anchor only if that row is removed, hidden or left out of view. If it's left out of view, the nearest row in view takes over.
+- After a scroll, the anchor is the first row that starts in view, or else the row that fills the viewport. But it stays below any row in view that's above the old anchor and was just uncovered or isn't measured yet, so that measuring those doesn't push what's being read. If the old anchor has left by the bottom edge, the last row in view stands in for it. A scroll that moves nothing keeps the anchor.
 - A drag to the end of the list anchors the last row.
 - Rows that are inserted at the anchor's index go above it, even at the top of the list, where they're then out of view.
 - A row that takes over from an anchor that was cut off at the top starts at the top of the viewport. If no row survives below a removed anchor, the list shows its end, and its last row takes over.
 - Items before the first heading are in no group, and nothing is pinned over them.
 - A new heading is open, and takes over the items below it. A new item joins the group above it, and is hidden if that's collapsed.
 - A removal never hides a row. Items that lose their heading join the group above, which opens if they were showing.
-- Scrolling to a hidden row goes to its heading, and doesn't open the group.
+- Scrolling to a hidden row goes to its heading, and doesn't open the group. Scrolling a row to a `y` that leaves it out of view anchors the nearest row in view.
 - Resizing keeps the viewport's top edge where it is in the list. A viewport of 0 is refused, as any height of 0 is.
 - The scrollbar's track is as tall as the viewport. Dragging the thumb to where it already is doesn't scroll, except at an end of the track.

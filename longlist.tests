@@ -105,6 +105,30 @@ test "nor does one whose old measurement is out of date" {
   expect list.screen() == "49@-5 50@10 51@20"
 }
 
+test "nor do they if the reader turns back before they're measured" {
+  var list = scrolled_to(items(100), 50)
+  list.scroll_by(-21)
+  list.scroll_by(1)
+  list.measure(48, 33)
+  list.measure(49, 7)
+  expect list.screen() == "48@-20 49@13 50@20"
+}
+
+test "a scroll up of more than a screen anchors the last row in view" {
+  var list = scrolled_to(items(100), 50)
+  list.scroll_by(-100)
+  expect list.screen() == "40@0 41@10 42@20" and list.frame().anchor == 42
+}
+
+test "an unmeasured row that's last in view doesn't keep the anchor from the top" {
+  var list = ScrollList.new(items(100), 30)
+  list.scroll_to_row(52, 25)
+  list.measure(49, 10)
+  list.measure(50, 10)
+  list.scroll_by(-5)
+  expect list.screen() == "49@0 50@10 51@20" and list.frame().anchor == 49
+}
+
 test "an anchor that shrinks out of view is replaced by the top row" {
   var list = ScrollList.new(items(100), 30)
   list.measure(0, 500)

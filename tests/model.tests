@@ -1,5 +1,5 @@
 // Runs a ScrollList beside a plain model that's written from the rules in NOTES.md. The model lays
-// out the whole list each time, and follows the anchor by an id and not by its index.
+// out the whole list each time, and chooses its own anchor, which it follows through an edit by id.
 
 import random
 import ../longlist { Frame, NewRow, ScrollList }
@@ -11,6 +11,7 @@ type Step =
   | insert(u16, List<(Pixels, Bool)>)
   | remove(u16, u8)
   | measure(u16, Pixels)
+  | measure_view(Pixels)
   | toggle(u16)
   | resize(Pixels)
   | scroll_by(i8)
@@ -28,7 +29,13 @@ data Entry {
 // Where a row that isn't hidden is in the whole list, and the index of its group's heading.
 data Slot { id: Int, index: Int, top: Int, bottom: Int, heading: Int? }
 
-data Model { entries: List<Entry> = [], next_id: Int = 0, viewport: Int, offset: Int = 0 }
+data Model {
+  entries: List<Entry> = [],
+  next_id: Int = 0,
+  viewport: Int,
+  offset: Int = 0,
+  anchor: Int? = none,
+}
 
 const min_thumb = 4
 
@@ -57,40 +64,67 @@ fn Model.is_in_view(self, slot: Slot) -> Bool {
   slot.bottom > @offset and slot.top < @offset + @viewport
 }
 
+fn Model.view(self) -> List<Slot> { @slots().filter(slot => @is_in_view(slot)) }
+
 fn Model.heading_of(self, index: Int) -> Int? {
   @entries[..index + 1].find_last_where(entry => entry.is_heading)
 }
 
-// Puts a row at `y` on screen, and expects it to be the anchor if that's in view.
-fn Model.hold(edit self, slot: Slot, y: Int, frame: Frame) {
+// Puts a row at `y` on screen, and anchors the row in view that's nearest to it.
+fn Model.hold(edit self, slot: Slot, y: Int) {
   @scroll_to(slot.top - y)
-  if @is_in_view(slot) { expect frame.anchor == slot.index }
+  @anchor = @view().min_by(other => (other.index - slot.index).abs())?.index
 }
 
-// Finds the reader's place after an edit, given the model and the anchor from before it.
-fn Model.keep_place(edit self, before: Model, anchor: Int, frame: Frame) {
+// Finds the reader's place after an edit, given the model from before it.
+fn Model.keep_place(edit self, before: Model) {
+  anchor = before.anchor else {
+    @anchor = @view().first()?.index
+    return
+  }
+
   id = before.entries[anchor].id
   y = (before.slot(id) else panic("the anchor was hidden")).top - before.offset
-  if @slot(id) is some(slot) { return @hold(slot, y, frame) }
+  if @slot(id) is some(slot) { return @hold(slot, y) }
 
   if @entries.find_where(entry => entry.id == id) is some(hidden) {
     heading = @slots().last_where(slot => slot.index < hidden) else panic("nothing hides it")
-    return @hold(heading, max(heading.top - before.offset, 0), frame)
+    return @hold(heading, max(heading.top - before.offset, 0))
   }
 
   below = Set.of(before.entries[anchor..].map(entry => entry.id))
   if @slots().first_where(slot => below.has(slot.id)) is some(next) {
-    return @hold(next, max(y, 0), frame)
+    return @hold(next, max(y, 0))
   }
 
   @scroll_to(@total())
-  expect frame.anchor == @slots().last()?.index
+  @anchor = @slots().last()?.index
+}
+
+// Anchors the first row that starts in view and is below row `limit`, or else the last one in view.
+fn Model.anchor_below(edit self, limit: Int) {
+  view = @view()
+  first = view.first_where(slot => slot.top >= @offset and slot.index > limit)
+  @anchor = first?.index else view.last()?.index
+}
+
+fn Model.scroll_by(edit self, pixels: Int) {
+  before = copy self
+  @scroll_to(@offset + pixels)
+  if @offset == before.offset { return }
+
+  view = @view()
+  being_read = min(before.anchor else panic("an empty list scrolled"), view[view.size - 1].index)
+  unsettled = view.last_where(slot => {
+    slot.index < being_read and not (@entries[slot.index].is_measured and before.is_in_view(slot))
+  })
+
+  @anchor_below(unsettled?.index else -1)
 }
 
 // Takes a step in both the model and the list, and expects them to agree.
 fn Model.take_step(edit self, edit list: ScrollList, step: Step) {
   before = copy self
-  anchor = list.frame().anchor
   count = @entries.size
   var is_edit = true
 
@@ -122,6 +156,10 @@ fn Model.take_step(edit self, edit list: ScrollList, step: Step) {
       list.measure(index, height)
       @entries[index] = Entry { ..@entries[index], height, is_measured: true }
     }
+    :measure_view(height) => {
+      for slot in @view() { @take_step(edit list, :measure(u16(slot.index), height)) }
+      return
+    }
     :toggle(at) => {
       if count == 0 { return }
       index = @heading_of(Int(at) % count) else return
@@ -135,7 +173,7 @@ fn Model.take_step(edit self, edit list: ScrollList, step: Step) {
     :scroll_by(pixels) => {
       is_edit = false
       list.scroll_by(pixels)
-      @scroll_to(@offset + pixels)
+      @scroll_by(pixels)
     }
     :scroll_to_row(at, y) => {
       if count == 0 { return }
@@ -143,19 +181,20 @@ fn Model.take_step(edit self, edit list: ScrollList, step: Step) {
       index = Int(at) % count
       list.scroll_to_row(index, y)
       slot = @slots().last_where(slot => slot.index <= index) else panic("row 0 is always shown")
-      @hold(slot, y, list.frame())
+      @hold(slot, y)
     }
     :drag_thumb(top) => {
       is_edit = false
       list.drag_thumb(top)
       @scroll_to(list.frame().offset)
+      @anchor = list.frame().anchor.map(index => Int(index))
       if list.frame().thumb is some(thumb) {
         expect thumb.top == Int(top).clamp(0, @viewport - thumb.length)
       }
     }
   }
 
-  if is_edit and anchor is some(index) { @keep_place(before, index, list.frame()) }
+  if is_edit { @keep_place(before) }
   expect list.count() == @entries.size
   @expect_rows(list.frame())
   @expect_pinned(list.frame())
@@ -165,7 +204,7 @@ fn Model.take_step(edit self, edit list: ScrollList, step: Step) {
 fn Model.expect_rows(self, frame: Frame) {
   expect frame.offset == @offset and frame.total_height == @total()
 
-  in_view = @slots().filter(slot => @is_in_view(slot))
+  in_view = @view()
   expect frame.rows.map(row => row.index) == in_view.map(slot => slot.index)
   for at, row in frame.rows {
     entry = @entries[row.index]
@@ -175,12 +214,13 @@ fn Model.expect_rows(self, frame: Frame) {
     expect row.is_measured == entry.is_measured
   }
 
+  expect frame.anchor == @anchor
   expect (frame.anchor is none) == @entries.is_empty()
   if frame.anchor is some(anchor) { expect in_view.any(slot => slot.index == anchor) }
 }
 
 fn Model.expect_pinned(self, frame: Frame) {
-  in_view = @slots().filter(slot => @is_in_view(slot))
+  in_view = @view()
   heading = in_view.first()?.heading
   expect frame.pinned?.index == heading
 
@@ -208,7 +248,7 @@ fn random_step(edit rng: random.Rng, anchor: Int) -> Step {
   at = u16(if rng.chance(0.5) { max(anchor + rng.between(-4, 4), 0) } else { rng.below(60_000) })
   pixels = u32(rng.between(1, 60))
   distance = i8(rng.between(-127, 127))
-  match rng.below(8) {
+  match rng.below(10) {
     0 => :insert(at, random_rows(edit rng, rng.below(1 << rng.below(7))))
     1 => :remove(at, u8(rng.below(1 << rng.below(7))))
     2 => :measure(at, pixels)
@@ -216,6 +256,8 @@ fn random_step(edit rng: random.Rng, anchor: Int) -> Step {
     4 => :resize(pixels)
     5 => :scroll_by(distance)
     6 => :scroll_to_row(at, distance)
+    7 => :measure_view(pixels)
+    8 => :scroll_by(distance / 8)
     else => :drag_thumb(distance)
   }
 }
