@@ -16,7 +16,7 @@
 ## Other rules
 - An edit or a resize changes the anchor only if that row is removed, hidden or left out of view. If it's left out of view, the nearest row in view takes over.
 - After a scroll, the anchor is the first row that starts in view, or else the row that fills the viewport. But it stays below any row in view that's above the old anchor and was just uncovered or isn't measured yet, so that measuring those doesn't push what's being read. If the old anchor has left by the bottom edge, the last row in view stands in for it. A scroll that moves nothing keeps the anchor.
-- A drag to the end of the list anchors the last row.
+- A drag that leaves the list at its end anchors the last row, even if the list was already there. Any other drag that scrolls anchors the first row that starts in view, or else the row that fills the viewport.
 - Rows that are inserted at the anchor's index go above it, even at the top of the list, where they're then out of view.
 - A row that takes over from an anchor that was cut off at the top starts at the top of the viewport. If no row survives below a removed anchor, the list shows its end, and its last row takes over.
 - Items before the first heading are in no group, and nothing is pinned over them.
@@ -24,4 +24,4 @@
 - A removal never hides a row. Items that lose their heading join the group above, which opens if they were showing.
 - Scrolling to a hidden row goes to its heading, and doesn't open the group. Scrolling a row to a `y` that leaves it out of view anchors the nearest row in view.
 - Resizing keeps the viewport's top edge where it is in the list. A viewport of 0 is refused, as any height of 0 is.
-- The scrollbar's track is as tall as the viewport. Dragging the thumb to where it already is doesn't scroll, except at an end of the track.
+- The scrollbar's track is as tall as the viewport. Dragging the thumb to where it already is doesn't scroll, except at an end of the track. Otherwise a drag lands on the least offset that puts the thumb there. A thumb that fills its track can't be dragged.

@@ -6,7 +6,9 @@ import ./layout {
 import ./place { Place, within_room }
 import ./scrollbar { Thumb, Track }
 import ./tree { Tree }
-import ./view { PlacedRow, is_pinned_over, is_seamless, is_view_of, pinned_heading, rows_in_view }
+import ./view {
+  PlacedRow, is_pinned_over, is_seamless, is_view_of, max_offset, pinned_heading, rows_in_view,
+}
 
 // A row that hasn't been drawn yet. A heading starts a group, which is open at first.
 pub data NewRow { estimate: Height, is_heading: Bool }
@@ -134,7 +136,11 @@ export fn ScrollList.scroll_by(edit self, pixels: Int) {
 export fn ScrollList.drag_thumb(edit self, top: Int) {
   track = @track() else return
   offset = track.dragged(@place.offset, top)
-  if offset != @place.offset { @place = Place.jumped(@rows, @viewport, offset) }
+
+  // A drag to the end anchors the last row, even if the list was already there.
+  if offset != @place.offset or offset == max_offset(@rows, @viewport) {
+    @place = Place.jumped(@rows, @viewport, offset)
+  }
 }
 
 fn ScrollList.track(self) -> Track? { Track.of(@viewport, @min_thumb, @rows.height()) }

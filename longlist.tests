@@ -332,3 +332,19 @@ test "a drag to either end stays there while the other rows in view are measured
   list.measure(0, 25)
   expect list.screen() == "0@0 1@25"
 }
+
+test "a drag to the end anchors the last row, even if the list was already there" {
+  var list = ScrollList.new(items(100), 30)
+  list.scroll_by(10_000)
+  list.drag_thumb(1000)
+  list.measure(97, 50)
+  list.measure(98, 50)
+  expect list.screen() == "98@-30 99@20"
+}
+
+test "taking hold of the thumb keeps the anchor" {
+  var list = ScrollList.new(items(100), 30, min_thumb: 10)
+  list.scroll_to_row(51, 20)
+  list.drag_thumb(10)
+  expect list.screen() == "49@0 50@10 51@20" and list.frame().anchor == 51
+}

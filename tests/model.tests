@@ -122,6 +122,33 @@ fn Model.scroll_by(edit self, pixels: Int) {
   @anchor_below(unsettled?.index else -1)
 }
 
+// Returns the thumb's length, and how far it can move.
+fn Model.track(self) -> (Int, Int) {
+  length = min(max(@viewport * @viewport / @total(), min_thumb), @viewport)
+  (length, @viewport - length)
+}
+
+// Tries each offset from the top, until one puts the thumb where it was dragged.
+fn Model.drag_thumb(edit self, top: Int) {
+  room = @total() - @viewport
+  if room <= 0 { return }
+
+  (_, travel) = @track()
+  wanted = top.clamp(0, travel)
+  is_already_there = travel == 0 or (0 < wanted < travel and travel * @offset / room == wanted)
+  old_offset = @offset
+  if not is_already_there {
+    @offset = 0
+    while travel * @offset / room < wanted { @offset += 1 }
+  }
+
+  if @offset == room {
+    @anchor = @slots().last()?.index
+  } else if @offset != old_offset {
+    @anchor_below(-1)
+  }
+}
+
 // Takes a step in both the model and the list, and expects them to agree.
 fn Model.take_step(edit self, edit list: ScrollList, step: Step) {
   before = copy self
@@ -186,8 +213,7 @@ fn Model.take_step(edit self, edit list: ScrollList, step: Step) {
     :drag_thumb(top) => {
       is_edit = false
       list.drag_thumb(top)
-      @scroll_to(list.frame().offset)
-      @anchor = list.frame().anchor.map(index => Int(index))
+      @drag_thumb(top)
       if list.frame().thumb is some(thumb) {
         expect thumb.top == Int(top).clamp(0, @viewport - thumb.length)
       }
@@ -234,8 +260,8 @@ fn Model.expect_thumb(self, frame: Frame) {
   expect (frame.thumb is none) == (@total() <= @viewport)
 
   thumb = frame.thumb else return
-  expect thumb.length == min(max(@viewport * @viewport / @total(), min_thumb), @viewport)
-  expect thumb.top == (@viewport - thumb.length) * @offset / (@total() - @viewport)
+  (length, travel) = @track()
+  expect thumb.length == length and thumb.top == travel * @offset / (@total() - @viewport)
 }
 
 test "a short list agrees with the model" (viewport: Pixels, steps: List<Step>) {
