@@ -17,6 +17,17 @@ type Step =
   | scroll_by(i8)
   | scroll_to_row(u16, i8)
   | drag_thumb(i8)
+  | mistake(Mistake)
+
+// A call that has to be refused. Each u8 is how much further it goes than the nearest bad position.
+type Mistake =
+  | insert_past_end(u8)
+  | remove_past_end(u16, u8)
+  | remove_backward(u16, u8)
+  | measure_past_end(u8)
+  | collapse_past_end(u8)
+  | collapse_item(u16, Bool)
+  | scroll_past_end(u8, i8)
 
 data Entry {
   id: Int,
@@ -149,6 +160,42 @@ fn Model.drag_thumb(edit self, top: Int) {
   }
 }
 
+// Expects the list to refuse a call, and say why. The model doesn't change, so nor may the list.
+fn Model.expect_refusal(self, edit list: ScrollList, mistake: Mistake) {
+  count = @entries.size
+  match mistake {
+    :insert_past_end(extra) => {
+      index = count + 1 + extra
+      rows = [NewRow { estimate: 7, is_heading: true }]
+      expect list.insert(index, rows) fails :no_such_row(row) and row == index
+    }
+    :remove_past_end(at, extra) => {
+      range = (Int(at) % (count + 1), count + 1 + extra)
+      expect list.remove(range.0, range.1) fails :bad_range(start, end) and (start, end) == range
+    }
+    :remove_backward(at, extra) => {
+      last = Int(at) % (count + 1)
+      range = (last + 1 + extra, last)
+      expect list.remove(range.0, range.1) fails :bad_range(start, end) and (start, end) == range
+    }
+    :measure_past_end(extra) => {
+      expect list.measure(count + extra, 7) fails :no_such_row(row) and row == count + extra
+    }
+    :collapse_past_end(extra) => {
+      index = count + extra
+      expect list.set_collapsed(index, true) fails :no_such_row(row) and row == index
+    }
+    :collapse_item(at, is_collapsed) => {
+      if count == 0 or @entries[Int(at) % count].is_heading { return }
+      index = Int(at) % count
+      expect list.set_collapsed(index, is_collapsed) fails :not_a_heading(row) and row == index
+    }
+    :scroll_past_end(extra, y) => {
+      expect list.scroll_to_row(count + extra, y) fails :no_such_row(row) and row == count + extra
+    }
+  }
+}
+
 // Takes a step in both the model and the list, and expects them to agree.
 fn Model.take_step(edit self, edit list: ScrollList, step: Step) {
   before = copy self
@@ -218,6 +265,10 @@ fn Model.take_step(edit self, edit list: ScrollList, step: Step) {
         expect thumb.top == Int(top).clamp(0, @viewport - thumb.length)
       }
     }
+    :mistake(mistake) => {
+      is_edit = false
+      @expect_refusal(edit list, mistake)
+    }
   }
 
   if is_edit { @keep_place(before) }
@@ -274,7 +325,7 @@ fn random_step(edit rng: random.Rng, anchor: Int) -> Step {
   at = u16(if rng.chance(0.5) { max(anchor + rng.between(-4, 4), 0) } else { rng.below(60_000) })
   pixels = u32(rng.between(1, 60))
   distance = i8(rng.between(-127, 127))
-  match rng.below(10) {
+  match rng.below(11) {
     0 => :insert(at, random_rows(edit rng, rng.below(1 << rng.below(7))))
     1 => :remove(at, u8(rng.below(1 << rng.below(7))))
     2 => :measure(at, pixels)
@@ -284,7 +335,21 @@ fn random_step(edit rng: random.Rng, anchor: Int) -> Step {
     6 => :scroll_to_row(at, distance)
     7 => :measure_view(pixels)
     8 => :scroll_by(distance / 8)
+    9 => :mistake(random_mistake(edit rng, at, distance))
     else => :drag_thumb(distance)
+  }
+}
+
+fn random_mistake(edit rng: random.Rng, at: u16, y: i8) -> Mistake {
+  extra = u8(rng.below(3))
+  match rng.below(7) {
+    0 => :insert_past_end(extra)
+    1 => :remove_past_end(at, extra)
+    2 => :remove_backward(at, extra)
+    3 => :measure_past_end(extra)
+    4 => :collapse_past_end(extra)
+    5 => :collapse_item(at, rng.chance(0.5))
+    else => :scroll_past_end(extra, y)
   }
 }
 
@@ -296,7 +361,7 @@ test "a list of many leaves agrees with the model through a long session" {
   var rng = random.new(each(1, 2, 3, 4))
   var list = ScrollList.new([], 100, min_thumb), model = Model { viewport: 100 }
   model.take_step(edit list, :insert(0, random_rows(edit rng, 300)))
-  for _ in 0..1500 {
+  for _ in 0..2000 {
     model.take_step(edit list, random_step(edit rng, list.frame().anchor else 0))
   }
 }
