@@ -61,11 +61,18 @@ spec fn ScrollList.is_anchored(self, index: Int, y: Int) -> Bool {
     and (@screen_top(index) <= y or @screen_top(@rows.list().size) <= @viewport)
 }
 
+// Row `index` is at `y` on screen, or as near as the list has room for. It's the anchor if that
+// leaves it in view, and otherwise the nearest row in view is.
+spec fn ScrollList.is_placed(self, index: Int, y: Int) -> Bool {
+  @place.offset == within_room(@rows.list(), @viewport, top_of(@rows.list(), index) - y)
+    and @place.is_nearest_to(@rows.list(), @viewport, index)
+}
+
 // Makes a list that's scrolled to its top, in a viewport that's `viewport` pixels tall.
 // `min_thumb` is the shortest that the scrollbar's thumb may get.
 export fn ScrollList.new(rows: [NewRow], viewport: Height, min_thumb: Height = 16) -> ScrollList {
   claim result.rows.list() == rows.map(estimated)
-  claim result.viewport == viewport and result.place.offset == 0
+  claim result.viewport == viewport and result.place == Place { offset: 0, anchor: 0 }
 
   place = Place { offset: 0, anchor: 0 }
   ScrollList { rows: Tree.of(rows.map(estimated)), viewport, min_thumb, place }
@@ -83,7 +90,11 @@ fn estimated(row: NewRow) -> Row {
 }
 
 // Returns the number of rows, including hidden ones.
-export fn ScrollList.count(self) -> Size { @rows.count() }
+export fn ScrollList.count(self) -> Size {
+  claim result == @rows.list().size
+
+  @rows.count()
+}
 
 // Returns what to draw.
 export fn ScrollList.frame(self) -> Frame {
@@ -163,6 +174,9 @@ export fn ScrollList.measure(edit self, index: Size, height: Height) fails Probl
     @is_anchored(anchor, before.screen_top(anchor))
   }
 
+  // Even then its top edge stays where it was, and the nearest row in view takes over.
+  claim if succeeds { @is_placed(anchor, before.screen_top(anchor)) }
+
   if index >= @count() { fail :no_such_row(index) }
 
   y = @anchor_y()
@@ -191,6 +205,8 @@ export fn ScrollList.insert(edit self, index: Size, rows: [NewRow]) fails Proble
       before.screen_top(old_anchor),
     )
   }
+
+  claim if old_rows.is_empty() { @place == Place { offset: 0, anchor: 0 } }
 
   if index > @count() { fail :no_such_row(index) }
 
@@ -228,6 +244,13 @@ export fn ScrollList.remove(edit self, start: Size, end: Size) fails Problem {
   claim if succeeds and start <= anchor < end {
     every next in start..@rows.list().size {
       if is_first_shown(@rows.list(), start, next) { @is_anchored(next, max(y_before, 0)) }
+    }
+  }
+
+  // If no row that's shown survives below the anchor, the last one above it takes over.
+  claim if succeeds and start <= anchor < end {
+    if every next in start..@rows.list().size { is_hidden(@rows.list(), next) } {
+      @place.is_at_end(@rows.list(), @viewport)
     }
   }
 
@@ -319,9 +342,14 @@ export fn ScrollList.set_collapsed(edit self, index: Size, is_collapsed: Bool) f
 // Puts the top of row `index` at `y` on screen, or as near as the list has room for, and makes it
 // the anchor if it's then in view. A hidden row's heading stands in for it.
 export fn ScrollList.scroll_to_row(edit self, index: Size, y: Int) fails Problem {
-  claim fails == (index >= @rows.list().size)
-  claim if succeeds and not is_hidden(@rows.list(), index) and 0 <= y < @viewport {
-    @is_anchored(index, y)
+  spec rows = (old self).rows.list()
+
+  claim fails == (index >= rows.size)
+  claim if fails { identical(self, old self) }
+  claim if succeeds and not is_hidden(rows, index) and 0 <= y < @viewport { @is_anchored(index, y) }
+  claim if succeeds and not is_hidden(rows, index) { @is_placed(index, y) }
+  claim if succeeds and is_hidden(rows, index) {
+    last_heading_in(rows[..index]) is some(heading) and @is_placed(heading, y)
   }
 
   if index >= @count() { fail :no_such_row(index) }
@@ -333,6 +361,9 @@ export fn ScrollList.scroll_to_row(edit self, index: Size, y: Int) fails Problem
 export fn ScrollList.resize(edit self, viewport: Height) {
   claim @viewport == viewport
   claim @place.offset == within_room(@rows.list(), viewport, old @place.offset)
+
+  // **My place is kept.** The anchor changes only if it's left out of view.
+  claim @place.is_nearest_to(@rows.list(), viewport, old @place.anchor)
 
   @place = Place.holding(@rows, viewport, @place.anchor, @anchor_y())
   @viewport = viewport

@@ -17,6 +17,20 @@ pub spec fn Place.is_valid(self, rows: [Row], viewport: Int) -> Bool {
     and if rows.is_empty() { @anchor == 0 } else { is_in_view(rows, viewport, @offset, @anchor) }
 }
 
+// No row in view is nearer to row `index` than the anchor is. So that row is the anchor if it's in
+// view, and otherwise the anchor is at the edge of the view that faces it.
+pub spec fn Place.is_nearest_to(self, rows: [Row], viewport: Int, index: Int) -> Bool {
+  every row in 0..rows.size {
+    if is_in_view(rows, viewport, @offset, row) { min(index, row) <= @anchor <= max(index, row) }
+  }
+}
+
+// The list is scrolled to its end, and the anchor is the last row that isn't hidden.
+pub spec fn Place.is_at_end(self, rows: [Row], viewport: Int) -> Bool {
+  @offset == max(height_of(rows, false) - viewport, 0)
+    and every row in @anchor + 1..rows.size { is_hidden(rows, row) }
+}
+
 // Returns the place that puts the top of row `index` at `y` on screen, or as near as the list has
 // room for. That row is the anchor if it's then in view, and otherwise the nearest one that is. A
 // hidden row stands for the next one that's shown.
@@ -32,6 +46,14 @@ pub fn Place.holding(rows: Tree, viewport: Height, index: Size, y: Int) -> Place
         and -Int(rows.list()[row].height) < y < viewport {
       result.anchor == row
     }
+  }
+
+  claim if index < rows.count() and not is_hidden(rows.list(), index) {
+    result.is_nearest_to(rows.list(), viewport, index)
+  }
+
+  claim if top_of_row == height_of(rows.list(), false) and y < viewport {
+    result.is_at_end(rows.list(), viewport)
   }
 
   proof ends_of_list(rows.list())
