@@ -153,3 +153,18 @@ pub proof fn ends_of_list(rows: [Row]) {
   claim top_of(rows, 0) == 0 and top_of(rows, rows.size) == height_of(rows, false)
   claim (height_of(rows, false) == 0) == rows.is_empty()
 }
+
+// A change to one row's height moves all the rows below it together, and no other row.
+pub proof fn measuring_shifts_rows_below(rows: [Row], index: Int, measured: Row, other: Int) {
+  require 0 <= index < rows.size and 0 <= other <= rows.size and measured.kind == rows[index].kind
+  decreases other
+
+  spec after = rows.with_item_at(index, measured)
+  spec growth = if is_hidden(rows, index) { 0 } else { Int(measured.height) - rows[index].height }
+  claim last_heading_in(after[..other]) == last_heading_in(rows[..other])
+  claim top_of(after, other) == top_of(rows, other) + if other > index { growth } else { 0 }
+
+  if other > 0 {
+    measuring_shifts_rows_below(rows, index, measured, other - 1)
+  }
+}

@@ -1,13 +1,17 @@
 // The scroll model of a long list, for a viewer that draws only the rows on screen.
 
+part laws
+
 import ./layout {
-  Height, Kind, Row, ends_of_list, height_of, is_first_shown, is_hidden, last_heading_in, top_of,
+  Height, Kind, Row, ends_of_list, height_of, is_first_shown, is_hidden, last_heading_in,
+  measuring_shifts_rows_below, top_of,
 }
 import ./place { Place, within_room }
 import ./scrollbar { Thumb, Track }
 import ./tree { Tree }
 import ./view {
-  PlacedRow, is_pinned_over, is_seamless, is_view_of, max_offset, pinned_heading, rows_in_view,
+  PlacedRow, is_in_view, is_pinned_over, is_seamless, is_view_of, max_offset, pinned_heading,
+  rows_in_view,
 }
 
 // A row that hasn't been drawn yet. A heading starts a group, which is open at first.
@@ -53,12 +57,15 @@ spec fn ScrollList.screen_top(self, index: Int) -> Int {
   top_of(@rows.list(), index) - @place.offset
 }
 
-// Row `index` is the anchor, and it's at `y` on screen unless the list has run out of room: it can
-// be higher only if the list is at its top, and lower only if the list's end is in view.
-spec fn ScrollList.is_anchored(self, index: Int, y: Int) -> Bool {
-  @place.anchor == index
-    and (@screen_top(index) >= y or @place.offset == 0)
+// Row `index` is at `y` on screen unless the list has run out of room: it can be higher only if the
+// list is at its top, and lower only if the list's end is in view.
+spec fn ScrollList.is_held(self, index: Int, y: Int) -> Bool {
+  (@screen_top(index) >= y or @place.offset == 0)
     and (@screen_top(index) <= y or @screen_top(@rows.list().size) <= @viewport)
+}
+
+spec fn ScrollList.is_anchored(self, index: Int, y: Int) -> Bool {
+  @place.anchor == index and @is_held(index, y)
 }
 
 // Row `index` is at `y` on screen, or as near as the list has room for. It's the anchor if that
@@ -139,6 +146,13 @@ export fn ScrollList.frame(self) -> Frame {
 // Scrolls down, or up if `pixels` is negative, and stops at the end of the list.
 export fn ScrollList.scroll_by(edit self, pixels: Int) {
   claim @place.offset == within_room(@rows.list(), @viewport, old @place.offset + pixels)
+
+  // **My place is kept.** The new anchor is below the rows that are about to be measured.
+  claim if @place.offset == old @place.offset {
+    @place == old @place
+  } else {
+    @place.follows_scroll(@rows.list(), @viewport, old @place)
+  }
 
   @place = @place.scrolled(@rows, @viewport, pixels)
 }

@@ -31,6 +31,28 @@ pub spec fn Place.is_at_end(self, rows: [Row], viewport: Int) -> Bool {
     and every row in @anchor + 1..rows.size { is_hidden(rows, row) }
 }
 
+// Row `index` is in view, and is clear of what a scroll from `before` leaves unsettled: no row in
+// view from it down to the old anchor was just uncovered, or has yet to be measured. The last row
+// in view doesn't count, since it has nothing on screen to push.
+spec fn Place.is_clear(self, rows: [Row], viewport: Int, before: Place, index: Int) -> Bool {
+  every row in index..before.anchor {
+    if is_in_view(rows, viewport, @offset, row) and top_of(rows, row + 1) < @offset + viewport {
+      rows[row].is_measured and is_in_view(rows, viewport, before.offset, row)
+    }
+  }
+}
+
+// The anchor is the first row that starts in view and is clear, or else it fills the viewport.
+pub spec fn Place.follows_scroll(self, rows: [Row], viewport: Int, before: Place) -> Bool {
+  @is_clear(rows, viewport, before, @anchor)
+    and (top_of(rows, @anchor) >= @offset or top_of(rows, @anchor + 1) >= @offset + viewport)
+    and every row in 0..@anchor {
+      if is_in_view(rows, viewport, @offset, row) and top_of(rows, row) >= @offset {
+        not @is_clear(rows, viewport, before, row)
+      }
+    }
+}
+
 // Returns the place that puts the top of row `index` at `y` on screen, or as near as the list has
 // room for. That row is the anchor if it's then in view, and otherwise the nearest one that is. A
 // hidden row stands for the next one that's shown.
@@ -70,13 +92,44 @@ pub fn Place.scrolled(self, rows: Tree, viewport: Height, pixels: Int) -> Place 
   proved require @is_valid(rows.list(), viewport)
   claim result.is_valid(rows.list(), viewport)
   claim result.offset == within_room(rows.list(), viewport, @offset + pixels)
+  claim if result.offset == @offset {
+    result == self
+  } else {
+    result.follows_scroll(rows.list(), viewport, self)
+  }
 
   moved = pixels.clamp(-@offset, max_offset(rows, viewport) - @offset)
   if moved == 0 { return self }
 
   offset = @offset + moved
   view = rows_in_view(rows, viewport, offset)
-  Place { offset, anchor: choose_anchor(view, @anchor, -moved).index }
+  spec list = rows.list()
+  prove every at in 0..view.size {
+    top_of(list, view[at].index + 1) == offset + view[at].top + view[at].height
+  }
+
+  prove every at in 1..view.size { 0 < view[at].top < viewport }
+  prove every at in 1..view.size {
+    if view[at - 1].index < @anchor { view[at].index <= @anchor }
+  }
+
+  prove every at in 1..view.size {
+    if view[at - 1].index < @anchor {
+      (view[at].top > -moved) == is_in_view(list, viewport, @offset, view[at - 1].index)
+    }
+  }
+
+  chosen = choose_anchor(view, @anchor, -moved)
+  prove every at in chosen..view.size {
+    if view[at].index < @anchor and top_of(list, view[at].index + 1) < offset + viewport {
+      at + 1 < view.size
+        and is_passable(view, @anchor, -moved, at + 1)
+        and list[view[at].index].is_measured
+        and is_in_view(list, viewport, @offset, view[at].index)
+    }
+  }
+
+  Place { offset, anchor: view[chosen].index }
 }
 
 // Returns the place after a jump to `offset`, where what was in view before doesn't matter. A jump
@@ -90,16 +143,41 @@ pub fn Place.jumped(rows: Tree, viewport: Height, offset: Int) -> Place {
   Place { offset, anchor: view[if is_at_end { view.size - 1 } else { uncut(view, 0) }].index }
 }
 
+// Returns the position in `view` of the anchor after a scroll.
 // The anchor should be near the top. But the rows that a scroll has just uncovered there are about
 // to be measured, and would push what the reader was looking at if they were below the anchor. So
 // it climbs from the old anchor only over rows that have been measured and were already in view.
 // `old_edge` is where the viewport's old top edge now is on screen.
-fn choose_anchor(view: [PlacedRow], old_anchor: Size, old_edge: Int) -> PlacedRow {
-  claim view.has(result)
+fn choose_anchor(view: [PlacedRow], old_anchor: Size, old_edge: Int) -> Size {
+  proved require not view.is_empty()
+  proved require every a in 0..view.size {
+    every b in a + 1..view.size { view[a].index < view[b].index }
+  }
+
+  proved require every at in 1..view.size {
+    view[at].top > 0 and if view[at - 1].index < old_anchor { view[at].index <= old_anchor }
+  }
+
+  claim result < view.size and (view[result].top >= 0 or result == view.size - 1)
+  claim every at in result + 1..view.size { is_passable(view, old_anchor, old_edge, at) }
+  claim result == 0
+    or view[result - 1].top < 0
+    or not is_passable(view, old_anchor, old_edge, result)
 
   var at = view.find_last_where(row => row.index <= old_anchor) else 0
-  while at > 0 and view[at - 1].is_measured and view[at].top > old_edge { at -= 1 }
-  view[uncut(view, at)]
+  while at > 0 and view[at - 1].is_measured and view[at].top > old_edge {
+    invariant at < view.size and (at == 0 or view[at].index <= old_anchor)
+    invariant every below in at + 1..view.size { is_passable(view, old_anchor, old_edge, below) }
+
+    at -= 1
+  }
+
+  uncut(view, at)
+}
+
+// The anchor may be above `view[at]`, as far as the row just above that one is concerned.
+spec fn is_passable(view: [PlacedRow], old_anchor: Int, old_edge: Int, at: Int) -> Bool {
+  view[at - 1].index >= old_anchor or (view[at - 1].is_measured and view[at].top > old_edge)
 }
 
 // Steps past a row that's cut off at the top, if there's another. It would be a poor anchor, since
