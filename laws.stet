@@ -34,6 +34,34 @@ pub fn scroll_then_measure(
   )
 }
 
+// **The thumb follows the pointer.** After a drag it's drawn just where it was dragged, or at the
+// nearest end of its track, and then the list is at that end too. The list never scrolls against
+// the drag.
+pub fn drag_then_draw(edit list: ScrollList, top: Int) -> ProofOnly<Bool> {
+  claim result
+
+  before = list.frame()
+  list.drag_thumb(top)
+  after = list.frame()
+
+  held = before.thumb else return proof_only(after.offset == before.offset)
+  thumb = after.thumb else return proof_only(false)
+  spec travel = list.viewport - thumb.length
+  spec room = after.total_height - list.viewport
+  proof thumb_follows_list(held.top, thumb.top, travel, before.offset, after.offset, room)
+  prove thumb.top == max(min(top, travel), 0)
+  prove travel == 0 or top > 0 or after.offset == 0
+  prove travel == 0 or top < travel or after.offset == room
+  proof_only(
+    thumb.length == held.length
+      and thumb.top == max(min(top, travel), 0)
+      and (travel == 0 or top > 0 or after.offset == 0)
+      and (travel == 0 or top < travel or after.offset == room)
+      and (top <= held.top or after.offset >= before.offset)
+      and (top >= held.top or after.offset <= before.offset)
+  )
+}
+
 spec fn ScrollList.shows(self, index: Int) -> Bool {
   is_in_view(@rows.list(), @viewport, @place.offset, index)
 }

@@ -7,7 +7,7 @@ import ./layout {
   measuring_shifts_rows_below, top_of,
 }
 import ./place { Place, within_room }
-import ./scrollbar { Thumb, Track }
+import ./scrollbar { Thumb, Track, is_drag, length_of_thumb, thumb_follows_list }
 import ./tree { Tree }
 import ./view {
   PlacedRow, is_in_view, is_pinned_over, is_seamless, is_view_of, max_offset, pinned_heading,
@@ -52,6 +52,7 @@ pub type ScrollList { rows: Tree, viewport: Height, min_thumb: Height, place: Pl
   claim @place.is_valid(@rows.list(), @viewport)
   claim every method except [measure, insert, remove, set_collapsed] { identical(@rows, old @rows) }
   claim every method except [resize] { @viewport == old @viewport }
+  claim every method { @min_thumb == old @min_thumb }
 
 spec fn ScrollList.screen_top(self, index: Int) -> Int {
   top_of(@rows.list(), index) - @place.offset
@@ -79,7 +80,8 @@ spec fn ScrollList.is_placed(self, index: Int, y: Int) -> Bool {
 // `min_thumb` is the shortest that the scrollbar's thumb may get.
 export fn ScrollList.new(rows: [NewRow], viewport: Height, min_thumb: Height = 16) -> ScrollList {
   claim result.rows.list() == rows.map(estimated)
-  claim result.viewport == viewport and result.place == Place { offset: 0, anchor: 0 }
+  claim result.viewport == viewport and result.min_thumb == min_thumb
+  claim result.place == Place { offset: 0, anchor: 0 }
 
   place = Place { offset: 0, anchor: 0 }
   ScrollList { rows: Tree.of(rows.map(estimated)), viewport, min_thumb, place }
@@ -131,6 +133,10 @@ export fn ScrollList.frame(self) -> Frame {
     none => total <= @viewport
   }
 
+  claim if result.thumb is some(thumb) {
+    thumb.length == length_of_thumb(@viewport, @min_thumb, total)
+  }
+
   rows = rows_in_view(@rows, @viewport, @place.offset)
   pinned = pinned_heading(@rows, rows)
   Frame {
@@ -159,6 +165,26 @@ export fn ScrollList.scroll_by(edit self, pixels: Int) {
 
 // Scrolls so that the top of the scrollbar's thumb is at `top`, or as near as its track allows.
 export fn ScrollList.drag_thumb(edit self, top: Int) {
+  spec before = old self
+  spec rows = before.rows.list()
+  spec room = height_of(rows, false) - before.viewport
+  spec travel =
+    before.viewport - length_of_thumb(before.viewport, before.min_thumb, height_of(rows, false))
+
+  // **An honest scrollbar.**
+  claim if room > 0 {
+    is_drag(top, travel, before.place.offset, @place.offset, room)
+  }
+
+  // **My place is kept.**
+  claim if room > 0 and @place.offset == room {
+    @place.is_at_end(rows, @viewport)
+  } else if @place.offset == before.place.offset {
+    @place == before.place
+  } else {
+    @place.is_at_first_start(rows, @viewport)
+  }
+
   track = @track() else return
   offset = track.dragged(@place.offset, top)
 

@@ -53,6 +53,12 @@ pub spec fn Place.follows_scroll(self, rows: [Row], viewport: Int, before: Place
     }
 }
 
+// The anchor is the first row that starts in view, or else it fills the viewport.
+pub spec fn Place.is_at_first_start(self, rows: [Row], viewport: Int) -> Bool {
+  (top_of(rows, @anchor) >= @offset or top_of(rows, @anchor + 1) >= @offset + viewport)
+    and every row in 0..@anchor { is_hidden(rows, row) or top_of(rows, row) < @offset }
+}
+
 // Returns the place that puts the top of row `index` at `y` on screen, or as near as the list has
 // room for. That row is the anchor if it's then in view, and otherwise the nearest one that is. A
 // hidden row stands for the next one that's shown.
@@ -135,8 +141,13 @@ pub fn Place.scrolled(self, rows: Tree, viewport: Height, pixels: Int) -> Place 
 // Returns the place after a jump to `offset`, where what was in view before doesn't matter. A jump
 // to the end anchors the last row, so that measuring the rows above it can't push it out of view.
 pub fn Place.jumped(rows: Tree, viewport: Height, offset: Int) -> Place {
-  proved require 0 <= offset <= max_offset(rows, viewport)
+  proved require 0 <= offset <= max_offset(rows, viewport) and rows.height() > viewport
   claim result.is_valid(rows.list(), viewport) and result.offset == offset
+  claim if offset == height_of(rows.list(), false) - viewport {
+    result.is_at_end(rows.list(), viewport)
+  } else {
+    result.is_at_first_start(rows.list(), viewport)
+  }
 
   view = rows_in_view(rows, viewport, offset)
   is_at_end = offset == max_offset(rows, viewport)

@@ -12,9 +12,35 @@ pub spec fn Thumb.is_honest(self, viewport: Int, total_height: Int, offset: Int)
   room = total_height - viewport
   @length >= 1
     and 0 <= @top <= travel
-    and @top * room <= offset * travel < (@top + 1) * room
+    and is_thumb_at(@top, travel, offset, room)
     and (offset > 0 or @top == 0)
     and (offset < room or @top == travel)
+}
+
+// The thumb takes the same share of its track as the viewport does of the list, to the pixel below.
+// But it's no shorter than `min_thumb`, unless the track is.
+pub spec fn length_of_thumb(viewport: Int, min_thumb: Int, total_height: Int) -> Int {
+  if total_height <= max(viewport, 0) { return viewport }
+
+  min(max(viewport * viewport / total_height, min_thumb), viewport)
+}
+
+// With the list at `offset`, the thumb's top is at `top`. The thumb can move by `travel`, and the
+// list by `room`.
+pub spec fn is_thumb_at(top: Int, travel: Int, offset: Int, room: Int) -> Bool {
+  top * room <= offset * travel < (top + 1) * room
+}
+
+// A drag to `top` takes the list from offset `from` to offset `to`. That's the least one which puts
+// the thumb there, or as near as its track allows. But a thumb that's already there, away from the
+// ends, or that can't move at all, leaves the list alone.
+pub spec fn is_drag(top: Int, travel: Int, from: Int, to: Int, room: Int) -> Bool {
+  wanted = max(min(top, travel), 0)
+  if travel == 0 or (0 < wanted < travel and is_thumb_at(wanted, travel, from, room)) {
+    return to == from
+  }
+
+  is_thumb_at(wanted, travel, to, room) and not is_thumb_at(wanted, travel, to - 1, room)
 }
 
 pub data Track { viewport: Height, min_thumb: Height, total_height: Int }
@@ -29,6 +55,7 @@ pub fn Track.thumb(self, offset: Int) -> Thumb {
   require 0 <= offset <= @max_offset()
   claim result.is_honest(@viewport, @total_height, offset)
   claim result.length >= min(@min_thumb, @viewport)
+  claim result.length == length_of_thumb(@viewport, @min_thumb, @total_height)
 
   top = @travel().mul_div(offset, @max_offset(), :floor) else never
   Thumb { top, length: @thumb_length() }
@@ -38,6 +65,13 @@ pub fn Track.thumb(self, offset: Int) -> Thumb {
 pub fn Track.dragged(self, offset: Int, top: Int) -> Int {
   require 0 <= offset <= @max_offset()
   claim 0 <= result <= @total_height - @viewport
+  claim is_drag(
+    top,
+    @viewport - length_of_thumb(@viewport, @min_thumb, @total_height),
+    offset,
+    result,
+    @total_height - @viewport,
+  )
 
   travel = @travel()
   if travel == 0 { return offset }
@@ -54,9 +88,29 @@ pub fn Track.dragged(self, offset: Int, top: Int) -> Int {
 fn Track.max_offset(self) -> Int { @total_height - @viewport }
 
 // Returns how far the thumb can move.
-fn Track.travel(self) -> Int { @viewport - @thumb_length() }
+fn Track.travel(self) -> Int {
+  // The list has at least a pixel for each of the thumb's, so a drag can land anywhere.
+  claim 0 <= result <= @total_height - @viewport
+
+  @viewport - @thumb_length()
+}
 
 fn Track.thumb_length(self) -> Int {
   in_proportion = Int(@viewport).mul_div(@viewport, @total_height, :floor) else never
   min(max(in_proportion, @min_thumb), @viewport)
+}
+
+// The thumb never goes up as the list goes down.
+pub proof fn thumb_follows_list(
+  top: Int,
+  other_top: Int,
+  travel: Int,
+  offset: Int,
+  other: Int,
+  room: Int,
+) {
+  require travel >= 0 and room > 0
+  require is_thumb_at(top, travel, offset, room) and is_thumb_at(other_top, travel, other, room)
+  claim if offset <= other { top <= other_top }
+  claim if other <= offset { other_top <= top }
 }
