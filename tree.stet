@@ -10,6 +10,14 @@ const max_leaf_size = 32
 
 pub type Tree { pub readonly summary: Summary, depth: Size, shape: Shape }
   claim @summary.describes(rows_of(@shape))
+  // The tree is balanced and its leaves are short, which is what keeps every call fast.
+  claim match @shape {
+    :leaf(rows) => @depth == 0 and rows.size <= max_leaf_size
+    :fork(left, right) => @depth == max(left.depth, right.depth) + 1
+      and -1 <= left.depth - right.depth <= 1
+      and left.summary.count > 0
+      and right.summary.count > 0
+  }
 
 type Shape = leaf(List<Row>) | fork(Tree, Tree)
 
@@ -165,6 +173,7 @@ fn spliced(take tree: Tree, start: Size, end: Size, added: [Row]) -> Tree {
 // Makes one balanced tree of two, whatever their depths.
 fn join(take left: Tree, take right: Tree) -> Tree {
   claim result.list() == left.list() + right.list()
+  claim 0 <= result.depth - max(left.depth, right.depth) <= 1
 
   if left.count() == 0 { return right }
   if right.count() == 0 { return left }
@@ -189,7 +198,12 @@ fn join(take left: Tree, take right: Tree) -> Tree {
 
 // Makes one balanced tree of two whose depths differ by at most 2.
 fn rebalanced(take left: Tree, take right: Tree) -> Tree {
+  spec deepest = max((old left).depth, (old right).depth)
+
+  proved require -2 <= left.depth - right.depth <= 2 and left.count() > 0 and right.count() > 0
   claim result.list() == left.list() + right.list()
+  claim deepest <= result.depth <= deepest + 1
+  claim if -1 <= left.depth - right.depth <= 1 { result.depth == deepest + 1 }
 
   if left.depth > right.depth + 1 {
     (outer, inner) = children(left)
@@ -211,16 +225,23 @@ fn rebalanced(take left: Tree, take right: Tree) -> Tree {
 }
 
 fn children(take tree: Tree) -> (Tree, Tree) {
+  proved require tree.depth > 0
+  claim never panics
+
   :fork(left, right) = take tree.shape else panic("a tree that's deeper than another is a fork")
   (left, right)
 }
 
 fn leaf(take rows: List<Row>) -> Tree {
+  proved require rows.size <= max_leaf_size
+
   Tree { summary: Summary.of(rows), depth: 0, shape: :leaf(rows) }
 }
 
 fn fork(take left: Tree, take right: Tree) -> Tree {
+  proved require -1 <= left.depth - right.depth <= 1 and left.count() > 0 and right.count() > 0
   claim result.list() == left.list() + right.list()
+  claim result.depth == max(left.depth, right.depth) + 1
 
   proof runs_add_up(left.list(), right.list())
   Tree {
