@@ -27,7 +27,7 @@ pub spec fn is_collapsed_after(rows: [Row], starts_collapsed: Bool) -> Bool {
 }
 
 pub spec fn height_of(rows: [Row], starts_collapsed: Bool) -> Int {
-  claim result >= 0
+  claim 0 <= result <= rows.size * u32.max_value()
 
   last = rows.last() else return 0
   above = rows[..rows.size - 1]
@@ -92,15 +92,34 @@ pub fn Summary.of(rows: [Row]) -> Summary {
 
 // Returns the summary of this run and the next one together.
 pub fn Summary.followed_by(self, next: Summary) -> Summary {
+  proved require @is_possible() and next.is_possible()
+
+  count = @count + next.count
+  added_if_open = next.height(@ends_collapsed(false))
+  added_if_collapsed = next.height(@ends_collapsed(true))
   Summary {
-    count: @count + next.count,
-    height_if_open: @height_if_open + next.height(@ends_collapsed(false)),
-    height_if_collapsed: @height_if_collapsed + next.height(@ends_collapsed(true)),
+    count: Size.of(count) else too_large(count),
+    height_if_open: @height_if_open.checked_add(added_if_open) else too_large(count),
+    height_if_collapsed: @height_if_collapsed.checked_add(added_if_collapsed) else too_large(count),
     last_heading: match next.last_heading {
       some(heading) => Heading { ..heading, index: @count + heading.index }
       none => @last_heading
     },
   }
+}
+
+// The one panic that the library allows itself. It takes over two billion rows to get here.
+pub fn too_large(count: Int) -> never {
+  proved require count > 1 << 31
+
+  panic("a run of {count} rows is too large for its height to be added up")
+}
+
+// Some run of rows could have this summary.
+spec fn Summary.is_possible(self) -> Bool {
+  0 <= @height_if_open <= @count * u32.max_value()
+    and 0 <= @height_if_collapsed <= @count * u32.max_value()
+    and (@last_heading?.index else -1) < @count
 }
 
 pub fn Summary.height(self, starts_collapsed: Bool) -> Int {

@@ -4,7 +4,7 @@ part laws
 
 import ./layout {
   Height, Kind, Row, ends_of_list, height_of, is_first_shown, is_hidden, last_heading_in,
-  measuring_shifts_rows_below, top_of,
+  measuring_shifts_rows_below, too_large, top_of,
 }
 import ./place { Place, within_room }
 import ./scrollbar { Thumb, Track, is_drag, length_of_thumb, thumb_follows_list }
@@ -46,7 +46,8 @@ Problem is Shown {
   }
 }
 
-// A list of rows, and the reader's place in it.
+// A list of rows, and the reader's place in it. A panic would cost the viewer its list, so each
+// export claims that it has none. The recursion that they allow for is down a balanced tree.
 pub type ScrollList { rows: Tree, viewport: Height, min_thumb: Height, place: Place }
   // The list is never scrolled past an end, and its anchor is in view.
   claim @place.is_valid(@rows.list(), @viewport)
@@ -79,6 +80,9 @@ spec fn ScrollList.is_placed(self, index: Int, y: Int) -> Bool {
 // Makes a list that's scrolled to its top, in a viewport that's `viewport` pixels tall.
 // `min_thumb` is the shortest that the scrollbar's thumb may get.
 export fn ScrollList.new(rows: [NewRow], viewport: Height, min_thumb: Height = 16) -> ScrollList {
+  claim terminates
+  claim never panics except [too_large, "deep recursion"]
+
   claim result.rows.list() == rows.map(estimated)
   claim result.viewport == viewport and result.min_thumb == min_thumb
   claim result.place == Place { offset: 0, anchor: 0 }
@@ -100,6 +104,9 @@ fn estimated(row: NewRow) -> Row {
 
 // Returns the number of rows, including hidden ones.
 export fn ScrollList.count(self) -> Size {
+  claim terminates
+  claim never panics
+
   claim result == @rows.list().size
 
   @rows.count()
@@ -108,6 +115,9 @@ export fn ScrollList.count(self) -> Size {
 // Returns what to draw.
 export fn ScrollList.frame(self) -> Frame {
   spec total = height_of(@rows.list(), false)
+
+  claim terminates
+  claim never panics except [too_large, "deep recursion"]
 
   // **No gaps.**
   claim is_seamless(result.rows, min(@viewport, total))
@@ -151,6 +161,9 @@ export fn ScrollList.frame(self) -> Frame {
 
 // Scrolls down, or up if `pixels` is negative, and stops at the end of the list.
 export fn ScrollList.scroll_by(edit self, pixels: Int) {
+  claim terminates
+  claim never panics except ["deep recursion"]
+
   claim @place.offset == within_room(@rows.list(), @viewport, old @place.offset + pixels)
 
   // **My place is kept.** The new anchor is below the rows that are about to be measured.
@@ -170,6 +183,9 @@ export fn ScrollList.drag_thumb(edit self, top: Int) {
   spec room = height_of(rows, false) - before.viewport
   spec travel =
     before.viewport - length_of_thumb(before.viewport, before.min_thumb, height_of(rows, false))
+
+  claim terminates
+  claim never panics except ["deep recursion"]
 
   // **An honest scrollbar.**
   claim if room > 0 {
@@ -202,6 +218,9 @@ export fn ScrollList.measure(edit self, index: Size, height: Height) fails Probl
   spec rows = before.rows.list()
   spec anchor = before.place.anchor
 
+  claim terminates
+  claim never panics except [too_large, "deep recursion"]
+
   claim fails == (index >= rows.size)
   claim if fails {
     identical(self, before)
@@ -230,6 +249,9 @@ export fn ScrollList.insert(edit self, index: Size, rows: [NewRow]) fails Proble
   spec before = old self
   spec old_rows = before.rows.list()
   spec old_anchor = before.place.anchor
+
+  claim terminates
+  claim never panics except [too_large, "deep recursion"]
 
   claim fails == (index > old_rows.size)
   claim if fails {
@@ -263,6 +285,9 @@ export fn ScrollList.remove(edit self, start: Size, end: Size) fails Problem {
   spec before = old self
   spec anchor = before.place.anchor
   spec y_before = before.screen_top(anchor)
+
+  claim terminates
+  claim never panics except [too_large, "deep recursion"]
 
   claim fails == not (start <= end <= before.rows.list().size)
   claim if fails {
@@ -349,6 +374,9 @@ export fn ScrollList.set_collapsed(edit self, index: Size, is_collapsed: Bool) f
   spec anchor = before.place.anchor
   spec new_kind = if is_collapsed { Kind.collapsed_heading } else { Kind.open_heading }
 
+  claim terminates
+  claim never panics except [too_large, "deep recursion"]
+
   claim fails == (index >= rows.size or rows[index].kind is :item)
   claim if fails {
     identical(self, before)
@@ -384,6 +412,9 @@ export fn ScrollList.set_collapsed(edit self, index: Size, is_collapsed: Bool) f
 export fn ScrollList.scroll_to_row(edit self, index: Size, y: Int) fails Problem {
   spec rows = (old self).rows.list()
 
+  claim terminates
+  claim never panics except [too_large, "deep recursion"]
+
   claim fails == (index >= rows.size)
   claim if fails { identical(self, old self) }
   claim if succeeds and not is_hidden(rows, index) and 0 <= y < @viewport { @is_anchored(index, y) }
@@ -399,6 +430,9 @@ export fn ScrollList.scroll_to_row(edit self, index: Size, y: Int) fails Problem
 
 // Changes the viewport's height, and keeps its top edge where it is in the list.
 export fn ScrollList.resize(edit self, viewport: Height) {
+  claim terminates
+  claim never panics except [too_large, "deep recursion"]
+
   claim @viewport == viewport
   claim @place.offset == within_room(@rows.list(), viewport, old @place.offset)
 

@@ -10,6 +10,7 @@ const max_leaf_size = 32
 
 pub type Tree { pub readonly summary: Summary, depth: Size, shape: Shape }
   claim @summary.describes(rows_of(@shape))
+  claim @depth <= @summary.count
   // The tree is balanced and its leaves are short, which is what keeps every call fast.
   claim match @shape {
     :leaf(rows) => @depth == 0 and rows.size <= max_leaf_size
@@ -84,6 +85,7 @@ pub fn Tree.above(self, index: Size) -> Summary {
 
 // Returns the distance from the top of the list to row `index`.
 pub fn Tree.top(self, index: Size) -> Int {
+  proved require index <= @count()
   claim result == top_of(@list(), index)
 
   @above(index).height(false)
@@ -91,6 +93,7 @@ pub fn Tree.top(self, index: Size) -> Int {
 
 // Returns the index of the heading whose collapse hides row `index`, or none if that row is shown.
 pub fn Tree.hidden_by(self, index: Size) -> Size? {
+  proved require index < @count()
   claim (result is not none) == is_hidden(@list(), index)
   claim if result is some(heading) { last_heading_in(@list()[..index]) == heading }
 
@@ -111,6 +114,7 @@ pub fn Tree.row_at(self, y: Int, starts_collapsed: Bool = false) -> Located {
       left_height = left.summary.height(starts_collapsed)
       if y < left_height { return left.row_at(y, starts_collapsed) }
 
+      proof runs_add_up(left.list(), right.list())
       found = right.row_at(y - left_height, left.summary.ends_collapsed(starts_collapsed))
       proof runs_add_up(left.list(), right.list()[..found.index])
       Located { ..found, index: left.count() + found.index, top: left_height + found.top }
@@ -119,11 +123,15 @@ pub fn Tree.row_at(self, y: Int, starts_collapsed: Bool = false) -> Located {
 }
 
 fn scan_for(rows: [Row], y: Int, starts_collapsed: Bool) -> Located {
-  proved require y >= 0
+  proved require 0 <= y < height_of(rows, starts_collapsed) and rows.size <= max_leaf_size
   claim result.covers(rows, y, starts_collapsed)
+  claim never panics
 
   var top = 0, is_collapsed = starts_collapsed
   for index, row in rows {
+    invariant top == height_of(rows[..index], starts_collapsed) and top <= y
+    invariant is_collapsed == is_collapsed_after(rows[..index], starts_collapsed)
+
     summary = Summary.of_row(row)
     bottom = top + summary.height(is_collapsed)
     if y < bottom { return Located { index, top, row } }
@@ -136,6 +144,7 @@ fn scan_for(rows: [Row], y: Int, starts_collapsed: Bool) -> Located {
 }
 
 pub fn Tree.put(edit self, index: Size, row: Row) {
+  proved require index < @count()
   claim @list() == (old self).list().with_item_at(index, row)
 
   @splice(index, index + 1, [row])

@@ -108,7 +108,7 @@ pub fn rows_in_view(rows: Tree, viewport: Height, offset: Int) -> List<PlacedRow
 // Returns the heading of the top row's group, placed at the top of the viewport, or higher if the
 // next heading in `view` is pushing it out.
 pub fn pinned_heading(rows: Tree, view: [PlacedRow]) -> PlacedRow? {
-  proved require every row in view { row.index < rows.count() }
+  proved require every row in view { row.index < rows.count() and row.top + row.height > 0 }
   proved require every a in 0..view.size {
     every b in a..view.size { view[a].top <= view[b].top }
   }

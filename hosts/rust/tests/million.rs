@@ -60,3 +60,21 @@ fn the_largest_heights_and_distances_are_exact() {
     list.scroll_by(i64::MIN).unwrap();
     expect_offset(&list, 0);
 }
+
+/// The proofs leave out running out of stack, and a viewer's thread may have little of it.
+#[test]
+fn a_small_stack_is_enough() {
+    let session = || {
+        let rows = million_rows(24);
+        let mut list = ScrollList::new(&rows, 1000, 16).unwrap();
+        for _ in 0..100_000 {
+            list.insert(0, &rows[1..2]).unwrap(); // This would make an unbalanced tree deep.
+        }
+        list.insert(COUNT / 2, &rows).unwrap();
+        list.remove(7, COUNT + 7).unwrap();
+        list.measure(0, 5).unwrap();
+        list.drag_thumb(500).unwrap();
+        assert_no_gaps(&list.frame().unwrap(), 1000);
+    };
+    std::thread::Builder::new().stack_size(256 << 10).spawn(session).unwrap().join().unwrap();
+}
