@@ -50,8 +50,6 @@ pub fn drag_then_draw(edit list: ScrollList, top: Int) -> ProofOnly<Bool> {
   spec room = after.total_height - list.viewport
   proof thumb_follows_list(held.top, thumb.top, travel, before.offset, after.offset, room)
   prove thumb.top == max(min(top, travel), 0)
-  prove travel == 0 or top > 0 or after.offset == 0
-  prove travel == 0 or top < travel or after.offset == room
   proof_only(
     thumb.length == held.length
       and thumb.top == max(min(top, travel), 0)

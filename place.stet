@@ -31,9 +31,9 @@ pub spec fn Place.is_at_end(self, rows: [Row], viewport: Int) -> Bool {
     and every row in @anchor + 1..rows.size { is_hidden(rows, row) }
 }
 
-// Row `index` is in view, and is clear of what a scroll from `before` leaves unsettled: no row in
-// view from it down to the old anchor was just uncovered, or has yet to be measured. The last row
-// in view doesn't count, since it has nothing on screen to push.
+// Row `index` is clear of what a scroll from `before` leaves unsettled: no row in view that's at or
+// below it, and above the old anchor, was just uncovered or has yet to be measured. The last row in
+// view doesn't count, since it has nothing on screen to push.
 spec fn Place.is_clear(self, rows: [Row], viewport: Int, before: Place, index: Int) -> Bool {
   every row in index..before.anchor {
     if is_in_view(rows, viewport, @offset, row) and top_of(rows, row + 1) < @offset + viewport {
@@ -109,16 +109,14 @@ pub fn Place.scrolled(self, rows: Tree, viewport: Height, pixels: Int) -> Place 
 
   offset = @offset + moved
   view = rows_in_view(rows, viewport, offset)
+
+  // These steps carry what `choose_anchor` says of positions on screen over to the list's rows.
   spec list = rows.list()
   prove every at in 0..view.size {
     top_of(list, view[at].index + 1) == offset + view[at].top + view[at].height
   }
 
   prove every at in 1..view.size { 0 < view[at].top < viewport }
-  prove every at in 1..view.size {
-    if view[at - 1].index < @anchor { view[at].index <= @anchor }
-  }
-
   prove every at in 1..view.size {
     if view[at - 1].index < @anchor {
       (view[at].top > -moved) == is_in_view(list, viewport, @offset, view[at - 1].index)
@@ -155,6 +153,7 @@ pub fn Place.jumped(rows: Tree, viewport: Height, offset: Int) -> Place {
 }
 
 // Returns the position in `view` of the anchor after a scroll.
+//
 // The anchor should be near the top. But the rows that a scroll has just uncovered there are about
 // to be measured, and would push what the reader was looking at if they were below the anchor. So
 // it climbs from the old anchor only over rows that have been measured and were already in view.
@@ -176,13 +175,7 @@ fn choose_anchor(view: [PlacedRow], old_anchor: Size, old_edge: Int) -> Size {
     or not is_passable(view, old_anchor, old_edge, result)
 
   var at = view.find_last_where(row => row.index <= old_anchor) else 0
-  while at > 0 and view[at - 1].is_measured and view[at].top > old_edge {
-    invariant at < view.size and (at == 0 or view[at].index <= old_anchor)
-    invariant every below in at + 1..view.size { is_passable(view, old_anchor, old_edge, below) }
-
-    at -= 1
-  }
-
+  while at > 0 and view[at - 1].is_measured and view[at].top > old_edge { at -= 1 }
   uncut(view, at)
 }
 
