@@ -54,18 +54,29 @@ cargo run --release --example timing
 On a million rows with 40 in view, a frame, a scroll, a collapse or a change to one row takes under 10 µs, and making the list takes about 10 ms. Rows are kept in a balanced tree, so a collapse costs the same whatever the group's size.
 
 ## What's proved
-For every list and every call that returns:
+For every list, and every call of the Stet library:
 - **No gaps.** A frame's rows meet exactly, and cover the viewport, or all of the list if that's shorter.
-- **The right rows.** They're all the rows in view, in order and at their latest heights, and no item of a collapsed group is among them. An edit changes only the rows that it names, except that a removal opens a group that would otherwise hide rows. A call that returns a `Problem` changes no row, and does so only for a bad position.
-- **My place is kept.** The anchor is always in view. Measuring, inserting, removing or collapsing never moves it on screen, unless the list runs out of room, or the anchor itself is removed, hidden or shrunk out of view. `scroll_by` moves by just the distance asked, or stops at an end.
-- **The next row takes over.** When the anchor is removed, the next surviving row that isn't hidden becomes the anchor, in its place if there is room, or at the top if the anchor was cut off there. When the anchor is hidden, the collapsed heading takes over.
+- **The right rows.** They're all the rows in view, in order and at their latest heights, and no item of a collapsed group is among them. An edit changes only the rows that it names, except that a removal opens a group that would otherwise hide rows.
+- **My place is kept.** The anchor is always in view. Measuring, inserting, removing or collapsing never moves it on screen, unless the list runs out of room, or the anchor itself is removed, hidden or shrunk out of view. A resize keeps the viewport's top edge if there's room, and keeps the anchor if that's still in view.
+- **The next row takes over.** When the anchor is removed, the next surviving row that isn't hidden becomes the anchor, in its place if there is room, or at the top if the anchor was cut off there. If there's no such row, the list shows its end and its last shown row takes over. When the anchor is hidden, the collapsed heading takes over. When it's shrunk or resized out of view, the nearest row in view does.
+- **Scrolling doesn't make the text jump.** `scroll_by` moves by just the distance asked, or stops at an end, and chooses the anchor as NOTES.md says. If the next call measures a row that was out of view before the scroll, no row that stayed in view through the scroll moves, unless the list runs out of room.
+- **Going to a row.** `scroll_to_row` puts the row, or its heading if it's hidden, at any `y` or as near as there's room for. That row is then the anchor, or else the nearest row in view is.
 - **The right heading.** The pinned heading is that of the top row's group. It's at the top unless the next heading is pushing it out, and covers no later heading that's in view.
-- **An honest scrollbar.** There's a thumb just when the list doesn't fit. It stays in its track, has gone the same share of its way as the list has, and is at an end when the list is.
+- **An honest scrollbar.** There's a thumb just when the list doesn't fit. It stays in its track, has gone the same share of its way as the list has, and is at an end when the list is. Its length is the viewport's share of the list, but at least the minimum if the track has room.
+- **The thumb follows the pointer.** It lands just where it's dragged, or at the nearest end of its track, and the list never scrolls against the drag. The offset and the anchor are then those that NOTES.md gives.
+- **A refusal changes nothing.** A call returns a `Problem` just when it's given a bad position, and leaves the rows and the reader's place as they were.
+- **Every call ends, and doesn't panic,** apart from the cases below. The tree stays balanced.
+
+### Where the proofs stop
+- They don't cover running out of memory or stack.
+- A list of over 2^31 rows can be too tall for a 64-bit sum. That's checked as it runs, and the call panics, which can close the list.
+- They take the compiler and the generated crate on trust. That includes refusing a height of 0, which is checked on every call from Rust, before the library runs.
+- Their terms, such as where a row's top is, are the `spec fn`s in the source. The two rules that span several calls are in laws.stet.
 
 ## What's only tested
-- Which visible row becomes the anchor after a scroll, or when no row survives below a removed one.
-- The thumb's length, and where a drag lands.
-- That the tree stays balanced, and that calls end without a panic. Indexes and sums are checked as they run.
+- Which `Problem` a refused call returns, the position in it, and its message.
+- That a height of 0 is rejected, and leaves the list unchanged and usable.
+- That 256 KiB of stack is enough for two million rows.
 - The Rust crate and the demo.
 
-tests/model.tests also runs every call beside a plain model that lays out the whole list. NOTES.md has the choices that the spec left open.
+tests/model.tests also runs every call, including refused ones, beside a plain model that lays out the whole list and works out its own offset and anchor. The timings above are measured by hand. NOTES.md has the choices that the spec left open.
