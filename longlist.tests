@@ -342,6 +342,14 @@ test "a drag to the end anchors the last row, even if the list was already there
   expect list.screen() == "98@-30 99@20"
 }
 
+test "a drag to the top anchors the first row, even if the list was already there" {
+  var list = scrolled_to(items(100), 50)
+  list.scroll_by(-10_000)
+  list.drag_thumb(0)
+  list.measure(0, 25)
+  expect list.screen() == "0@0 1@25"
+}
+
 test "taking hold of the thumb keeps the anchor" {
   var list = ScrollList.new(items(100), 30, min_thumb: 10)
   list.scroll_to_row(51, 20)
