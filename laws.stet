@@ -60,6 +60,41 @@ pub fn drag_then_draw(edit list: ScrollList, top: Int) -> ProofOnly<Bool> {
   )
 }
 
+// **A drag to an end stays there.** Wherever the list and its anchor were before, measuring a row
+// leaves the list at that end. The exception is the last row that's shown, which grows downward.
+pub fn drag_then_measure(
+  edit list: ScrollList,
+  top: Int,
+  index: Size,
+  height: Height,
+) -> ProofOnly<Bool> {
+  require index < list.count()
+  claim succeeds and result
+
+  list.drag_thumb(top)
+  spec dragged = list
+  list.measure(index, height)
+
+  spec rows = dragged.rows.list()
+  spec measured = Row { ..rows[index], height, is_measured: true }
+  proof measuring_shifts_rows_below(rows, index, measured, dragged.place.anchor)
+  proof measuring_shifts_rows_below(rows, index, measured, rows.size)
+  spec is_last = every later in index + 1..rows.size { is_hidden(rows, later) }
+  proof_only(
+    if dragged.shows_top() and not dragged.shows_end() {
+      list.shows_top()
+    } else if dragged.shows_end() and not dragged.shows_top() and not is_last {
+      list.shows_end()
+    } else {
+      true
+    }
+  )
+}
+
+spec fn ScrollList.shows_top(self) -> Bool { @screen_top(0) >= 0 }
+
+spec fn ScrollList.shows_end(self) -> Bool { @screen_top(@rows.list().size) <= @viewport }
+
 spec fn ScrollList.shows(self, index: Int) -> Bool {
   is_in_view(@rows.list(), @viewport, @place.offset, index)
 }
