@@ -63,7 +63,7 @@ For every list, and every call of the Stet library:
 - **Going to a row.** `scroll_to_row` puts the row, or its heading if it's hidden, at any `y` or as near as there's room for. That row is then the anchor, or else the nearest row in view is.
 - **The right heading.** The pinned heading is that of the top row's group. It's at the top unless the next heading is pushing it out, and covers no later heading that's in view.
 - **An honest scrollbar.** There's a thumb just when the list doesn't fit. It stays in its track, has gone the same share of its way as the list has, and is at an end when the list is. Its length is the viewport's share of the list, but at least the minimum if the track has room.
-- **The thumb follows the pointer.** It lands just where it's dragged, or at the nearest end of its track, and the list never scrolls against the drag. The offset and the anchor are then those that NOTES.md gives.
+- **The thumb follows the pointer.** It lands just where it's dragged, or at the nearest end of its track, and the list never scrolls against the drag. The offset and the anchor are then those that NOTES.md gives. After a drag to either end, measuring any row but the last leaves the list there.
 - **A refusal changes nothing.** A call returns a `Problem` just when it's given a bad position, and leaves the rows and the reader's place as they were.
 - **Every call ends, and doesn't panic,** apart from the cases below. The tree stays balanced.
 
@@ -71,7 +71,7 @@ For every list, and every call of the Stet library:
 - They don't cover running out of memory or stack.
 - A list of over 2^31 rows can be too tall for a 64-bit sum. That's checked as it runs, and the call panics, which can close the list.
 - They take the compiler and the generated crate on trust. That includes refusing a height of 0, which is checked on every call from Rust, before the library runs.
-- Their terms, such as where a row's top is, are the `spec fn`s in the source. The two rules that span several calls are in laws.stet.
+- Their terms, such as where a row's top is, are the `spec fn`s in the source. The rules that span several calls are in laws.stet.
 
 ## What's only tested
 - Which `Problem` a refused call returns, the position in it, and its message.

@@ -195,17 +195,17 @@ export fn ScrollList.drag_thumb(edit self, top: Int) {
   // **My place is kept.**
   claim if room > 0 and @place.offset == room {
     @place.is_at_end(rows, @viewport)
-  } else if @place.offset == before.place.offset {
-    @place == before.place
-  } else {
+  } else if room > 0 and (@place.offset == 0 or @place.offset != before.place.offset) {
     @place.is_at_first_start(rows, @viewport)
+  } else {
+    @place == before.place
   }
 
   track = @track() else return
   offset = track.dragged(@place.offset, top)
 
-  // A drag to the end anchors the last row, even if the list was already there.
-  if offset != @place.offset or offset == max_offset(@rows, @viewport) {
+  // A drag to an end anchors the row at that end, even if the list was already there.
+  if offset != @place.offset or offset == 0 or offset == max_offset(@rows, @viewport) {
     @place = Place.jumped(@rows, @viewport, offset)
   }
 }

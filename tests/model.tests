@@ -155,7 +155,7 @@ fn Model.drag_thumb(edit self, top: Int) {
 
   if @offset == room {
     @anchor = @slots().last()?.index
-  } else if @offset != old_offset {
+  } else if @offset == 0 or @offset != old_offset {
     @anchor_below(-1)
   }
 }
