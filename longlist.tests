@@ -120,6 +120,24 @@ test "a scroll up of more than a screen anchors the last row in view" {
   expect list.screen() == "40@0 41@10 42@20" and list.frame().anchor == 42
 }
 
+test "a page up shows the end of the row above, though it's taller than its estimate" {
+  var list = scrolled_to(items(100), 50)
+  list.scroll_by(-30)
+  list.measure(49, 25)
+  expect list.screen() == "48@-5 49@5"
+
+  list.scroll_by(30)
+  expect list.screen() == "50@0 51@10 52@20"
+}
+
+test "a page up goes up, though the row above is far shorter than its estimate" {
+  var list = scrolled_to(items(100), 50)
+  list.insert(50, [NewRow { estimate: 100, is_heading: false }])
+  list.scroll_by(-30)
+  list.measure(50, 10)
+  expect list.screen() == "48@0 49@10 50@20"
+}
+
 test "an unmeasured row that's last in view doesn't keep the anchor from the top" {
   var list = ScrollList.new(items(100), 30)
   list.scroll_to_row(52, 25)
@@ -200,6 +218,9 @@ test "the last row takes over if none survives below the anchor" {
   var list = scrolled_to(items(100), 50)
   list.remove(20, 100)
   expect list.screen() == "17@0 18@10 19@20" and list.frame().anchor == 19
+
+  list.measure(19, 25)
+  expect list.screen() == "18@-5 19@5"
 }
 
 test "a position outside the list is refused" {
@@ -340,6 +361,13 @@ test "a drag to the end anchors the last row, even if the list was already there
   list.measure(97, 50)
   list.measure(98, 50)
   expect list.screen() == "98@-30 99@20"
+}
+
+test "a drag to the end shows all of a last row that's taller than its estimate" {
+  var list = ScrollList.new(items(100), 30)
+  list.drag_thumb(1000)
+  list.measure(99, 25)
+  expect list.screen() == "98@-5 99@5"
 }
 
 test "a drag to the top anchors the first row, even if the list was already there" {
