@@ -34,6 +34,37 @@ pub fn scroll_then_measure(
   )
 }
 
+// **A scroll up skips nothing.** Take any row from the old anchor on, whether or not it's still in
+// view. Measuring an estimated row that the scroll uncovered doesn't move that row, unless the list
+// runs out of room. So the reader has gone just as far from it as they asked to.
+pub fn scroll_up_then_measure(
+  edit list: ScrollList,
+  pixels: Int,
+  index: Size,
+  height: Height,
+  left_behind: Size,
+) -> ProofOnly<Bool> {
+  require index < list.place.anchor <= left_behind < list.count()
+  claim succeeds and result
+
+  spec before = list
+  list.scroll_by(pixels)
+  spec scrolled = list
+  list.measure(index, height)
+
+  spec rows = scrolled.rows.list()
+  spec measured = Row { ..rows[index], height, is_measured: true }
+  proof measuring_shifts_rows_below(rows, index, measured, scrolled.place.anchor)
+  proof measuring_shifts_rows_below(rows, index, measured, left_behind)
+  proof_only(
+    if scrolled.shows(index) and not before.shows(index) and not rows[index].is_measured {
+      list.is_held(left_behind, scrolled.screen_top(left_behind))
+    } else {
+      true
+    }
+  )
+}
+
 // **The thumb follows the pointer.** After a drag it's drawn just where it was dragged, or at the
 // nearest end of its track, and then the list is at that end too. The list never scrolls against
 // the drag.
@@ -61,7 +92,8 @@ pub fn drag_then_draw(edit list: ScrollList, top: Int) -> ProofOnly<Bool> {
 }
 
 // **A drag to an end stays there.** Wherever the list and its anchor were before, measuring a row
-// leaves the list at that end. The exception is the last row that's shown, which grows downward.
+// leaves the list at that end. The exception is a later change to the last row that's shown, which
+// grows downward once the reader has seen it.
 pub fn drag_then_measure(
   edit list: ScrollList,
   top: Int,
@@ -79,11 +111,12 @@ pub fn drag_then_measure(
   spec measured = Row { ..rows[index], height, is_measured: true }
   proof measuring_shifts_rows_below(rows, index, measured, dragged.place.anchor)
   proof measuring_shifts_rows_below(rows, index, measured, rows.size)
-  spec is_last = every later in index + 1..rows.size { is_hidden(rows, later) }
+  spec is_last_again = rows[index].is_measured
+    and every later in index + 1..rows.size { is_hidden(rows, later) }
   proof_only(
     if dragged.shows_top() and not dragged.shows_end() {
       list.shows_top()
-    } else if dragged.shows_end() and not dragged.shows_top() and not is_last {
+    } else if dragged.shows_end() and not dragged.shows_top() and not is_last_again {
       list.shows_end()
     } else {
       true

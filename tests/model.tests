@@ -365,3 +365,38 @@ test "a list of many leaves agrees with the model through a long session" {
     model.take_step(edit list, random_step(edit rng, list.frame().anchor else 0))
   }
 }
+
+// Measures the rows in view as a viewer would, until a frame has no estimates.
+fn measured_frame(edit list: ScrollList, heights: [Pixels]) -> Frame {
+  loop {
+    frame = list.frame()
+    row = frame.rows.first_where(row => not row.is_measured) else return frame
+    list.measure(row.index, heights[row.index])
+  }
+}
+
+// Returns how far down the list a frame is, by the rows' true heights.
+fn true_offset(frame: Frame, heights: [Pixels]) -> Int {
+  heights[..frame.rows[0].index].sum(height => Int(height)) - frame.rows[0].top
+}
+
+// This knows nothing of anchors or estimates. It only asks where the true heights put the screen.
+test "a scroll of up to a screen moves by the distance asked, however wrong the estimates are" {
+  var rng = random.new(each(0..200))
+  viewport = u32(rng.between(1, 30))
+  rows =
+    random_rows(edit rng, 1000).map(((estimate, is_heading)) => NewRow { estimate, is_heading })
+  heights = List<Pixels>.filled_by(rows.size, _ => u32(rng.between(1, 1 + rng.below(60))))
+
+  var list = ScrollList.new(rows, viewport)
+  list.scroll_to_row(500, 0)
+  var before = measured_frame(edit list, heights)
+  for _ in 0..15 {
+    distance = if rng.chance(0.5) { Int(viewport) } else { rng.between(0, viewport) }
+    pixels = if rng.chance(0.7) { -distance } else { distance }
+    list.scroll_by(pixels)
+    after = measured_frame(edit list, heights)
+    expect true_offset(after, heights) == true_offset(before, heights) + pixels
+    before = after
+  }
+}
