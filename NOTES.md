@@ -16,6 +16,7 @@
 ## Other rules
 - An edit or a resize changes the anchor only if that row is removed, hidden or left out of view. If it's left out of view, the nearest row in view takes over.
 - After a scroll, the anchor is the first row that starts in view, or else the row that fills the viewport. But it stays below any row in view that's above the old anchor and was just uncovered or isn't measured yet, so that measuring those doesn't push what's being read. If the old anchor has left by the bottom edge, the last row in view stands in for it. A scroll that moves nothing keeps the anchor.
+- An anchor that took over from a row further down, or from the end of the list, grows upward when it's first measured. Otherwise the anchor grows downward.
 - A drag that leaves the list at its top or its end anchors the first or the last row, even if the list was already there. Any other drag that scrolls anchors the first row that starts in view, or else the row that fills the viewport.
 - Rows that are inserted at the anchor's index go above it, even at the top of the list, where they're then out of view.
 - A row that takes over from an anchor that was cut off at the top starts at the top of the viewport. If no row survives below a removed anchor, the list shows its end, and its last row takes over.

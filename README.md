@@ -42,7 +42,6 @@ The viewer keeps the rows' contents, and names a row by its index, which counts 
 | `resize(viewport)`, `count()` | Changes the viewport's height, and counts the rows |
 
 - To keep a clicked heading under the pointer wherever the anchor is, call `scroll_to_row` with its `index` and `top` before you collapse it.
-- A row grows downward when it's measured. So to show all of the last row after a drag to the end, drag again once it's measured.
 
 ## The demo
 hosts/rust/ is a small viewer that draws a million rows as text. Once the crate is built, from that folder:
@@ -57,13 +56,14 @@ On a million rows with 40 in view, a frame, a scroll, a collapse or a change to 
 For every list, and every call of the Stet library:
 - **No gaps.** A frame's rows meet exactly, and cover the viewport, or all of the list if that's shorter.
 - **The right rows.** They're all the rows in view, in order and at their latest heights, and no item of a collapsed group is among them. An edit changes only the rows that it names, except that a removal opens a group that would otherwise hide rows.
-- **My place is kept.** The anchor is always in view. Measuring, inserting, removing or collapsing never moves it on screen, unless the list runs out of room, or the anchor itself is removed, hidden or shrunk out of view. A resize keeps the viewport's top edge if there's room, and keeps the anchor if that's still in view.
+- **My place is kept.** The anchor is always in view. Measuring, inserting, removing or collapsing never moves it on screen, unless the list runs out of room, or the anchor itself is removed, hidden or shrunk out of view. When the anchor is measured its top stays still, or its bottom the first time if the reader came to it from below. A resize keeps the viewport's top edge if there's room, and keeps the anchor if that's still in view.
 - **The next row takes over.** When the anchor is removed, the next surviving row that isn't hidden becomes the anchor, in its place if there is room, or at the top if the anchor was cut off there. If there's no such row, the list shows its end and its last shown row takes over. When the anchor is hidden, the collapsed heading takes over. When it's shrunk or resized out of view, the nearest row in view does.
 - **Scrolling doesn't make the text jump.** `scroll_by` moves by just the distance asked, or stops at an end, and chooses the anchor as NOTES.md says. If the next call measures a row that was out of view before the scroll, no row that stayed in view through the scroll moves, unless the list runs out of room.
+- **A scroll up skips nothing.** If the next call measures an estimated row that the scroll uncovered, the old anchor doesn't move either, even if it's now below the screen, unless the list runs out of room.
 - **Going to a row.** `scroll_to_row` puts the row, or its heading if it's hidden, at any `y` or as near as there's room for. That row is then the anchor, or else the nearest row in view is.
 - **The right heading.** The pinned heading is that of the top row's group. It's at the top unless the next heading is pushing it out, and covers no later heading that's in view.
 - **An honest scrollbar.** There's a thumb just when the list doesn't fit. It stays in its track, has gone the same share of its way as the list has, and is at an end when the list is. Its length is the viewport's share of the list, but at least the minimum if the track has room.
-- **The thumb follows the pointer.** It lands just where it's dragged, or at the nearest end of its track, and the list never scrolls against the drag. The offset and the anchor are then those that NOTES.md gives. After a drag to either end, measuring any row but the last leaves the list there.
+- **The thumb follows the pointer.** It lands just where it's dragged, or at the nearest end of its track, and the list never scrolls against the drag. The offset and the anchor are then those that NOTES.md gives. After a drag to either end, the next measurement leaves the list there, unless it changes a last row that was already measured.
 - **A refusal changes nothing.** A call returns a `Problem` just when it's given a bad position, and leaves the rows and the reader's place as they were.
 - **Every call ends, and doesn't panic,** apart from the cases below. The tree stays balanced.
 
@@ -75,6 +75,7 @@ For every list, and every call of the Stet library:
 
 ## What's only tested
 - Which `Problem` a refused call returns, the position in it, and its message.
+- That a scroll of up to a screen still moves by just the distance asked after several measurements. The proofs cover the first.
 - That a height of 0 is rejected, and leaves the list unchanged and usable.
 - That 256 KiB of stack is enough for two million rows.
 - The Rust crate and the demo.

@@ -6,7 +6,7 @@ import ./layout {
   Height, Kind, Row, ends_of_list, height_of, is_first_shown, is_hidden, last_heading_in,
   measuring_shifts_rows_below, too_large, top_of,
 }
-import ./place { Place, within_room }
+import ./place { Edge, Place, within_room }
 import ./scrollbar { Thumb, Track, is_drag, length_of_thumb, thumb_follows_list }
 import ./tree { Tree }
 import ./view {
@@ -66,15 +66,16 @@ spec fn ScrollList.is_held(self, index: Int, y: Int) -> Bool {
     and (@screen_top(index) <= y or @screen_top(@rows.list().size) <= @viewport)
 }
 
-spec fn ScrollList.is_anchored(self, index: Int, y: Int) -> Bool {
-  @place.anchor == index and @is_held(index, y)
+spec fn ScrollList.is_anchored(self, index: Int, y: Int, edge: Edge) -> Bool {
+  @place.anchor == index and @place.edge == edge and @is_held(index, y)
 }
 
 // Row `index` is at `y` on screen, or as near as the list has room for. It's the anchor if that
 // leaves it in view, and otherwise the nearest row in view is.
-spec fn ScrollList.is_placed(self, index: Int, y: Int) -> Bool {
+spec fn ScrollList.is_placed(self, index: Int, y: Int, edge: Edge) -> Bool {
   @place.offset == within_room(@rows.list(), @viewport, top_of(@rows.list(), index) - y)
     and @place.is_nearest_to(@rows.list(), @viewport, index)
+    and @place.faces(index, edge)
 }
 
 // Makes a list that's scrolled to its top, in a viewport that's `viewport` pixels tall.
@@ -212,11 +213,15 @@ export fn ScrollList.drag_thumb(edit self, top: Int) {
 
 fn ScrollList.track(self) -> Track? { Track.of(@viewport, @min_thumb, @rows.height()) }
 
-// Reports the true height of a row. It can be reported again whenever it changes.
+// Reports the true height of a row. It can be reported again whenever it changes. The anchor grows
+// downward, except the first time if the reader came to it from below.
 export fn ScrollList.measure(edit self, index: Size, height: Height) fails Problem {
   spec before = old self
   spec rows = before.rows.list()
   spec anchor = before.place.anchor
+  spec edge = before.place.edge
+  spec holds_bottom =
+    index == anchor < rows.size and edge is :bottom and not rows[index].is_measured
 
   claim terminates
   claim never panics except [too_large, "deep recursion"]
@@ -228,19 +233,32 @@ export fn ScrollList.measure(edit self, index: Size, height: Height) fails Probl
     @rows.list() == rows.with_item_at(index, Row { ..rows[index], height, is_measured: true })
   }
 
-  // **My place is kept,** unless the anchor itself shrinks out of view.
-  claim if succeeds and (index != anchor or before.screen_top(anchor) + height > 0) {
-    @is_anchored(anchor, before.screen_top(anchor))
+  // **My place is kept,** unless the anchor itself shrinks out of view. Its top stays still, except
+  // when an estimate that's held by its bottom is replaced.
+  claim if succeeds
+      and not holds_bottom
+      and (index != anchor or before.screen_top(anchor) + height > 0) {
+    @is_anchored(anchor, before.screen_top(anchor), edge)
   }
 
-  // Even then its top edge stays where it was, and the nearest row in view takes over.
-  claim if succeeds { @is_placed(anchor, before.screen_top(anchor)) }
+  // Even out of view, that edge stays where it was, and the nearest row in view takes over.
+  claim if succeeds {
+    top = if holds_bottom {
+      before.screen_top(anchor + 1) - height
+    } else {
+      before.screen_top(anchor)
+    }
+
+    @is_placed(anchor, top, edge)
+  }
 
   if index >= @count() { fail :no_such_row(index) }
 
-  y = @anchor_y()
-  @rows.put(index, Row { ..@rows.row(index), height, is_measured: true })
-  @place = Place.holding(@rows, @viewport, @place.anchor, y)
+  row = @rows.row(index)
+  grows_upward = index == @place.anchor and @place.edge is :bottom and not row.is_measured
+  y = if grows_upward { @anchor_y() + row.height - height } else { @anchor_y() }
+  @rows.put(index, Row { ..row, height, is_measured: true })
+  @place = Place.holding(@rows, @viewport, @place.anchor, y, @place.edge)
 }
 
 // Inserts rows before row `index`, or at the end if that's the count. Items join the group above
@@ -265,6 +283,7 @@ export fn ScrollList.insert(edit self, index: Size, rows: [NewRow]) fails Proble
     @is_anchored(
       old_anchor + if index <= old_anchor { rows.size } else { 0 },
       before.screen_top(old_anchor),
+      before.place.edge,
     )
   }
 
@@ -276,7 +295,7 @@ export fn ScrollList.insert(edit self, index: Size, rows: [NewRow]) fails Proble
   is_above = index <= @place.anchor and @count() > 0
   anchor = if is_above { @place.anchor + rows.size } else { @place.anchor }
   @rows.splice(index, index, rows.map(estimated))
-  @place = Place.holding(@rows, @viewport, anchor, y)
+  @place = Place.holding(@rows, @viewport, anchor, y, @place.edge)
 }
 
 // Removes the rows in `start..end`. If the anchor is one of them, the next row takes its place.
@@ -298,17 +317,17 @@ export fn ScrollList.remove(edit self, start: Size, end: Size) fails Problem {
 
   // **My place is kept.**
   claim if succeeds and anchor < min(start, before.rows.list().size) {
-    @is_anchored(anchor, y_before)
+    @is_anchored(anchor, y_before, before.place.edge)
   }
 
   claim if succeeds and end <= anchor < before.rows.list().size {
-    @is_anchored(anchor - (end - start), y_before)
+    @is_anchored(anchor - (end - start), y_before, before.place.edge)
   }
 
   // **The next row takes over.**
   claim if succeeds and start <= anchor < end {
     every next in start..@rows.list().size {
-      if is_first_shown(@rows.list(), start, next) { @is_anchored(next, max(y_before, 0)) }
+      if is_first_shown(@rows.list(), start, next) { @is_anchored(next, max(y_before, 0), :top) }
     }
   }
 
@@ -324,9 +343,9 @@ export fn ScrollList.remove(edit self, start: Size, end: Size) fails Problem {
   y = @anchor_y()
   remove_without_hiding(edit @rows, start, end)
   @place = if @place.anchor < start {
-    Place.holding(@rows, @viewport, @place.anchor, y)
+    Place.holding(@rows, @viewport, @place.anchor, y, @place.edge)
   } else if @place.anchor >= end {
-    Place.holding(@rows, @viewport, @place.anchor - (end - start), y)
+    Place.holding(@rows, @viewport, @place.anchor - (end - start), y, @place.edge)
   } else {
     // If the anchor was cut off at the top, a shorter row in its place could be out of view.
     Place.holding(@rows, @viewport, start, max(y, 0))
@@ -387,9 +406,9 @@ export fn ScrollList.set_collapsed(edit self, index: Size, is_collapsed: Bool) f
   // **My place is kept.**
   claim if succeeds {
     if is_hidden(@rows.list(), anchor) {
-      @is_anchored(index, max(before.screen_top(index), 0))
+      @is_anchored(index, max(before.screen_top(index), 0), :top)
     } else {
-      @is_anchored(anchor, before.screen_top(anchor))
+      @is_anchored(anchor, before.screen_top(anchor), before.place.edge)
     }
   }
 
@@ -401,7 +420,7 @@ export fn ScrollList.set_collapsed(edit self, index: Size, is_collapsed: Bool) f
   kind: Kind = if is_collapsed { :collapsed_heading } else { :open_heading }
   @rows.put(index, Row { ..heading, kind })
   @place = if @rows.hidden_by(@place.anchor) is none {
-    Place.holding(@rows, @viewport, @place.anchor, y)
+    Place.holding(@rows, @viewport, @place.anchor, y, @place.edge)
   } else {
     Place.holding(@rows, @viewport, index, max(@rows.top(index) - @place.offset, 0))
   }
@@ -417,10 +436,13 @@ export fn ScrollList.scroll_to_row(edit self, index: Size, y: Int) fails Problem
 
   claim fails == (index >= rows.size)
   claim if fails { identical(self, old self) }
-  claim if succeeds and not is_hidden(rows, index) and 0 <= y < @viewport { @is_anchored(index, y) }
-  claim if succeeds and not is_hidden(rows, index) { @is_placed(index, y) }
+  claim if succeeds and not is_hidden(rows, index) and 0 <= y < @viewport {
+    @is_anchored(index, y, :top)
+  }
+
+  claim if succeeds and not is_hidden(rows, index) { @is_placed(index, y, :top) }
   claim if succeeds and is_hidden(rows, index) {
-    last_heading_in(rows[..index]) is some(heading) and @is_placed(heading, y)
+    last_heading_in(rows[..index]) is some(heading) and @is_placed(heading, y, :top)
   }
 
   if index >= @count() { fail :no_such_row(index) }
@@ -438,8 +460,9 @@ export fn ScrollList.resize(edit self, viewport: Height) {
 
   // **My place is kept.** The anchor changes only if it's left out of view.
   claim @place.is_nearest_to(@rows.list(), viewport, old @place.anchor)
+  claim @place.faces(old @place.anchor, old @place.edge)
 
-  @place = Place.holding(@rows, viewport, @place.anchor, @anchor_y())
+  @place = Place.holding(@rows, viewport, @place.anchor, @anchor_y(), @place.edge)
   @viewport = viewport
 }
 

@@ -4,8 +4,25 @@ import ./layout { Height, Row, ends_of_list, height_of, is_hidden, top_of }
 import ./tree { Tree }
 import ./view { PlacedRow, is_in_view, max_offset, rows_in_view }
 
-// `anchor` is the index of a row that's in view, or 0 if the list is empty.
-pub data Place { offset: Int, anchor: Size }
+pub type Edge = top | bottom
+
+pub data Place {
+  offset: Int,
+  // The index of a row that's in view, or 0 if the list is empty.
+  anchor: Size,
+  // The edge of the anchor that stays still when its true height replaces an estimate.
+  edge: Edge = :top,
+}
+
+// Returns the edge to hold when row `anchor` takes over from row `index`, which held `edge`. It
+// faces that row, so that measuring the new anchor doesn't move it.
+fn edge_facing(index: Size, edge: Edge, anchor: Size) -> Edge {
+  if anchor == index { edge } else if anchor < index { :bottom } else { :top }
+}
+
+pub spec fn Place.faces(self, index: Int, edge: Edge) -> Bool {
+  (@edge is :bottom) == (@anchor < index or (@anchor == index and edge is :bottom))
+}
 
 // Returns the offset that's nearest to `wanted` and doesn't scroll past an end of the list.
 pub spec fn within_room(rows: [Row], viewport: Int, wanted: Int) -> Int {
@@ -14,7 +31,11 @@ pub spec fn within_room(rows: [Row], viewport: Int, wanted: Int) -> Int {
 
 pub spec fn Place.is_valid(self, rows: [Row], viewport: Int) -> Bool {
   @offset == within_room(rows, viewport, @offset)
-    and if rows.is_empty() { @anchor == 0 } else { is_in_view(rows, viewport, @offset, @anchor) }
+    and if rows.is_empty() {
+      self == Place { offset: 0, anchor: 0 }
+    } else {
+      is_in_view(rows, viewport, @offset, @anchor)
+    }
 }
 
 // No row in view is nearer to row `index` than the anchor is. So that row is the anchor if it's in
@@ -25,9 +46,10 @@ pub spec fn Place.is_nearest_to(self, rows: [Row], viewport: Int, index: Int) ->
   }
 }
 
-// The list is scrolled to its end, and the anchor is the last row that isn't hidden.
+// The list is scrolled to its end, and is held by the bottom of the last row that isn't hidden.
 pub spec fn Place.is_at_end(self, rows: [Row], viewport: Int) -> Bool {
   @offset == max(height_of(rows, false) - viewport, 0)
+    and (rows.is_empty() or @edge is :bottom)
     and every row in @anchor + 1..rows.size { is_hidden(rows, row) }
 }
 
@@ -45,6 +67,7 @@ spec fn Place.is_clear(self, rows: [Row], viewport: Int, before: Place, index: I
 // The anchor is the first row that starts in view and is clear, or else it fills the viewport.
 pub spec fn Place.follows_scroll(self, rows: [Row], viewport: Int, before: Place) -> Bool {
   @is_clear(rows, viewport, before, @anchor)
+    and @faces(before.anchor, before.edge)
     and (top_of(rows, @anchor) >= @offset or top_of(rows, @anchor + 1) >= @offset + viewport)
     and every row in 0..@anchor {
       if is_in_view(rows, viewport, @offset, row) and top_of(rows, row) >= @offset {
@@ -56,18 +79,26 @@ pub spec fn Place.follows_scroll(self, rows: [Row], viewport: Int, before: Place
 // The anchor is the first row that starts in view, or else it fills the viewport.
 pub spec fn Place.is_at_first_start(self, rows: [Row], viewport: Int) -> Bool {
   (top_of(rows, @anchor) >= @offset or top_of(rows, @anchor + 1) >= @offset + viewport)
+    and @edge is :top
     and every row in 0..@anchor { is_hidden(rows, row) or top_of(rows, row) < @offset }
 }
 
 // Returns the place that puts the top of row `index` at `y` on screen, or as near as the list has
 // room for. That row is the anchor if it's then in view, and otherwise the nearest one that is. A
-// hidden row stands for the next one that's shown.
-pub fn Place.holding(rows: Tree, viewport: Height, index: Size, y: Int) -> Place {
+// hidden row stands for the next one that's shown. `edge` is the one that row `index` holds.
+pub fn Place.holding(
+  rows: Tree,
+  viewport: Height,
+  index: Size,
+  y: Int,
+  edge: Edge = :top,
+) -> Place {
   spec top_of_row = top_of(rows.list(), index)
 
   proved require index <= rows.count()
   claim result.is_valid(rows.list(), viewport)
   claim result.offset == within_room(rows.list(), viewport, top_of_row - y)
+  claim if rows.count() > 0 { result.faces(index, edge) }
   claim every row in 0..rows.count() {
     if top_of(rows.list(), row) == top_of_row
         and not is_hidden(rows.list(), row)
@@ -90,7 +121,8 @@ pub fn Place.holding(rows: Tree, viewport: Height, index: Size, y: Int) -> Place
   top = rows.top(index)
   offset = top - y.clamp(top - max_offset(rows, viewport), top)
   last_pixel = min(offset + viewport, rows.height()) - 1
-  Place { offset, anchor: rows.row_at(top.clamp(offset, last_pixel)).index }
+  anchor = rows.row_at(top.clamp(offset, last_pixel)).index
+  Place { offset, anchor, edge: edge_facing(index, edge, anchor) }
 }
 
 // Returns the place after a scroll of `pixels`, which stops at the end of the list.
@@ -133,11 +165,12 @@ pub fn Place.scrolled(self, rows: Tree, viewport: Height, pixels: Int) -> Place 
     }
   }
 
-  Place { offset, anchor: view[chosen].index }
+  anchor = view[chosen].index
+  Place { offset, anchor, edge: edge_facing(@anchor, @edge, anchor) }
 }
 
 // Returns the place after a jump to `offset`, where what was in view before doesn't matter. A jump
-// to the end anchors the last row, so that measuring the rows above it can't push it out of view.
+// to the end holds the bottom of the last row, so that measuring can't push the end out of view.
 pub fn Place.jumped(rows: Tree, viewport: Height, offset: Int) -> Place {
   proved require 0 <= offset <= max_offset(rows, viewport) and rows.height() > viewport
   claim result.is_valid(rows.list(), viewport) and result.offset == offset
@@ -148,8 +181,11 @@ pub fn Place.jumped(rows: Tree, viewport: Height, offset: Int) -> Place {
   }
 
   view = rows_in_view(rows, viewport, offset)
-  is_at_end = offset == max_offset(rows, viewport)
-  Place { offset, anchor: view[if is_at_end { view.size - 1 } else { uncut(view, 0) }].index }
+  if offset == max_offset(rows, viewport) {
+    Place { offset, anchor: view[view.size - 1].index, edge: :bottom }
+  } else {
+    Place { offset, anchor: view[uncut(view, 0)].index }
+  }
 }
 
 // Returns the position in `view` of the anchor after a scroll.

@@ -46,6 +46,8 @@ data Model {
   viewport: Int,
   offset: Int = 0,
   anchor: Int? = none,
+  // The reader came to the anchor from below, so it grows upward when it's first measured.
+  is_from_below: Bool = false,
 }
 
 const min_thumb = 4
@@ -82,21 +84,30 @@ fn Model.heading_of(self, index: Int) -> Int? {
 }
 
 // Puts a row at `y` on screen, and anchors the row in view that's nearest to it.
-fn Model.hold(edit self, slot: Slot, y: Int) {
+fn Model.hold(edit self, slot: Slot, y: Int, is_from_below: Bool = false) {
   @scroll_to(slot.top - y)
-  @anchor = @view().min_by(other => (other.index - slot.index).abs())?.index
+  nearest =
+    @view().min_by(other => (other.index - slot.index).abs()) else panic("nothing's in view")
+  @anchor = nearest.index
+  @is_from_below = if nearest == slot { is_from_below } else { nearest.top < slot.top }
 }
 
 // Finds the reader's place after an edit, given the model from before it.
 fn Model.keep_place(edit self, before: Model) {
   anchor = before.anchor else {
     @anchor = @view().first()?.index
+    @is_from_below = false
     return
   }
 
   id = before.entries[anchor].id
-  y = (before.slot(id) else panic("the anchor was hidden")).top - before.offset
-  if @slot(id) is some(slot) { return @hold(slot, y) }
+  old_slot = before.slot(id) else panic("the anchor was hidden")
+  y = old_slot.top - before.offset
+  if @slot(id) is some(slot) {
+    grows_upward = before.is_from_below and not before.entries[anchor].is_measured
+    growth = (slot.bottom - slot.top) - (old_slot.bottom - old_slot.top)
+    return @hold(slot, if grows_upward { y - growth } else { y }, before.is_from_below)
+  }
 
   if @entries.find_where(entry => entry.id == id) is some(hidden) {
     heading = @slots().last_where(slot => slot.index < hidden) else panic("nothing hides it")
@@ -110,6 +121,7 @@ fn Model.keep_place(edit self, before: Model) {
 
   @scroll_to(@total())
   @anchor = @slots().last()?.index
+  @is_from_below = true
 }
 
 // Anchors the first row that starts in view and is below row `limit`, or else the last one in view.
@@ -125,12 +137,14 @@ fn Model.scroll_by(edit self, pixels: Int) {
   if @offset == before.offset { return }
 
   view = @view()
-  being_read = min(before.anchor else panic("an empty list scrolled"), view[view.size - 1].index)
+  old_anchor = before.anchor else panic("an empty list scrolled")
+  being_read = min(old_anchor, view[view.size - 1].index)
   unsettled = view.last_where(slot => {
     slot.index < being_read and not (@entries[slot.index].is_measured and before.is_in_view(slot))
   })
 
   @anchor_below(unsettled?.index else -1)
+  if @anchor is some(anchor) and anchor != old_anchor { @is_from_below = anchor < old_anchor }
 }
 
 // Returns the thumb's length, and how far it can move.
@@ -155,8 +169,10 @@ fn Model.drag_thumb(edit self, top: Int) {
 
   if @offset == room {
     @anchor = @slots().last()?.index
+    @is_from_below = true
   } else if @offset == 0 or @offset != old_offset {
     @anchor_below(-1)
+    @is_from_below = false
   }
 }
 

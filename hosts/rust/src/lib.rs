@@ -56,7 +56,7 @@ impl Viewer {
     pub fn run(&mut self, command: &str) -> Result<()> {
         match command.split_whitespace().collect::<Vec<_>>()[..] {
             ["scroll", lines] => self.list.scroll_by(lines.parse()?)?,
-            ["drag", line] => self.drag(line.parse()?)?,
+            ["drag", line] => self.list.drag_thumb(line.parse()?)?,
             ["goto", row] => self.list.scroll_to_row(row.parse()?, 0)?,
             ["collapse", row] => self.list.set_collapsed(row.parse()?, true)?,
             ["open", row] => self.list.set_collapsed(row.parse()?, false)?,
@@ -65,13 +65,6 @@ impl Viewer {
             _ => return Err(format!("unknown command: {command}").into()),
         }
         Ok(())
-    }
-
-    /// The last row may be taller than its estimate, so the drag is repeated once it's measured.
-    fn drag(&mut self, line: i64) -> Result<()> {
-        self.list.drag_thumb(line)?;
-        self.measured_frame()?;
-        Ok(self.list.drag_thumb(line)?)
     }
 
     // In these two the library goes first, so that `contents` is left alone if it refuses.
