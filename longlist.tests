@@ -331,6 +331,17 @@ test "a collapsed heading scrolls away like any other row" {
   expect list.screen() == "0@-4 5@6 6@16 7@26" and list.pin() == "0@-4"
 }
 
+test "so does one that's taller than the viewport" {
+  var list = ScrollList.new(groups(), 30)
+  list.measure(0, 100)
+  list.set_collapsed(0, true)
+  list.scroll_by(70)
+  expect list.screen() == "0@-70" and list.pin() == "0@-70"
+
+  list.scroll_by(1)
+  expect list.screen() == "0@-71 5@29" and list.pin() == "0@-71"
+}
+
 test "nothing is pinned above the first heading" {
   expect ScrollList.new(sketch(each("", "...", ".H.")), 30).pin() is none
 }
