@@ -136,7 +136,7 @@ export fn ScrollList.frame(self) -> Frame {
   }
 
   // **The right heading.**
-  claim is_pinned_over(result.pinned, result.rows, @rows.list())
+  claim is_pinned_over(result.pinned, result.rows, @rows.list(), @place.offset)
 
   // **An honest scrollbar.**
   claim match result.thumb {

@@ -52,18 +52,26 @@ pub spec fn is_seamless(view: [PlacedRow], bottom: Int) -> Bool {
 }
 
 // `pinned` is the last heading at or above the top row. It's at the top of the screen, unless it
-// rests on the next heading, and it covers no later heading.
-pub spec fn is_pinned_over(pinned: PlacedRow?, view: [PlacedRow], rows: [Row]) -> Bool {
+// rests on the next heading, and it covers no later heading, whether or not that's in view.
+pub spec fn is_pinned_over(
+  pinned: PlacedRow?,
+  view: [PlacedRow],
+  rows: [Row],
+  offset: Int,
+) -> Bool {
   if view.is_empty() { return pinned is none }
 
-  heading = last_heading_in(rows[..view[0].index + 1])
+  below = view[0].index + 1
+  heading = last_heading_in(rows[..below])
   pin = pinned else return heading is none
-  bottom = pin.top + pin.height
+  bottom = offset + pin.top + pin.height
   heading == pin.index
     and pin.is_from(rows)
     and pin.top <= 0
-    and (pin.top == 0 or any row in view[1..] { row.kind is not :item and row.top == bottom })
-    and every row in view[1..] { row.kind is :item or row.top >= bottom }
+    and (pin.top == 0 or any next in below..rows.size {
+      rows[next].kind is not :item and top_of(rows, next) == bottom
+    })
+    and every next in below..rows.size { rows[next].kind is :item or top_of(rows, next) >= bottom }
 }
 
 // Returns the offset at which the list runs out.
@@ -112,8 +120,6 @@ pub fn pinned_heading(rows: Tree, view: [PlacedRow]) -> PlacedRow? {
   proved require every a in 0..view.size {
     every b in a..view.size { view[a].top <= view[b].top }
   }
-
-  claim is_pinned_over(result, view, rows.list())
 
   first = try view.first()
   index = (try rows.above(first.index + 1).last_heading).index

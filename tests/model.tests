@@ -313,13 +313,13 @@ fn Model.expect_rows(self, frame: Frame) {
 }
 
 fn Model.expect_pinned(self, frame: Frame) {
-  in_view = @view()
-  heading = in_view.first()?.heading
+  heading = @view().first()?.heading
   expect frame.pinned?.index == heading
 
   pinned = frame.pinned else return
   height = @entries[pinned.index].height
-  group_end = in_view.first_where(slot => slot.heading != heading)?.top else @offset + height
+  next = @slots().first_where(slot => slot.index > pinned.index and slot.heading != heading)
+  group_end = next?.top else @offset + height
   expect pinned.height == height and pinned.top + height == min(height, group_end - @offset)
 }
 
