@@ -61,7 +61,7 @@ For every list, and every call of the Stet library:
 - **Scrolling doesn't make the text jump.** `scroll_by` moves by just the distance asked, or stops at an end, and chooses the anchor as NOTES.md says. If the next call measures a row that was out of view before the scroll, no row that stayed in view through the scroll moves, unless the list runs out of room.
 - **A scroll up skips nothing.** If the next call measures an estimated row that the scroll uncovered, the old anchor doesn't move either, even if it's now below the screen, unless the list runs out of room.
 - **Going to a row.** `scroll_to_row` puts the row, or its heading if it's hidden, at any `y` or as near as there's room for. That row is then the anchor, or else the nearest row in view is.
-- **The right heading.** The pinned heading is that of the top row's group. It's at the top unless the next heading is pushing it out, and covers no later heading that's in view.
+- **The right heading.** The pinned heading is that of the top row's group. It's at the top unless the next heading is pushing it out, and covers no later heading.
 - **An honest scrollbar.** There's a thumb just when the list doesn't fit. It stays in its track, has gone the same share of its way as the list has, and is at an end when the list is. Its length is the viewport's share of the list, but at least the minimum if the track has room.
 - **The thumb follows the pointer.** It lands just where it's dragged, or at the nearest end of its track, and the list never scrolls against the drag. The offset and the anchor are then those that NOTES.md gives. After a drag to either end, the next measurement leaves the list there, unless it changes a last row that was already measured.
 - **A refusal changes nothing.** A call returns a `Problem` just when it's given a bad position, and leaves the rows and the reader's place as they were.

@@ -149,7 +149,7 @@ export fn ScrollList.frame(self) -> Frame {
   }
 
   rows = rows_in_view(@rows, @viewport, @place.offset)
-  pinned = pinned_heading(@rows, rows)
+  pinned = pinned_heading(@rows, rows, @place.offset)
   Frame {
     rows,
     pinned,

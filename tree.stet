@@ -103,6 +103,26 @@ pub fn Tree.hidden_by(self, index: Size) -> Size? {
   if heading.is_collapsed { heading.index } else { none }
 }
 
+// Returns the index of the first heading that's at or after `start`.
+pub fn Tree.first_heading_from(self, start: Size) -> Size? {
+  claim if result is some(index) {
+    start <= index < @count() and @list()[index].kind is not :item
+  }
+
+  claim every index in start..(result else @count()) { @list()[index].kind is :item }
+
+  if (try @summary.last_heading).index < start { return none }
+
+  match @shape {
+    :leaf(rows) => start + try rows[start..].find_where(row => row.kind is not :item)
+    :fork(left, right) => {
+      if left.first_heading_from(start) is some(index) { return index }
+
+      left.count() + try right.first_heading_from(max(start - left.count(), 0))
+    }
+  }
+}
+
 // Returns the row that covers pixel `y`, which is never a hidden one.
 pub fn Tree.row_at(self, y: Int, starts_collapsed: Bool = false) -> Located {
   require 0 <= y < @summary.height(starts_collapsed)

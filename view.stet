@@ -114,19 +114,17 @@ pub fn rows_in_view(rows: Tree, viewport: Height, offset: Int) -> List<PlacedRow
 }
 
 // Returns the heading of the top row's group, placed at the top of the viewport, or higher if the
-// next heading in `view` is pushing it out.
-pub fn pinned_heading(rows: Tree, view: [PlacedRow]) -> PlacedRow? {
-  proved require every row in view { row.index < rows.count() and row.top + row.height > 0 }
-  proved require every a in 0..view.size {
-    every b in a..view.size { view[a].top <= view[b].top }
-  }
+// next heading is pushing it out. A tall heading is pushed before the next one comes into view.
+pub fn pinned_heading(rows: Tree, view: [PlacedRow], offset: Int) -> PlacedRow? {
+  proved require offset >= 0 and every row in view { row.index < rows.count() }
+  claim is_pinned_over(result, view, rows.list(), offset)
 
-  first = try view.first()
-  index = (try rows.above(first.index + 1).last_heading).index
+  below = (try view.first()).index + 1
+  index = (try rows.above(below).last_heading).index
   heading = rows.row(index)
 
-  next = view[1..].first_where(row => row.kind is not :item) else return place(heading, index, 0)
-  place(heading, index, min(next.top - heading.height, 0))
+  next = rows.first_heading_from(below) else return place(heading, index, 0)
+  place(heading, index, min(rows.top(next) - offset - heading.height, 0))
 }
 
 fn place(row: Row, index: Size, top: Int) -> PlacedRow {
