@@ -58,3 +58,9 @@ fn dragging_to_the_bottom_shows_all_of_the_last_row() {
     assert_eq!(after(&mut viewer, "drag 6")[3..], ["Message 999998", "line 2", "line 3"]);
     assert!(viewer.draw().unwrap()[5].ends_with('#'));
 }
+
+#[test]
+fn going_to_a_row_leaves_it_clear_of_the_pinned_heading() {
+    let screen = after(&mut million_rows(), "goto 600045");
+    assert_eq!(screen[..2], ["- Day 12000", "Message 600045"]);
+}
