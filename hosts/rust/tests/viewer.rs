@@ -64,3 +64,18 @@ fn going_to_a_row_leaves_it_clear_of_the_pinned_heading() {
     let screen = after(&mut million_rows(), "goto 600045");
     assert_eq!(screen[..2], ["- Day 12000", "Message 600045"]);
 }
+
+#[test]
+fn going_to_any_row_shows_all_of_it() {
+    // Each row gets a new list, so that the rows around it are still estimates.
+    for row in 0..120 {
+        let screen = after(&mut Viewer::new(120, 6).unwrap(), &format!("goto {row}"));
+        let lines = match row % 50 {
+            0 => vec![format!("- Day {}", row / 50)],
+            _ => {
+                [&format!("Message {row}"), "line 2", "line 3"].map(String::from)[..=row % 3].into()
+            }
+        };
+        assert!(screen.windows(lines.len()).any(|shown| shown == lines), "row {row}: {screen:?}");
+    }
+}
