@@ -57,7 +57,7 @@ impl Viewer {
         match command.split_whitespace().collect::<Vec<_>>()[..] {
             ["scroll", lines] => self.list.scroll_by(lines.parse()?)?,
             ["drag", line] => self.list.drag_thumb(line.parse()?)?,
-            ["goto", row] => self.list.scroll_to_row(row.parse()?, 0)?,
+            ["goto", row] => self.go_to(row.parse()?)?,
             ["collapse", row] => self.list.set_collapsed(row.parse()?, true)?,
             ["open", row] => self.list.set_collapsed(row.parse()?, false)?,
             ["insert", row, count] => self.insert(row.parse()?, count.parse()?)?,
@@ -65,6 +65,15 @@ impl Viewer {
             _ => return Err(format!("unknown command: {command}").into()),
         }
         Ok(())
+    }
+
+    /// Puts a row just below the pinned heading, which would otherwise be drawn over it. The second
+    /// scroll also takes up any room that measuring has added at the end of the list.
+    fn go_to(&mut self, index: usize) -> Result<()> {
+        self.list.scroll_to_row(index, 0)?;
+        let frame = self.measured_frame()?;
+        let cover = frame.pinned.filter(|heading| Some(heading.index) != frame.anchor);
+        Ok(self.list.scroll_to_row(index, cover.map_or(0, |heading| heading.height.into()))?)
     }
 
     // In these two the library goes first, so that `contents` is left alone if it refuses.

@@ -18,7 +18,7 @@ fn changes_above_leave_the_screen_as_it_was() {
     let screen = after(&mut viewer, "goto 600010");
     assert_eq!(
         screen,
-        ["- Day 12000", "line 2", "Message 600011", "line 2", "line 3", "Message 600012"]
+        ["- Day 12000", "Message 600010", "line 2", "Message 600011", "line 2", "line 3"]
     );
     for command in ["collapse 599950", "insert 7 5000", "remove 100 500000", "collapse 0"] {
         assert_eq!(after(&mut viewer, command), screen, "after {command}");
@@ -41,7 +41,7 @@ fn the_next_row_takes_over_from_a_removed_one() {
     let mut viewer = million_rows();
     after(&mut viewer, "goto 600010");
     let screen = after(&mut viewer, "remove 300001 900000");
-    assert_eq!(screen[..3], ["- Day 18000", "Message 900001", "line 2"]);
+    assert_eq!(screen[..3], ["- Day 6000", "- Day 18000", "Message 900001"]);
 }
 
 #[test]
