@@ -79,3 +79,12 @@ fn going_to_any_row_shows_all_of_it() {
         assert!(screen.windows(lines.len()).any(|shown| shown == lines), "row {row}: {screen:?}");
     }
 }
+
+#[test]
+fn the_thumb_is_drawn_where_it_was_dragged() {
+    let mut viewer = Viewer::new(1_000_000, 12).unwrap();
+    for line in (0..12).chain((0..12).rev()) {
+        viewer.run(&format!("drag {line}")).unwrap();
+        assert_eq!(viewer.draw().unwrap().iter().position(|text| text.ends_with('#')), Some(line));
+    }
+}
