@@ -42,6 +42,7 @@ The viewer keeps the rows' contents, and names a row by its index, which counts 
 | `resize(viewport)`, `count()` | Changes the viewport's height, and counts the rows |
 
 - The pinned heading is drawn over the top of the rows. So to show a row, pass `scroll_to_row` a `y` of at least that heading's height, and call it again once the frame is measured, as the demo's `go_to` does.
+- Measuring can nudge the thumb off the pointer. To keep it there, drag again once the frame is measured, as the demo's `drag` does.
 - To keep a clicked heading under the pointer wherever the anchor is, call `scroll_to_row` with its `index` and `top` before you collapse it.
 
 ## The demo

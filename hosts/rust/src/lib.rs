@@ -56,7 +56,7 @@ impl Viewer {
     pub fn run(&mut self, command: &str) -> Result<()> {
         match command.split_whitespace().collect::<Vec<_>>()[..] {
             ["scroll", lines] => self.list.scroll_by(lines.parse()?)?,
-            ["drag", line] => self.list.drag_thumb(line.parse()?)?,
+            ["drag", line] => self.drag(line.parse()?)?,
             ["goto", row] => self.go_to(row.parse()?)?,
             ["collapse", row] => self.list.set_collapsed(row.parse()?, true)?,
             ["open", row] => self.list.set_collapsed(row.parse()?, false)?,
@@ -65,6 +65,17 @@ impl Viewer {
             _ => return Err(format!("unknown command: {command}").into()),
         }
         Ok(())
+    }
+
+    /// Measuring changes the list's height, which can nudge the thumb. So the drag is repeated until
+    /// it leaves nothing to measure.
+    fn drag(&mut self, line: i64) -> Result<()> {
+        loop {
+            self.list.drag_thumb(line)?;
+            if self.list.frame()? == self.measured_frame()? {
+                return Ok(());
+            }
+        }
     }
 
     /// Puts a row just below the pinned heading, which would otherwise be drawn over it. The second
