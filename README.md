@@ -43,6 +43,7 @@ The viewer keeps the rows' contents, and names a row by its index, which counts 
 
 - The pinned heading is drawn over the top of the rows. So to show a row, pass `scroll_to_row` a `y` of at least that heading's height, and call it again once the frame is measured, as the demo's `go_to` does.
 - Measuring can nudge the thumb off the pointer. To keep it there, drag again once the frame is measured, as the demo's `drag` does.
+- For Home and End, use `scroll_to_row(0, 0)` and `drag_thumb(i64::MAX)`. A long `scroll_by` stops at the estimated end, and measuring can move that.
 - To keep a clicked heading under the pointer wherever the anchor is, call `scroll_to_row` with its `index` and `top` before you collapse it.
 
 ## The demo
@@ -58,7 +59,7 @@ On a million rows with 40 in view, a frame, a scroll, a collapse or a change to 
 For every list, and every call of the Stet library:
 - **No gaps.** A frame's rows meet exactly, and cover the viewport, or all of the list if that's shorter.
 - **The right rows.** They're all the rows in view, in order and at their latest heights, and no item of a collapsed group is among them. An edit changes only the rows that it names, except that a removal opens a group that would otherwise hide rows.
-- **My place is kept.** The anchor is always in view. Measuring, inserting, removing or collapsing never moves it on screen, unless the list runs out of room, or the anchor itself is removed, hidden or shrunk out of view. When the anchor is measured its top stays still, or its bottom the first time if the reader came to it from below. A resize keeps the viewport's top edge if there's room, and keeps the anchor if that's still in view.
+- **My place is kept.** The anchor is always in view, though the pinned heading may be drawn over it. Measuring, inserting, removing or collapsing never moves it on screen, unless the list runs out of room, or the anchor itself is removed, hidden or shrunk out of view. When the anchor is measured its top stays still, or its bottom the first time if the reader came to it from below. A resize keeps the viewport's top edge if there's room, and keeps the anchor if that's still in view.
 - **The next row takes over.** When the anchor is removed, the next surviving row that isn't hidden becomes the anchor, in its place if there is room, or at the top if the anchor was cut off there. If there's no such row, the list shows its end and its last shown row takes over. When the anchor is hidden, the collapsed heading takes over. When it's shrunk or resized out of view, the nearest row in view does.
 - **Scrolling doesn't make the text jump.** `scroll_by` moves by just the distance asked, or stops at an end, and chooses the anchor as NOTES.md says. If the next call measures a row that was out of view before the scroll, no row that stayed in view through the scroll moves, unless the list runs out of room.
 - **A scroll up skips nothing.** If the next call measures an estimated row that the scroll uncovered, the old anchor doesn't move either, even if it's now below the screen, unless the list runs out of room.
@@ -72,12 +73,12 @@ For every list, and every call of the Stet library:
 ### Where the proofs stop
 - They don't cover running out of memory or stack.
 - A list of over 2^31 rows can be too tall for a 64-bit sum. That's checked as it runs, and the call panics, which can close the list.
-- They take the compiler and the generated crate on trust. That includes refusing a height of 0, which is checked on every call from Rust, before the library runs.
+- They take the compiler and the generated crate on trust. That includes refusing a height of 0 or an index above 2^56, which is checked on every call from Rust, before the library runs.
 - Their terms, such as where a row's top is, are the `spec fn`s in the source. The rules that span several calls are in laws.stet.
 
 ## What's only tested
 - Which `Problem` a refused call returns, the position in it, and its message.
-- That a scroll of up to a screen still moves by just the distance asked after several measurements. The proofs cover the first.
+- That a scroll of up to a screen, from a frame that's been measured, still moves by just the distance asked once the whole new frame is measured. The proofs cover the first measurement.
 - That a height of 0 is rejected, and leaves the list unchanged and usable.
 - That 256 KiB of stack is enough for two million rows.
 - The Rust crate and the demo.
