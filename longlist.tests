@@ -3,7 +3,9 @@ fn sketch(text: Str) -> List<NewRow> {
   text.bytes.map(letter => NewRow { estimate: 10, is_heading: letter == 'H' })
 }
 
-fn items(count: Size) -> List<NewRow> { sketch(".".repeat(count)) }
+fn items(count: Size, estimate: Height = 10) -> List<NewRow> {
+  List.filled(count, NewRow { estimate, is_heading: false })
+}
 
 // Writes each row in view as "index@top".
 fn ScrollList.screen(self) -> Text { @frame().rows.map(row => "{row.index}@{row.top}").join(" ") }
@@ -394,4 +396,20 @@ test "taking hold of the thumb keeps the anchor" {
   list.scroll_to_row(51, 20)
   list.drag_thumb(10)
   expect list.screen() == "49@0 50@10 51@20" and list.frame().anchor == 51
+}
+
+test "taking hold of the thumb near the top of a long list keeps the reader's place" {
+  var list = ScrollList.new(items(1_000_000, 20), 600)
+  list.scroll_to_row(1500, 0)
+  expect list.frame().thumb?.top == 1
+
+  list.drag_thumb(1)
+  expect list.frame().offset == 30_000 and list.frame().anchor == 1500
+
+  list.drag_thumb(0)
+  expect list.frame().offset == 0 and list.frame().thumb?.top == 0
+  list.drag_thumb(1)
+  expect list.frame().offset == 34_246
+  list.drag_thumb(2)
+  expect list.frame().offset == 68_492
 }
