@@ -91,6 +91,27 @@ pub fn drag_then_draw(edit list: ScrollList, top: Int) -> ProofOnly<Bool> {
   )
 }
 
+// **Taking hold of the thumb doesn't scroll.** It's at an end of its track just when the list is at
+// that end, so no grab can be mistaken for a drag there. That takes a pixel between the two ends.
+pub fn draw_then_grab(edit list: ScrollList) -> ProofOnly<Bool> {
+  claim result
+
+  before = list.frame()
+  thumb = before.thumb else return proof_only(true)
+  list.drag_thumb(thumb.top)
+
+  spec travel = list.viewport - thumb.length
+  proof_only(
+    if travel >= 2 {
+      list.place.offset == before.offset
+        and (thumb.top == 0) == list.shows_top()
+        and (thumb.top == travel) == list.shows_end()
+    } else {
+      true
+    }
+  )
+}
+
 // **A drag to an end stays there.** Wherever the list and its anchor were before, measuring a row
 // leaves the list at that end. The exception is a later change to the last row that's shown, which
 // grows downward once the reader has seen it.
