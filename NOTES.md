@@ -3,7 +3,6 @@
 - **Where does the row that takes over from a removed anchor go?** It moves up into the anchor's place, as the rows below any deleted row do. The other reading is that it stays where it was, and the rows above come down.
 - **Is an anchor that's hidden by a collapse "removed"?** Not here: its heading takes over, so that a click on the pinned heading leaves that heading under the pointer.
 - **Does a scroll downward also keep the anchor below unmeasured rows?** Yes, or the text would jump when a reader scrolls up and turns back before the next frame. The other reading is that it always anchors the first row that starts in view.
-- **Should taking hold of the thumb at the top of its track scroll?** It does, so that a drag can always reach the top. But on a million rows in 600 pixels, the thumb is there for the first 1,700 rows, so a grab at row 1500 goes to row 0. The other choice is to draw the thumb a pixel down whenever the list isn't at its top.
 - **Should a scroll that hits an end stay there as rows are measured?** Only a drag does. After `scroll_by(i64::MIN)` from far down, rows that grow from 20 to 35 pixels leave row 12 at the top. The other choice is to anchor that end when no row stays in view.
 - **What if a tall anchor shrinks out of view?** Its top stays put, so a reader who's 400 pixels into a row that shrinks to 15 skips the 385 pixels after it. The other choice is to start the next row at the top, as a removal does.
 - **Is a row under the pinned heading visible?** It counts as visible, so it can be the anchor, and `scroll_to_row(index, 0)` puts a row there. A heading as tall as the viewport hides all of its items. The other choice is to measure both from the heading's bottom, and not to pin one so tall.
@@ -16,7 +15,7 @@
 3. **My place is kept.** The anchor is a row that's in view. Changes above it never move it on screen, unless the list runs out of room.
 4. **The next row takes over.** If the anchor is removed, the next surviving row becomes the anchor.
 5. **The right heading.** The pinned heading is that of the top row's group, and it never covers the next heading.
-6. **An honest scrollbar.** The thumb stays in its track, and is at an end of it when the list is.
+6. **An honest scrollbar.** The thumb stays in its track, and is at an end of it when the list is. If it has two pixels or more to travel, it's at an end only then, and taking hold of it without moving it never scrolls the list.
 
 ## Other rules
 - An edit or a resize changes the anchor only if that row is removed, hidden or left out of view. If it's left out of view, the nearest row in view takes over.
@@ -30,4 +29,5 @@
 - A removal never hides a row. Items that lose their heading join the group above, which opens if they were showing.
 - Scrolling to a hidden row goes to its heading, and doesn't open the group. Scrolling a row to a `y` that leaves it out of view anchors the nearest row in view.
 - Resizing keeps the viewport's top edge where it is in the list.
-- The scrollbar's track is as tall as the viewport. Dragging the thumb to where it already is doesn't scroll, except at an end of the track. Otherwise a drag lands on the least offset that puts the thumb there. A thumb that fills its track can't be dragged.
+- The scrollbar's track is as tall as the viewport. The thumb has gone the same share of its way as the list has, rounded down. If that's 0 and the list is scrolled at all, it's drawn at 1, unless it has less than two pixels to travel.
+- Dragging the thumb to where it's drawn doesn't scroll. Any other drag lands on the least offset whose share of the way is where it was dragged. A thumb with one pixel to travel always takes the list to the end that it's dragged to, and one that fills its track can't be dragged.

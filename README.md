@@ -65,7 +65,8 @@ For every list, and every call of the Stet library:
 - **A scroll up skips nothing.** If the next call measures an estimated row that the scroll uncovered, the old anchor doesn't move either, even if it's now below the screen, unless the list runs out of room.
 - **Going to a row.** `scroll_to_row` puts the row, or its heading if it's hidden, at any `y` or as near as there's room for. That row is then the anchor, or else the nearest row in view is.
 - **The right heading.** The pinned heading is that of the top row's group. It's at the top unless the next heading is pushing it out, and covers no later heading.
-- **An honest scrollbar.** There's a thumb just when the list doesn't fit. It stays in its track, has gone the same share of its way as the list has, and is at an end when the list is. Its length is the viewport's share of the list, but at least the minimum if the track has room.
+- **An honest scrollbar.** There's a thumb just when the list doesn't fit. It stays in its track, and is at an end when the list is. It has gone the same share of its way as the list has, rounded down, except that it's at 1 and not 0 once the list is scrolled, if it has two pixels or more to travel. Its length is the viewport's share of the list, but at least the minimum if the track has room.
+- **Taking hold of the thumb doesn't scroll.** If it has two pixels or more to travel, it's at an end of its track just when the list is at that end, and a drag to where it's drawn leaves the offset as it was.
 - **The thumb follows the pointer.** It lands just where it's dragged, or at the nearest end of its track, and the list never scrolls against the drag. The offset and the anchor are then those that NOTES.md gives. After a drag to either end, the next measurement leaves the list there, unless it changes a last row that was already measured.
 - **A refusal changes nothing.** A call returns a `Problem` just when it's given a bad position, and leaves the rows and the reader's place as they were.
 - **Every call ends, and doesn't panic,** apart from the cases below. The tree stays balanced.

@@ -5,8 +5,7 @@ import ./layout { Height }
 // The part of the scrollbar that moves, in pixels from the top of the viewport.
 pub data Thumb { top: Int, length: Int }
 
-// The thumb is inside its track. It has gone the same share of its way as the list has, to the
-// pixel below, so it's at an end when the list is.
+// The thumb is inside its track, where `is_thumb_at` puts it, so it's at an end when the list is.
 pub spec fn Thumb.is_honest(self, viewport: Int, total_height: Int, offset: Int) -> Bool {
   travel = viewport - @length
   room = total_height - viewport
@@ -25,14 +24,22 @@ pub spec fn length_of_thumb(viewport: Int, min_thumb: Int, total_height: Int) ->
   min(max(viewport * viewport / total_height, min_thumb), viewport)
 }
 
-// With the list at `offset`, the thumb's top is at `top`. The thumb can move by `travel`, and the
-// list by `room`.
-pub spec fn is_thumb_at(top: Int, travel: Int, offset: Int, room: Int) -> Bool {
-  top * room <= offset * travel < (top + 1) * room
+// `share` is the same share of `travel` as `offset` is of `room`, to the pixel below. The thumb can
+// move by `travel`, and the list by `room`.
+spec fn is_share(share: Int, travel: Int, offset: Int, room: Int) -> Bool {
+  share * room <= offset * travel < (share + 1) * room
 }
 
-// A drag to `top` takes the list from offset `from` to offset `to`. That's the least one which puts
-// the thumb there, or as near as its track allows. But a thumb that's already there, away from the
+// With the list at `offset`, the thumb's top is at `top`. That's its share of the way, except that
+// it leaves the top as soon as the list does, if it can without reaching the other end.
+pub spec fn is_thumb_at(top: Int, travel: Int, offset: Int, room: Int) -> Bool {
+  if travel >= 2 and offset > 0 and is_share(0, travel, offset, room) { return top == 1 }
+
+  is_share(top, travel, offset, room)
+}
+
+// A drag to `top` takes the list from offset `from` to offset `to`. That's the least one with that
+// share of the way, or as near as the track allows. But a thumb that's already there, away from the
 // ends, or that can't move at all, leaves the list alone.
 pub spec fn is_drag(top: Int, travel: Int, from: Int, to: Int, room: Int) -> Bool {
   wanted = max(min(top, travel), 0)
@@ -40,7 +47,7 @@ pub spec fn is_drag(top: Int, travel: Int, from: Int, to: Int, room: Int) -> Boo
     return to == from
   }
 
-  is_thumb_at(wanted, travel, to, room) and not is_thumb_at(wanted, travel, to - 1, room)
+  is_share(wanted, travel, to, room) and not is_share(wanted, travel, to - 1, room)
 }
 
 pub data Track { viewport: Height, min_thumb: Height, total_height: Int }
@@ -57,7 +64,11 @@ pub fn Track.thumb(self, offset: Int) -> Thumb {
   claim result.length >= min(@min_thumb, @viewport)
   claim result.length == length_of_thumb(@viewport, @min_thumb, @total_height)
 
-  top = @travel().mul_div(offset, @max_offset(), :floor) else never
+  travel = @travel()
+  share = travel.mul_div(offset, @max_offset(), :floor) else never
+
+  // A drag to 0 goes to the top of the list, so the thumb mustn't be there before the list is.
+  top = if share == 0 and offset > 0 and travel >= 2 { 1 } else { share }
   Thumb { top, length: @thumb_length() }
 }
 

@@ -153,14 +153,20 @@ fn Model.track(self) -> (Int, Int) {
   (length, @viewport - length)
 }
 
-// Tries each offset from the top, until one puts the thumb where it was dragged.
+fn Model.thumb_top(self) -> Int {
+  (_, travel) = @track()
+  share = travel * @offset / (@total() - @viewport)
+  if travel < 2 or @offset == 0 { share } else { max(share, 1) }
+}
+
+// Tries each offset from the top, until its share of the way is where the thumb was dragged.
 fn Model.drag_thumb(edit self, top: Int) {
   room = @total() - @viewport
   if room <= 0 { return }
 
   (_, travel) = @track()
   wanted = top.clamp(0, travel)
-  is_already_there = travel == 0 or (0 < wanted < travel and travel * @offset / room == wanted)
+  is_already_there = travel == 0 or (0 < wanted < travel and @thumb_top() == wanted)
   old_offset = @offset
   if not is_already_there {
     @offset = 0
@@ -327,8 +333,8 @@ fn Model.expect_thumb(self, frame: Frame) {
   expect (frame.thumb is none) == (@total() <= @viewport)
 
   thumb = frame.thumb else return
-  (length, travel) = @track()
-  expect thumb.length == length and thumb.top == travel * @offset / (@total() - @viewport)
+  (length, _) = @track()
+  expect thumb.length == length and thumb.top == @thumb_top()
 }
 
 test "a short list agrees with the model" (viewport: Pixels, steps: List<Step>) {
