@@ -157,6 +157,39 @@ test "an anchor that shrinks out of view is replaced by the top row" {
   expect list.screen() == "9@-5 10@5 11@15 12@25" and list.frame().anchor == 9
 }
 
+// Makes a list whose reader is 800 pixels into row 10, which is 1000 tall and has `below` after it.
+fn deep_in_tall_row(below: [NewRow]) -> ScrollList {
+  var list = ScrollList.new(items(10, 20) + items(1, 1000) + below, 100)
+  list.scroll_to_row(10, -800)
+  list
+}
+
+test "a tall row that shrinks out of view skips none of the rows after it" {
+  var list = deep_in_tall_row(items(200, 20))
+  list.measure(10, 300)
+  expect list.screen() == "11@0 12@20 13@40 14@60 15@80"
+  expect list.frame().anchor == 11 and list.frame().offset == 500
+}
+
+test "it stays where it is if it still has a pixel in view" {
+  var list = deep_in_tall_row(items(200, 20))
+  list.measure(10, 801)
+  expect list.screen() == "10@-800 11@1 12@21 13@41 14@61 15@81" and list.frame().anchor == 10
+}
+
+test "the next row takes over from it as near the top as there's room for" {
+  var list = deep_in_tall_row(items(2, 20))
+  list.measure(10, 300)
+  expect list.screen() == "10@-240 11@60 12@80"
+  expect list.frame().anchor == 11 and list.frame().offset == 440
+}
+
+test "the list shows its end if no row comes after it" {
+  var list = deep_in_tall_row([])
+  list.measure(10, 300)
+  expect list.screen() == "10@-200" and list.frame().anchor == 10 and list.frame().offset == 400
+}
+
 test "resizing keeps the top edge, unless the list runs out" {
   var list = ScrollList.new(items(5), 30)
   list.scroll_by(15)
