@@ -252,6 +252,9 @@ export fn ScrollList.measure(edit self, index: Size, height: Height) fails Probl
     @is_placed(anchor, top, edge)
   }
 
+  // **Nothing is skipped.** No part of a row after the anchor is pushed off the top of the screen.
+  claim every later in anchor + 1..rows.size { @screen_top(later) >= 0 }
+
   if index >= @count() { fail :no_such_row(index) }
 
   row = @rows.row(index)

@@ -293,11 +293,23 @@ fn Model.take_step(edit self, edit list: ScrollList, step: Step) {
     }
   }
 
-  if is_edit { @keep_place(before) }
+  if is_edit {
+    @expect_nothing_skipped(before, list.frame())
+    @keep_place(before)
+  }
+
   expect list.count() == @entries.size
   @expect_rows(list.frame())
   @expect_pinned(list.frame())
   @expect_thumb(list.frame())
+}
+
+// Whatever the edit was, the rows that came after the anchor are all still ahead of the reader.
+fn Model.expect_nothing_skipped(self, before: Model, frame: Frame) {
+  anchor = before.anchor else return
+  unread = Set.of(before.entries[anchor + 1..].map(entry => entry.id))
+  next = @slots().first_where(slot => unread.has(slot.id)) else return
+  expect next.top >= frame.offset
 }
 
 fn Model.expect_rows(self, frame: Frame) {
