@@ -60,7 +60,8 @@ For every list, and every call of the Stet library:
 - **No gaps.** A frame's rows meet exactly, and cover the viewport, or all of the list if that's shorter.
 - **The right rows.** They're all the rows in view, in order and at their latest heights, and no item of a collapsed group is among them. An edit changes only the rows that it names, except that a removal opens a group that would otherwise hide rows.
 - **My place is kept.** The anchor is always in view, though the pinned heading may be drawn over it. Measuring, inserting, removing or collapsing never moves it on screen, unless the list runs out of room, or the anchor itself is removed, hidden or shrunk out of view. When the anchor is measured its top stays still, or its bottom the first time if the reader came to it from below. A resize keeps the viewport's top edge if there's room, and keeps the anchor if that's still in view.
-- **The next row takes over.** When the anchor is removed, the next surviving row that isn't hidden becomes the anchor, in its place if there is room, or at the top if the anchor was cut off there. If there's no such row, the list shows its end and its last shown row takes over. When the anchor is hidden, the collapsed heading takes over. When it's shrunk or resized out of view, the nearest row in view does.
+- **The next row takes over.** When the anchor is removed, the next surviving row that isn't hidden becomes the anchor, in its place if there is room, or at the top if the anchor was cut off there. If there's no such row, the list shows its end and its last shown row takes over. When the anchor is hidden, the collapsed heading takes over. When measuring would leave it wholly above the viewport, the next row that isn't hidden takes over, at the top or as near as there's room for, or else the list shows its end. When measuring or a resize leaves it below the viewport, the nearest row in view takes over.
+- **Measuring skips nothing.** It never pushes any of a row that comes after the anchor off the top of the screen.
 - **Scrolling doesn't make the text jump.** `scroll_by` moves by just the distance asked, or stops at an end, and chooses the anchor as NOTES.md says. If the next call measures a row that was out of view before the scroll, no row that stayed in view through the scroll moves, unless the list runs out of room.
 - **A scroll up skips nothing.** If the next call measures an estimated row that the scroll uncovered, the old anchor doesn't move either, even if it's now below the screen, unless the list runs out of room.
 - **Going to a row.** `scroll_to_row` puts the row, or its heading if it's hidden, at any `y` or as near as there's room for. That row is then the anchor, or else the nearest row in view is.

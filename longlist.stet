@@ -78,6 +78,19 @@ spec fn ScrollList.is_placed(self, index: Int, y: Int, edge: Edge) -> Bool {
     and @place.faces(index, edge)
 }
 
+// The first row from `start` on that isn't hidden is the anchor, at `y` if the list has room. If
+// there's no such row, the list shows its end.
+spec fn ScrollList.is_taken_over(self, start: Int, y: Int) -> Bool {
+  rows = @rows.list()
+  if every next in start..rows.size { is_hidden(rows, next) } {
+    return @place.is_at_end(rows, @viewport)
+  }
+
+  every next in start..rows.size {
+    if is_first_shown(rows, start, next) { @is_anchored(next, y, :top) }
+  }
+}
+
 // Makes a list that's scrolled to its top, in a viewport that's `viewport` pixels tall.
 // `min_thumb` is the shortest that the scrollbar's thumb may get.
 export fn ScrollList.new(rows: [NewRow], viewport: Height, min_thumb: Height = 16) -> ScrollList {
@@ -214,7 +227,8 @@ export fn ScrollList.drag_thumb(edit self, top: Int) {
 fn ScrollList.track(self) -> Track? { Track.of(@viewport, @min_thumb, @rows.height()) }
 
 // Reports the true height of a row. It can be reported again whenever it changes. The anchor grows
-// downward, except the first time if the reader came to it from below.
+// downward, except the first time if the reader came to it from below. If it shrinks off the top of
+// the screen, the next row takes over there.
 export fn ScrollList.measure(edit self, index: Size, height: Height) fails Problem {
   spec before = old self
   spec rows = before.rows.list()
@@ -222,6 +236,8 @@ export fn ScrollList.measure(edit self, index: Size, height: Height) fails Probl
   spec edge = before.place.edge
   spec holds_bottom =
     index == anchor < rows.size and edge is :bottom and not rows[index].is_measured
+  spec shrinks_off_top =
+    index == anchor and not holds_bottom and before.screen_top(anchor) + height <= 0
 
   claim terminates
   claim never panics except [too_large, "deep recursion"]
@@ -235,14 +251,12 @@ export fn ScrollList.measure(edit self, index: Size, height: Height) fails Probl
 
   // **My place is kept,** unless the anchor itself shrinks out of view. Its top stays still, except
   // when an estimate that's held by its bottom is replaced.
-  claim if succeeds
-      and not holds_bottom
-      and (index != anchor or before.screen_top(anchor) + height > 0) {
+  claim if succeeds and not holds_bottom and not shrinks_off_top {
     @is_anchored(anchor, before.screen_top(anchor), edge)
   }
 
-  // Even out of view, that edge stays where it was, and the nearest row in view takes over.
-  claim if succeeds {
+  // Even below the screen, that edge stays where it was, and the nearest row in view takes over.
+  claim if succeeds and not shrinks_off_top {
     top = if holds_bottom {
       before.screen_top(anchor + 1) - height
     } else {
@@ -251,6 +265,9 @@ export fn ScrollList.measure(edit self, index: Size, height: Height) fails Probl
 
     @is_placed(anchor, top, edge)
   }
+
+  // **The next row takes over.**
+  claim if succeeds and shrinks_off_top { @is_taken_over(anchor + 1, 0) }
 
   // **Nothing is skipped.** No part of a row after the anchor is pushed off the top of the screen.
   claim every later in anchor + 1..rows.size { @screen_top(later) >= 0 }
@@ -261,7 +278,11 @@ export fn ScrollList.measure(edit self, index: Size, height: Height) fails Probl
   grows_upward = index == @place.anchor and @place.edge is :bottom and not row.is_measured
   y = if grows_upward { @anchor_y() + row.height - height } else { @anchor_y() }
   @rows.put(index, Row { ..row, height, is_measured: true })
-  @place = Place.holding(@rows, @viewport, @place.anchor, y, @place.edge)
+  @place = if index == @place.anchor and y + height <= 0 {
+    Place.holding(@rows, @viewport, index + 1, 0)
+  } else {
+    Place.holding(@rows, @viewport, @place.anchor, y, @place.edge)
+  }
 }
 
 // Inserts rows before row `index`, or at the end if that's the count. Items join the group above
@@ -328,18 +349,7 @@ export fn ScrollList.remove(edit self, start: Size, end: Size) fails Problem {
   }
 
   // **The next row takes over.**
-  claim if succeeds and start <= anchor < end {
-    every next in start..@rows.list().size {
-      if is_first_shown(@rows.list(), start, next) { @is_anchored(next, max(y_before, 0), :top) }
-    }
-  }
-
-  // If no row that's shown survives below the anchor, the last one above it takes over.
-  claim if succeeds and start <= anchor < end {
-    if every next in start..@rows.list().size { is_hidden(@rows.list(), next) } {
-      @place.is_at_end(@rows.list(), @viewport)
-    }
-  }
+  claim if succeeds and start <= anchor < end { @is_taken_over(start, max(y_before, 0)) }
 
   if not start <= end <= @count() { fail :bad_range(start, end) }
 

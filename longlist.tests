@@ -149,12 +149,12 @@ test "an unmeasured row that's last in view doesn't keep the anchor from the top
   expect list.screen() == "49@0 50@10 51@20" and list.frame().anchor == 49
 }
 
-test "an anchor that shrinks out of view is replaced by the top row" {
+test "an anchor that shrinks out of view is replaced by the next row" {
   var list = ScrollList.new(items(100), 30)
   list.measure(0, 500)
   list.scroll_by(100)
-  list.measure(0, 15)
-  expect list.screen() == "9@-5 10@5 11@15 12@25" and list.frame().anchor == 9
+  list.measure(0, each(15, 100))
+  expect list.screen() == "1@0 2@10 3@20" and list.frame().anchor == 1
 }
 
 // Makes a list whose reader is 800 pixels into row 10, which is 1000 tall and has `below` after it.
@@ -329,6 +329,15 @@ test "a hidden row doesn't take over from a removed anchor" {
   list.scroll_to_row(10, 10)
   list.remove(10, 11)
   expect list.screen() == "5@0 14@10 15@20" and list.frame().anchor == 14
+}
+
+test "nor from a collapsed heading that shrinks out of view" {
+  var list = ScrollList.new(groups(), 30)
+  list.set_collapsed(5, true)
+  list.measure(5, 500)
+  list.scroll_to_row(5, -100)
+  list.measure(5, 15)
+  expect list.screen() == "10@0 11@10 12@20" and list.frame().anchor == 10
 }
 
 test "scrolling to a hidden row shows its heading" {

@@ -106,15 +106,15 @@ fn Model.keep_place(edit self, before: Model) {
   if @slot(id) is some(slot) {
     grows_upward = before.is_from_below and not before.entries[anchor].is_measured
     growth = (slot.bottom - slot.top) - (old_slot.bottom - old_slot.top)
-    return @hold(slot, if grows_upward { y - growth } else { y }, before.is_from_below)
-  }
-
-  if @entries.find_where(entry => entry.id == id) is some(hidden) {
+    if grows_upward { return @hold(slot, y - growth, true) }
+    if y + (slot.bottom - slot.top) > 0 { return @hold(slot, y, before.is_from_below) }
+  } else if @entries.find_where(entry => entry.id == id) is some(hidden) {
     heading = @slots().last_where(slot => slot.index < hidden) else panic("nothing hides it")
     return @hold(heading, max(heading.top - before.offset, 0))
   }
 
-  below = Set.of(before.entries[anchor..].map(entry => entry.id))
+  // The anchor was removed, or has shrunk off the top of the screen.
+  below = Set.of(before.entries[anchor + 1..].map(entry => entry.id))
   if @slots().first_where(slot => below.has(slot.id)) is some(next) {
     return @hold(next, max(y, 0))
   }
