@@ -455,3 +455,69 @@ test "taking hold of the thumb near the top of a long list keeps the reader's pl
   list.drag_thumb(2)
   expect list.frame().offset == 68_492
 }
+
+// Measures each estimated row in view at 35 pixels, until there's none.
+fn ScrollList.measure_screen(edit self) {
+  loop {
+    row = @frame().rows.first_where(row => not row.is_measured) else return
+    @measure(row.index, 35)
+  }
+}
+
+// Writes the top row and the anchor, each as "index@top".
+fn ScrollList.top_and_anchor(self) -> (Text, Text) {
+  frame = @frame()
+  anchor = frame.rows.first_where(row => row.index == frame.anchor) else panic("it's out of view")
+  ("{frame.rows[0].index}@{frame.rows[0].top}", "{anchor.index}@{anchor.top}")
+}
+
+test "a fling to the top stays there once the screen is measured" {
+  var list = ScrollList.new(items(1000, 20), 600)
+  list.scroll_to_row(500, 0)
+  list.scroll_by(each(-1_000_000, -10_001, Int.min_value()))
+  list.measure_screen()
+  expect list.top_and_anchor() == ("0@0", "0@0")
+}
+
+test "so does a fling to the end" {
+  var list = ScrollList.new(items(1000, 20), 600)
+  list.scroll_by(each(1_000_000, 19_401, Int.max_value()))
+  list.measure_screen()
+  expect list.top_and_anchor() == ("982@-30", "999@565")
+}
+
+test "a scroll that lands exactly on the top isn't held there" {
+  from = each(30, 500)
+  var list = ScrollList.new(items(1000, 20), 600)
+  list.scroll_to_row(from, 0)
+  list.scroll_by(-20 * from)
+  list.measure_screen()
+  expect list.top_and_anchor() == ("12@-30", "29@565")
+}
+
+test "nor is one that lands exactly on the end" {
+  var list = ScrollList.new(items(1000, 20), 600)
+  list.scroll_by(19_400)
+  list.measure_screen()
+  expect list.top_and_anchor() == ("970@0", "970@0")
+}
+
+test "nor is one that's cut short with rows still in view" {
+  var list = ScrollList.new(items(1000, 20), 600)
+  list.scroll_to_row(10, 0)
+  for index in 10..40 { list.measure(index, 20) }
+
+  list.scroll_by(-1_000_000)
+  list.measure_screen()
+  expect list.top_and_anchor() == ("4@-10", "10@200")
+}
+
+test "even if that's one tall row, of which a different part is in view" {
+  var list = ScrollList.new(items(1, 20) + items(1, 1000) + items(2, 20), 100)
+  list.scroll_to_row(1, -400)
+  list.scroll_by(-1_000_000)
+  expect list.top_and_anchor() == ("0@0", "1@20")
+
+  list.scroll_by(1_000_000)
+  expect list.top_and_anchor() == ("1@-940", "2@60")
+}
