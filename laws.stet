@@ -132,17 +132,50 @@ pub fn drag_then_measure(
   spec measured = Row { ..rows[index], height, is_measured: true }
   proof measuring_shifts_rows_below(rows, index, measured, dragged.place.anchor)
   proof measuring_shifts_rows_below(rows, index, measured, rows.size)
-  spec is_last_again = rows[index].is_measured
-    and every later in index + 1..rows.size { is_hidden(rows, later) }
   proof_only(
     if dragged.shows_top() and not dragged.shows_end() {
       list.shows_top()
-    } else if dragged.shows_end() and not dragged.shows_top() and not is_last_again {
+    } else if dragged.shows_end() and not dragged.shows_top() and not is_last_again(rows, index) {
       list.shows_end()
     } else {
       true
     }
   )
+}
+
+// **So does a fling,** with the same exception.
+pub fn fling_then_measure(
+  edit list: ScrollList,
+  pixels: Int,
+  index: Size,
+  height: Height,
+) -> ProofOnly<Bool> {
+  require index < list.count()
+  claim succeeds and result
+
+  spec rows = list.rows.list()
+  spec is_fling = list.place.is_fling(rows, list.viewport, pixels)
+  list.scroll_by(pixels)
+  spec scrolled = list
+  list.measure(index, height)
+
+  spec measured = Row { ..rows[index], height, is_measured: true }
+  proof measuring_shifts_rows_below(rows, index, measured, scrolled.place.anchor)
+  proof measuring_shifts_rows_below(rows, index, measured, rows.size)
+  proof_only(
+    if is_fling and pixels < 0 {
+      list.shows_top()
+    } else if is_fling and not is_last_again(rows, index) {
+      list.shows_end()
+    } else {
+      true
+    }
+  )
+}
+
+// Row `index` has been measured before, and no row after it is shown.
+spec fn is_last_again(rows: [Row], index: Int) -> Bool {
+  rows[index].is_measured and every later in index + 1..rows.size { is_hidden(rows, later) }
 }
 
 spec fn ScrollList.shows_top(self) -> Bool { @screen_top(0) >= 0 }

@@ -53,6 +53,14 @@ pub spec fn Place.is_at_end(self, rows: [Row], viewport: Int) -> Bool {
     and every row in @anchor + 1..rows.size { is_hidden(rows, row) }
 }
 
+// A scroll of `pixels` is a fling if an end of the list cuts it short, and no row stays in view.
+pub spec fn Place.is_fling(self, rows: [Row], viewport: Int, pixels: Int) -> Bool {
+  offset = within_room(rows, viewport, @offset + pixels)
+  offset != @offset + pixels and every row in 0..rows.size {
+    not (is_in_view(rows, viewport, @offset, row) and is_in_view(rows, viewport, offset, row))
+  }
+}
+
 // Row `index` is clear of what a scroll from `before` leaves unsettled: no row in view that's at or
 // below it, and above the old anchor, was just uncovered or has yet to be measured. The last row in
 // view doesn't count, since it has nothing on screen to push.

@@ -434,3 +434,47 @@ test "a scroll of up to a screen moves by the distance asked, however wrong the 
     before = after
   }
 }
+
+// Near an end, the room is what the estimates say. They're all too short here, so that measuring
+// never takes any of it away.
+test "near an end, it moves by the distance asked or by all the room that there is" {
+  var rng = random.new(each(0..200))
+  viewport = u32(rng.between(1, 100))
+  heights = random_rows(edit rng, 12).map(row => row.0)
+  rows = heights.map(height => NewRow { estimate: u32(rng.between(1, height)), is_heading: false })
+
+  var list = ScrollList.new(rows, viewport)
+  list.scroll_to_row(rng.below(rows.size), 0)
+  var before = measured_frame(edit list, heights)
+  for _ in 0..15 {
+    distance = if rng.chance(0.5) { Int(viewport) } else { rng.between(0, viewport) }
+    pixels = if rng.chance(0.5) { -distance } else { distance }
+    room_below = max(before.total_height - viewport - before.offset, 0)
+    moved = pixels.clamp(-before.offset, room_below)
+    list.scroll_by(pixels)
+    after = measured_frame(edit list, heights)
+    expect true_offset(after, heights) == true_offset(before, heights) + moved
+    before = after
+  }
+}
+
+test "a fling arrives at the true top or end, however wrong the estimates are" {
+  var rng = random.new(each(0..200))
+  viewport = u32(rng.between(1, 100))
+  rows = random_rows(edit rng, 500).map(((estimate, is_heading)) => NewRow { estimate, is_heading })
+  heights = List<Pixels>.filled_by(rows.size, _ => u32(rng.between(1, 1 + rng.below(60))))
+
+  // The rows in view here can't also be in view at an end.
+  var list = ScrollList.new(rows, viewport)
+  list.scroll_to_row(rng.between(200, 300), 0)
+  before = measured_frame(edit list, heights)
+
+  is_upward = each(true, false)
+  excess = 1 << rng.below(20)
+  room_below = before.total_height - viewport - before.offset
+  list.scroll_by(if is_upward { -before.offset - excess } else { room_below + excess })
+
+  true_end = heights.sum(height => Int(height)) - viewport
+  after = measured_frame(edit list, heights)
+  expect true_offset(after, heights) == if is_upward { 0 } else { true_end }
+}
