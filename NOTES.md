@@ -3,7 +3,6 @@
 - **Where does the row that takes over from a removed anchor go?** It moves up into the anchor's place, as the rows below any deleted row do. The other reading is that it stays where it was, and the rows above come down.
 - **Is an anchor that's hidden by a collapse "removed"?** Not here: its heading takes over, so that a click on the pinned heading leaves that heading under the pointer.
 - **Does a scroll downward also keep the anchor below unmeasured rows?** Yes, or the text would jump when a reader scrolls up and turns back before the next frame. The other reading is that it always anchors the first row that starts in view.
-- **Should a scroll that hits an end stay there as rows are measured?** Only a drag does. After `scroll_by(i64::MIN)` from far down, rows that grow from 20 to 35 pixels leave row 12 at the top. The other choice is to anchor that end when no row stays in view.
 - **Is a row under the pinned heading visible?** It counts as visible, so it can be the anchor, and `scroll_to_row(index, 0)` puts a row there. A heading as tall as the viewport hides all of its items. The other choice is to measure both from the heading's bottom, and not to pin one so tall.
 - **Is a height of 0 an error?** Yes, so a viewer has to skip a resize to nothing, and remove an empty row or give it a pixel. The other choice is to treat such a row as hidden.
 - **Do groups nest?** Not here. A group is a heading and the items up to the next heading.
@@ -15,11 +14,13 @@
 4. **The next row takes over.** If the anchor is removed, the next surviving row becomes the anchor.
 5. **The right heading.** The pinned heading is that of the top row's group, and it never covers the next heading.
 6. **An honest scrollbar.** The thumb stays in its track, and is at an end of it when the list is. If it has two pixels or more to travel, it's at an end only then, and taking hold of it without moving it never scrolls the list.
+7. **Paging skips nothing.** A scroll of up to a screen moves the text by just the distance asked, unless the list runs out of room.
 
 ## Other rules
 - An edit or a resize changes the anchor only if that row is removed, hidden or left out of view. If it's left below the viewport, the nearest row in view takes over.
 - If measuring the anchor would leave it wholly above the viewport, the next row that isn't hidden takes over, at the top or as near as there's room for. If there's no such row, the list shows its end.
 - After a scroll, the anchor is the first row that starts in view, or else the row that fills the viewport. But it stays below any row in view that's above the old anchor and was just uncovered or isn't measured yet, so that measuring those doesn't push what's being read. If the old anchor has left by the bottom edge, the last row in view stands in for it. A scroll that moves nothing keeps the anchor.
+- The exception is a fling: a scroll that an end of the list cuts short, and that leaves in view no row that was in view before. The list is then held at that end, just as after a drag to it. A scroll that lands exactly on an end isn't cut short.
 - An anchor that took over from a row further down, or from the end of the list, grows upward when it's first measured. Otherwise the anchor grows downward.
 - A drag that leaves the list at its top or its end anchors the first or the last row, even if the list was already there. Any other drag that scrolls anchors the first row that starts in view, or else the row that fills the viewport.
 - Rows that are inserted at the anchor's index go above it, even at the top of the list, where they're then out of view.

@@ -43,7 +43,7 @@ The viewer keeps the rows' contents, and names a row by its index, which counts 
 
 - The pinned heading is drawn over the top of the rows. So to show a row, pass `scroll_to_row` a `y` of at least that heading's height, and call it again once the frame is measured, as the demo's `go_to` does.
 - Measuring can nudge the thumb off the pointer. To keep it there, drag again once the frame is measured, as the demo's `drag` does.
-- For Home and End, use `scroll_to_row(0, 0)` and `drag_thumb(i64::MAX)`. A long `scroll_by` stops at the estimated end, and measuring can move that.
+- A *fling* is a `scroll_by` that an end of the list cuts short, with no row staying in view. It stays at that end as the screen is measured, as a drag there does. After any other scroll, measuring can push the end out of view. For Home and End, which have to work from nearby too, use `scroll_to_row(0, 0)` and `drag_thumb(i64::MAX)`.
 - To keep a clicked heading under the pointer wherever the anchor is, call `scroll_to_row` with its `index` and `top` before you collapse it.
 
 ## The demo
@@ -63,7 +63,8 @@ For every list, and every call of the Stet library:
 - **The next row takes over.** When the anchor is removed, the next surviving row that isn't hidden becomes the anchor, in its place if there is room, or at the top if the anchor was cut off there. If there's no such row, the list shows its end and its last shown row takes over. When the anchor is hidden, the collapsed heading takes over. When measuring would leave it wholly above the viewport, the next row that isn't hidden takes over, at the top or as near as there's room for, or else the list shows its end. When measuring or a resize leaves it below the viewport, the nearest row in view takes over.
 - **Measuring skips nothing.** It never pushes any of a row that comes after the anchor off the top of the screen.
 - **Scrolling doesn't make the text jump.** `scroll_by` moves by just the distance asked, or stops at an end, and chooses the anchor as NOTES.md says. If the next call measures a row that was out of view before the scroll, no row that stayed in view through the scroll moves, unless the list runs out of room.
-- **A scroll up skips nothing.** If the next call measures an estimated row that the scroll uncovered, the old anchor doesn't move either, even if it's now below the screen, unless the list runs out of room.
+- **A scroll up skips nothing.** If the next call measures an estimated row that the scroll uncovered, the old anchor doesn't move either, even if it's now below the screen, unless the list runs out of room. The one exception is a fling, so this holds for every scroll of up to a screen.
+- **A fling arrives.** It anchors the list as a drag to that end does. The next measurement leaves the list there, unless it changes a last row that was already measured.
 - **Going to a row.** `scroll_to_row` puts the row, or its heading if it's hidden, at any `y` or as near as there's room for. That row is then the anchor, or else the nearest row in view is.
 - **The right heading.** The pinned heading is that of the top row's group. It's at the top unless the next heading is pushing it out, and covers no later heading.
 - **An honest scrollbar.** There's a thumb just when the list doesn't fit. It stays in its track, and is at an end when the list is. It has gone the same share of its way as the list has, rounded down, except that it's at 1 and not 0 once the list is scrolled, if it has two pixels or more to travel. Its length is the viewport's share of the list, but at least the minimum if the track has room.
@@ -81,6 +82,7 @@ For every list, and every call of the Stet library:
 ## What's only tested
 - Which `Problem` a refused call returns, the position in it, and its message.
 - That a scroll of up to a screen, from a frame that's been measured, still moves by just the distance asked once the whole new frame is measured. The proofs cover the first measurement.
+- That a fling is still at its end once the whole frame is measured. The proofs cover the first measurement here too.
 - That a height of 0 is rejected, and leaves the list unchanged and usable.
 - That 256 KiB of stack is enough for two million rows.
 - The Rust crate and the demo.

@@ -173,16 +173,20 @@ export fn ScrollList.frame(self) -> Frame {
   }
 }
 
-// Scrolls down, or up if `pixels` is negative, and stops at the end of the list.
+// Scrolls down, or up if `pixels` is negative, and stops at the end of the list. If that cuts it
+// short and no row stays in view, the list is held at that end, as it is after a drag there.
 export fn ScrollList.scroll_by(edit self, pixels: Int) {
   claim terminates
   claim never panics except ["deep recursion"]
 
   claim @place.offset == within_room(@rows.list(), @viewport, old @place.offset + pixels)
 
-  // **My place is kept.** The new anchor is below the rows that are about to be measured.
+  // **My place is kept.** The new anchor is below the rows that are about to be measured, unless
+  // the reader has flung the list to an end.
   claim if @place.offset == old @place.offset {
     @place == old @place
+  } else if (old @place).is_fling(@rows.list(), @viewport, pixels) {
+    @place.follows_jump(@rows.list(), @viewport)
   } else {
     @place.follows_scroll(@rows.list(), @viewport, old @place)
   }

@@ -411,7 +411,7 @@ test "a drag to either end stays there while the other rows in view are measured
 
 test "a drag to the end anchors the last row, even if the list was already there" {
   var list = ScrollList.new(items(100), 30)
-  list.scroll_by(10_000)
+  list.scroll_by(each(970, 10_000))
   list.drag_thumb(1000)
   list.measure(97, 50)
   list.measure(98, 50)
@@ -427,7 +427,7 @@ test "a drag to the end shows all of a last row that's taller than its estimate"
 
 test "a drag to the top anchors the first row, even if the list was already there" {
   var list = scrolled_to(items(100), 50)
-  list.scroll_by(-10_000)
+  list.scroll_by(each(-500, -10_000))
   list.drag_thumb(0)
   list.measure(0, 25)
   expect list.screen() == "0@0 1@25"

@@ -91,6 +91,14 @@ pub spec fn Place.is_at_first_start(self, rows: [Row], viewport: Int) -> Bool {
     and every row in 0..@anchor { is_hidden(rows, row) or top_of(rows, row) < @offset }
 }
 
+// The list is held by its last row if it's at its end, and otherwise by the first that starts in
+// view.
+pub spec fn Place.follows_jump(self, rows: [Row], viewport: Int) -> Bool {
+  if @offset == height_of(rows, false) - viewport { return @is_at_end(rows, viewport) }
+
+  @is_at_first_start(rows, viewport)
+}
+
 // Returns the place that puts the top of row `index` at `y` on screen, or as near as the list has
 // room for. That row is the anchor if it's then in view, and otherwise the nearest one that is. A
 // hidden row stands for the next one that's shown. `edge` is the one that row `index` holds.
@@ -140,6 +148,8 @@ pub fn Place.scrolled(self, rows: Tree, viewport: Height, pixels: Int) -> Place 
   claim result.offset == within_room(rows.list(), viewport, @offset + pixels)
   claim if result.offset == @offset {
     result == self
+  } else if @is_fling(rows.list(), viewport, pixels) {
+    result.follows_jump(rows.list(), viewport)
   } else {
     result.follows_scroll(rows.list(), viewport, self)
   }
@@ -148,6 +158,10 @@ pub fn Place.scrolled(self, rows: Tree, viewport: Height, pixels: Int) -> Place 
   if moved == 0 { return self }
 
   offset = @offset + moved
+  if moved != pixels and not shares_a_row(rows, viewport, @offset, offset) {
+    return Place.jumped(rows, viewport, offset)
+  }
+
   view = rows_in_view(rows, viewport, offset)
 
   // These steps carry what `choose_anchor` says of positions on screen over to the list's rows.
@@ -177,16 +191,26 @@ pub fn Place.scrolled(self, rows: Tree, viewport: Height, pixels: Int) -> Place 
   Place { offset, anchor, edge: edge_facing(@anchor, @edge, anchor) }
 }
 
+// Returns whether some row is in view at both offsets.
+fn shares_a_row(rows: Tree, viewport: Height, offset: Int, other: Int) -> Bool {
+  spec list = rows.list()
+
+  proved require 0 <= min(offset, other) and max(offset, other) <= rows.height() - viewport
+  claim result == any row in 0..list.size {
+    is_in_view(list, viewport, offset, row) and is_in_view(list, viewport, other, row)
+  }
+
+  // If any is, then so is the last row of the upper view.
+  last = rows.row_at(min(offset, other) + viewport - 1)
+  last.top + last.row.height > max(offset, other)
+}
+
 // Returns the place after a jump to `offset`, where what was in view before doesn't matter. A jump
 // to the end holds the bottom of the last row, so that measuring can't push the end out of view.
 pub fn Place.jumped(rows: Tree, viewport: Height, offset: Int) -> Place {
   proved require 0 <= offset <= max_offset(rows, viewport) and rows.height() > viewport
   claim result.is_valid(rows.list(), viewport) and result.offset == offset
-  claim if offset == height_of(rows.list(), false) - viewport {
-    result.is_at_end(rows.list(), viewport)
-  } else {
-    result.is_at_first_start(rows.list(), viewport)
-  }
+  claim result.follows_jump(rows.list(), viewport)
 
   view = rows_in_view(rows, viewport, offset)
   if offset == max_offset(rows, viewport) {

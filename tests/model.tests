@@ -137,6 +137,12 @@ fn Model.scroll_by(edit self, pixels: Int) {
   if @offset == before.offset { return }
 
   view = @view()
+  if @offset != before.offset + pixels and not view.any(slot => before.is_in_view(slot)) {
+    @anchor = if pixels < 0 { 0 } else { @slots().last()?.index }
+    @is_from_below = pixels > 0
+    return
+  }
+
   old_anchor = before.anchor else panic("an empty list scrolled")
   being_read = min(old_anchor, view[view.size - 1].index)
   unsettled = view.last_where(slot => {
