@@ -1,12 +1,4 @@
 # Notes
-## Open questions about the spec
-- **Where does the row that takes over from a removed anchor go?** It moves up into the anchor's place, as the rows below any deleted row do. The other reading is that it stays where it was, and the rows above come down.
-- **Is an anchor that's hidden by a collapse "removed"?** Not here: its heading takes over, so that a click on the pinned heading leaves that heading under the pointer.
-- **Does a scroll downward also keep the anchor below unmeasured rows?** Yes, or the text would jump when a reader scrolls up and turns back before the next frame. The other reading is that it always anchors the first row that starts in view.
-- **Is a row under the pinned heading visible?** It counts as visible, so it can be the anchor, and `scroll_to_row(index, 0)` puts a row there. A heading as tall as the viewport hides all of its items. The other choice is to measure both from the heading's bottom, and not to pin one so tall.
-- **Is a height of 0 an error?** Yes, so a viewer has to skip a resize to nothing, and remove an empty row or give it a pixel. The other choice is to treat such a row as hidden.
-- **Do groups nest?** Not here. A group is a heading and the items up to the next heading.
-
 ## Rules that must always hold
 1. **No gaps.** The rows on screen meet with no gaps or overlaps, in whole pixels, and fill the viewport if the list is long enough.
 2. **The right rows.** I see my rows in order, at their latest heights. None is skipped, except the items of a collapsed group, which I never see.
@@ -19,12 +11,16 @@
 ## Other rules
 - An edit or a resize changes the anchor only if that row is removed, hidden or left out of view. If it's left below the viewport, the nearest row in view takes over.
 - If measuring the anchor would leave it wholly above the viewport, the next row that isn't hidden takes over, at the top or as near as there's room for. If there's no such row, the list shows its end.
-- After a scroll, the anchor is the first row that starts in view, or else the row that fills the viewport. But it stays below any row in view that's above the old anchor and was just uncovered or isn't measured yet, so that measuring those doesn't push what's being read. If the old anchor has left by the bottom edge, the last row in view stands in for it. A scroll that moves nothing keeps the anchor.
+- After a scroll in either direction, the anchor is the first row that starts in view, or else the row that fills the viewport. But it stays below any row in view that's above the old anchor and was just uncovered or isn't measured yet, so that measuring those doesn't push what's being read. If the old anchor has left by the bottom edge, the last row in view stands in for it. A scroll that moves nothing keeps the anchor.
 - The exception is a fling: a scroll that an end of the list cuts short, and that leaves in view no row that was in view before. The list is then held at that end, just as after a drag to it. A scroll that lands exactly on an end isn't cut short.
 - An anchor that took over from a row further down, or from the end of the list, grows upward when it's first measured. Otherwise the anchor grows downward.
 - A drag that leaves the list at its top or its end anchors the first or the last row, even if the list was already there. Any other drag that scrolls anchors the first row that starts in view, or else the row that fills the viewport.
 - Rows that are inserted at the anchor's index go above it, even at the top of the list, where they're then out of view.
-- A row that takes over from an anchor that was cut off at the top starts at the top of the viewport. If no row survives below a removed anchor, the list shows its end, and its last row takes over.
+- The row that takes over from a removed anchor moves up into its place, or starts at the top of the viewport if the anchor was cut off there. If no row survives below a removed anchor, the list shows its end, and its last row takes over.
+- A heading takes over from an anchor that its collapse hides, where it is on screen or else at the top.
+- A row under the pinned heading counts as visible, so it can be the anchor, and `scroll_to_row(index, 0)` puts a row there. A heading is pinned however tall it is.
+- A height of 0 is refused, for a row or the viewport. So a viewer has to skip a resize to nothing, and remove an empty row or give it a pixel.
+- Groups don't nest. A group is a heading and the items up to the next heading.
 - Items before the first heading are in no group, and nothing is pinned over them.
 - A new heading is open, and takes over the items below it. A new item joins the group above it, and is hidden if that's collapsed.
 - A removal never hides a row. Items that lose their heading join the group above, which opens if they were showing.
