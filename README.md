@@ -81,7 +81,7 @@ For every list, and every call of the Stet library:
 
 ## What's only tested
 - Which `Problem` a refused call returns, the position in it, and its message.
-- That a scroll of up to a screen, from a frame that's been measured, still moves by just the distance asked once the whole new frame is measured. The proofs cover the first measurement.
+- That a scroll of up to a screen, from a frame that's been measured, still moves by just the distance asked once the whole new frame is measured, unless the list runs out of room. The proofs cover the first measurement.
 - That a fling is still at its end once the whole frame is measured. The proofs cover the first measurement here too.
 - That a height of 0 is rejected, and leaves the list unchanged and usable.
 - That 256 KiB of stack is enough for two million rows.

@@ -486,6 +486,14 @@ test "so does a fling to the end" {
   expect list.top_and_anchor() == ("982@-30", "999@565")
 }
 
+test "a fling needs to move only a screen, if that leaves no row in view" {
+  var list = ScrollList.new(items(1000, 20), 600)
+  list.scroll_to_row(30, 0)
+  list.scroll_by(-601)
+  list.measure_screen()
+  expect list.top_and_anchor() == ("0@0", "0@0")
+}
+
 test "a scroll that lands exactly on the top isn't held there" {
   from = each(30, 500)
   var list = ScrollList.new(items(1000, 20), 600)

@@ -61,6 +61,30 @@ fn the_largest_heights_and_distances_are_exact() {
     expect_offset(&list, 0);
 }
 
+#[test]
+fn the_reader_keeps_their_place_among_the_largest_heights() {
+    let mut list = ScrollList::new(&million_rows(u32::MAX), 600, 16).unwrap();
+    let anchor_and_top = |list: &ScrollList| {
+        let frame = list.frame().unwrap();
+        let anchor = frame.rows.iter().find(|row| Some(row.index) == frame.anchor).unwrap();
+        (anchor.index, anchor.top)
+    };
+
+    let deepest = 1 - i64::from(u32::MAX);
+    list.scroll_to_row(7, deepest).unwrap();
+    list.drag_thumb(list.frame().unwrap().thumb.unwrap().top).unwrap();
+    assert_eq!(anchor_and_top(&list), (7, deepest));
+    list.measure(7, 1).unwrap();
+    assert_eq!(anchor_and_top(&list), (8, 0));
+
+    list.scroll_by(i64::MAX).unwrap();
+    list.measure(COUNT - 1, 35).unwrap();
+    assert_eq!(anchor_and_top(&list), (COUNT - 1, 565));
+    list.scroll_by(i64::MIN).unwrap();
+    list.measure(0, 35).unwrap();
+    assert_eq!(anchor_and_top(&list), (0, 0));
+}
+
 /// The proofs leave out running out of stack, and a viewer's thread may have little of it.
 #[test]
 fn a_small_stack_is_enough() {
