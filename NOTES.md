@@ -1,4 +1,8 @@
 # Notes
+## Open questions
+1. **Should a heading that's as tall as the viewport give way to a cursor that's taller still?** The heading is pushed up only for a cursor whose y is 0 or more. Up, last and page up can leave a taller cursor above that, and such a heading then covers all of it that's in view. For now it does, since a row under the pinned heading counts as visible.
+2. **Should paging go through a row that's taller than the viewport?** A page shows one screen of it, and the next page goes on to another row, so the rest is only reached by scrolling. For now that counts as showing the row.
+
 ## Rules that must always hold
 1. **No gaps.** The rows on screen meet with no gaps or overlaps, in whole pixels, and fill the viewport if the list is long enough.
 2. **The right rows.** I see my rows in order, at their latest heights. None is skipped, except the items of a collapsed group, which I never see.
@@ -7,8 +11,11 @@
 5. **The right heading.** The pinned heading is that of the top row's group, and it never covers the next heading.
 6. **An honest scrollbar.** The thumb stays in its track, and is at an end of it when the list is. If it has two pixels or more to travel, it's at an end only then, and taking hold of it without moving it never scrolls the list.
 7. **Paging skips nothing.** A scroll of up to a screen moves the text by just the distance asked, unless the list runs out of room.
+8. **I see the cursor.** Once I've moved it, I see it until I scroll away: all of it if it fits, and then never under the pinned heading. It's never on a hidden row.
+9. **Paging the cursor shows every row.** Paging it from one end, measuring each screen, shows every row that isn't hidden and reaches the other end.
 
 ## Other rules
+A tracked cursor is the anchor, and where its rules below differ from these, they apply instead.
 - An edit or a resize changes the anchor only if that row is removed, hidden or left out of view. If it's left below the viewport, the nearest row in view takes over.
 - If measuring the anchor would leave it wholly above the viewport, the next row that isn't hidden takes over, at the top or as near as there's room for. If there's no such row, the list shows its end.
 - After a scroll in either direction, the anchor is the first row that starts in view, or else the row that fills the viewport. But it stays below any row in view that's above the old anchor and was just uncovered or isn't measured yet, so that measuring those doesn't push what's being read. If the old anchor has left by the bottom edge, the last row in view stands in for it. A scroll that moves nothing keeps the anchor.
@@ -28,3 +35,17 @@
 - Resizing keeps the viewport's top edge where it is in the list.
 - The scrollbar's track is as tall as the viewport. The thumb has gone the same share of its way as the list has, rounded down. If that's 0 and the list is scrolled at all, it's drawn at 1, unless it has less than two pixels to travel.
 - Dragging the thumb to where it's drawn doesn't scroll. Any other drag lands on the least offset whose share of the way is where it was dragged. A thumb with one pixel to travel always takes the list to the end that it's dragged to, and one that fills its track can't be dragged.
+
+### The cursor
+- A list has at most one cursor, and none at first. Putting it on a missing row is refused. Putting it on a hidden row first opens that group, which holds the anchor still as usual.
+- A row's *room* is its heading's height, or 0 if it's a heading or in no group.
+- Moves skip hidden rows, scroll only as far as the list can, and do nothing in an empty list.
+- Down and up go to the next or previous row, headings included. At an end they stay on the same row, and with no cursor they go to the anchor.
+- Down, up and a put scroll the least that shows the whole row with its y at least its room. If the room doesn't fit, the row ends at the viewport's bottom. For a row that's taller than the viewport, they scroll the least that fills it.
+- First and last go to that row, with the list at that end.
+- Page down goes to the first row that starts below the viewport's top and ends below its bottom. Its y is its room, or the nearest that shows it whole or fills the viewport. With no such row, it does as last.
+- Page up goes to the last row that starts above the pinned heading's bottom, as that's drawn, and ends above the viewport's bottom. With nothing pinned, the row has to start above the viewport's top. It's placed to end at the viewport's bottom. With no such row, page up does as first.
+- After a put or a move the cursor is *tracked*: it's the anchor, and grows downward. Clearing it ends that, and so does any scroll, drag or going to a row that isn't refused, even if nothing moves. Ending it leaves the anchor as it was.
+- When a tracked cursor is measured or passes to another row, or the viewport is resized, the list then scrolls the least that keeps it wholly in view, or filling the viewport. So a tall cursor that shrinks stays the anchor.
+- If a tracked cursor's y is 0 or more, the pinned heading is pushed up so as not to cover it, unless it is that heading. The list doesn't scroll for this. A heading that's pushed out of sight is still in the frame.
+- The cursor keeps to its row through insertions and removals. If its row is removed, it passes to the next surviving row that isn't hidden, or else the last such row. If a collapse hides it, it passes to its heading. None of this starts or ends tracking, but an emptied list has no cursor.
