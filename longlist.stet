@@ -2,6 +2,7 @@
 
 part laws
 
+import ./cursor { revealing, shown_from }
 import ./layout {
   Height, Kind, Row, ends_of_list, height_of, is_first_shown, is_hidden, last_heading_in,
   measuring_shifts_rows_below, too_large, top_of,
@@ -27,6 +28,8 @@ pub data Frame {
   thumb: Thumb?,
   // The index of the row that's held still. It's one of `rows`, unless the list is empty.
   anchor: Size?,
+  // The index of the cursor's row, which may be out of view but is never hidden.
+  cursor: Size?,
   // How many pixels of the list are above the viewport.
   offset: Int,
   // The height of all the rows that aren't hidden.
@@ -48,10 +51,18 @@ Problem is Shown {
 
 // A list of rows, and the reader's place in it. A panic would cost the viewer its list, so each
 // export claims that it has none. The recursion that they allow for is down a balanced tree.
-pub type ScrollList { rows: Tree, viewport: Height, min_thumb: Height, place: Place }
+pub type ScrollList {
+  rows: Tree,
+  viewport: Height,
+  min_thumb: Height,
+  place: Place,
+  cursor: Size? = none,
+}
   // The list is never scrolled past an end, and its anchor is in view.
   claim @place.is_valid(@rows.list(), @viewport)
-  claim every method except [measure, insert, remove, set_collapsed] { identical(@rows, old @rows) }
+  claim every method except [measure, insert, remove, set_collapsed, put_cursor] {
+    identical(@rows, old @rows)
+  }
   claim every method except [resize] { @viewport == old @viewport }
   claim every method { @min_thumb == old @min_thumb }
 
@@ -168,6 +179,7 @@ export fn ScrollList.frame(self) -> Frame {
     pinned,
     thumb: @track().map(track => track.thumb(@place.offset)),
     anchor: if @count() == 0 { none } else { @place.anchor },
+    cursor: @cursor,
     offset: @place.offset,
     total_height: @rows.height(),
   }
@@ -324,6 +336,7 @@ export fn ScrollList.insert(edit self, index: Size, rows: [NewRow]) fails Proble
   anchor = if is_above { @place.anchor + rows.size } else { @place.anchor }
   @rows.splice(index, index, rows.map(estimated))
   @place = Place.holding(@rows, @viewport, anchor, y, @place.edge)
+  if @cursor is some(cursor) and index <= cursor { @cursor = cursor + rows.size }
 }
 
 // Removes the rows in `start..end`. If the anchor is one of them, the next row takes its place.
@@ -366,6 +379,12 @@ export fn ScrollList.remove(edit self, start: Size, end: Size) fails Problem {
   } else {
     // If the anchor was cut off at the top, a shorter row in its place could be out of view.
     Place.holding(@rows, @viewport, start, max(y, 0))
+  }
+
+  if @count() == 0 {
+    @cursor = none
+  } else if @cursor is some(cursor) and cursor >= start {
+    @cursor = if cursor >= end { cursor - (end - start) } else { shown_from(@rows, start) }
   }
 }
 
@@ -441,6 +460,8 @@ export fn ScrollList.set_collapsed(edit self, index: Size, is_collapsed: Bool) f
   } else {
     Place.holding(@rows, @viewport, index, max(@rows.top(index) - @place.offset, 0))
   }
+
+  if @cursor is some(cursor) and @rows.hidden_by(cursor) is not none { @cursor = index }
 }
 
 // Puts the top of row `index` at `y` on screen, or as near as the list has room for, and makes it
@@ -481,6 +502,27 @@ export fn ScrollList.resize(edit self, viewport: Height) {
 
   @place = Place.holding(@rows, viewport, @place.anchor, @anchor_y(), @place.edge)
   @viewport = viewport
+}
+
+// Puts the cursor on row `index`, and scrolls the least that shows that row below its pinned
+// heading. If the row is hidden, its group opens first.
+export fn ScrollList.put_cursor(edit self, index: Size) fails Problem {
+  claim terminates
+  claim never panics except [too_large, "deep recursion"]
+
+  if index >= @count() { fail :no_such_row(index) }
+
+  if @rows.hidden_by(index) is some(heading) { @set_collapsed(heading, false) }
+  @place = revealing(@rows, @viewport, @place.offset, index)
+  @cursor = index
+}
+
+// Takes the cursor away, and doesn't scroll.
+export fn ScrollList.clear_cursor(edit self) {
+  claim terminates
+  claim never panics
+
+  @cursor = none
 }
 
 // Returns where the top of the anchor is on screen.

@@ -17,6 +17,8 @@ type Step =
   | scroll_by(i8)
   | scroll_to_row(u16, i8)
   | drag_thumb(i8)
+  | put_cursor(u16)
+  | clear_cursor
   | mistake(Mistake)
 
 // A call that has to be refused. Each u8 is how much further it goes than the nearest bad position.
@@ -28,6 +30,7 @@ type Mistake =
   | collapse_past_end(u8)
   | collapse_item(u16, Bool)
   | scroll_past_end(u8, i8)
+  | cursor_past_end(u8)
 
 data Entry {
   id: Int,
@@ -48,6 +51,7 @@ data Model {
   anchor: Int? = none,
   // The reader came to the anchor from below, so it grows upward when it's first measured.
   is_from_below: Bool = false,
+  cursor: Int? = none,
 }
 
 const min_thumb = 4
@@ -188,6 +192,53 @@ fn Model.drag_thumb(edit self, top: Int) {
   }
 }
 
+fn Slot.height(self) -> Int { @bottom - @top }
+
+fn Model.slot_at(self, index: Int) -> Slot {
+  @slot(@entries[index].id) else panic("row {index} is hidden")
+}
+
+fn Model.room(self, slot: Slot) -> Int {
+  if slot.heading is some(heading) and heading != slot.index { @entries[heading].height } else { 0 }
+}
+
+// Tries each `y` at which a row is wholly in view below `room`, or fills the viewport, and returns
+// the nearest to `wanted`.
+fn Model.nearest_y(self, slot: Slot, wanted: Int, room: Int = 0) -> Int {
+  positions = List<Int>.filled_by(slot.height() + @viewport, at => at - slot.height())
+  choices = positions.filter(y => {
+    bottom = y + slot.height()
+    if slot.height() > @viewport {
+      y <= 0 and bottom >= @viewport
+    } else {
+      y >= room and bottom <= @viewport
+    }
+  })
+
+  choices.min_by(y => (y - wanted).abs()) else @viewport - slot.height()
+}
+
+fn Model.set_cursor(edit self, slot: Slot, y: Int) {
+  @hold(slot, y)
+  @cursor = slot.index
+}
+
+fn Model.show_cursor(edit self, slot: Slot) {
+  @set_cursor(slot, @nearest_y(slot, slot.top - @offset, @room(slot)))
+}
+
+// Finds the cursor's row after an edit, given the model from before it.
+fn Model.keep_cursor(edit self, before: Model) {
+  cursor = before.cursor else return
+  if @entries.find_where(entry => entry.id == before.entries[cursor].id) is some(index) {
+    @cursor = @slots().last_where(slot => slot.index <= index)?.index
+    return
+  }
+
+  below = Set.of(before.entries[cursor + 1..].map(entry => entry.id))
+  @cursor = @slots().first_where(slot => below.has(slot.id))?.index else @slots().last()?.index
+}
+
 // Expects the list to refuse a call, and say why. The model doesn't change, so nor may the list.
 fn Model.expect_refusal(self, edit list: ScrollList, mistake: Mistake) {
   count = @entries.size
@@ -220,6 +271,9 @@ fn Model.expect_refusal(self, edit list: ScrollList, mistake: Mistake) {
     }
     :scroll_past_end(extra, y) => {
       expect list.scroll_to_row(count + extra, y) fails :no_such_row(row) and row == count + extra
+    }
+    :cursor_past_end(extra) => {
+      expect list.put_cursor(count + extra) fails :no_such_row(row) and row == count + extra
     }
   }
 }
@@ -293,6 +347,23 @@ fn Model.take_step(edit self, edit list: ScrollList, step: Step) {
         expect thumb.top == Int(top).clamp(0, @viewport - thumb.length)
       }
     }
+    :put_cursor(at) => {
+      if count == 0 { return }
+      is_edit = false
+      index = Int(at) % count
+      list.put_cursor(index)
+      if @heading_of(index) is some(heading) and heading != index {
+        @entries[heading].is_collapsed = false
+        @keep_place(before)
+      }
+
+      @show_cursor(@slot_at(index))
+    }
+    :clear_cursor => {
+      is_edit = false
+      list.clear_cursor()
+      @cursor = none
+    }
     :mistake(mistake) => {
       is_edit = false
       @expect_refusal(edit list, mistake)
@@ -302,6 +373,7 @@ fn Model.take_step(edit self, edit list: ScrollList, step: Step) {
   if is_edit {
     @expect_nothing_skipped(before, list.frame())
     @keep_place(before)
+    @keep_cursor(before)
   }
 
   expect list.count() == @entries.size
@@ -331,7 +403,7 @@ fn Model.expect_rows(self, frame: Frame) {
     expect row.is_measured == entry.is_measured
   }
 
-  expect frame.anchor == @anchor
+  expect frame.anchor == @anchor and frame.cursor == @cursor
   expect (frame.anchor is none) == @entries.is_empty()
   if frame.anchor is some(anchor) { expect in_view.any(slot => slot.index == anchor) }
 }
@@ -361,8 +433,12 @@ test "a short list agrees with the model" (viewport: Pixels, steps: List<Step>) 
 }
 
 // Half of the steps land near the anchor, where a mistake would show.
+fn random_position(edit rng: random.Rng, anchor: Int) -> u16 {
+  u16(if rng.chance(0.5) { max(anchor + rng.between(-4, 4), 0) } else { rng.below(60_000) })
+}
+
 fn random_step(edit rng: random.Rng, anchor: Int) -> Step {
-  at = u16(if rng.chance(0.5) { max(anchor + rng.between(-4, 4), 0) } else { rng.below(60_000) })
+  at = random_position(edit rng, anchor)
   pixels = u32(rng.between(1, 60))
   distance = i8(rng.between(-127, 127))
   match rng.below(11) {
@@ -403,6 +479,34 @@ test "a list of many leaves agrees with the model through a long session" {
   model.take_step(edit list, :insert(0, random_rows(edit rng, 300)))
   for _ in 0..2000 {
     model.take_step(edit list, random_step(edit rng, list.frame().anchor else 0))
+  }
+}
+
+fn random_cursor_step(edit rng: random.Rng, cursor: Int) -> Step {
+  match rng.below(10) {
+    0 => :clear_cursor
+    1 => :mistake(:cursor_past_end(u8(rng.below(3))))
+    else => :put_cursor(random_position(edit rng, cursor))
+  }
+}
+
+// The shorter lists are often at an end, and are sometimes emptied.
+test "so does a list with a cursor" {
+  var rng = random.new(each(1, 2, 3))
+  var list = ScrollList.new([], 100, min_thumb), model = Model { viewport: 100 }
+  for _ in 0..10 {
+    model.take_step(edit list, :remove(0, 255))
+    model.take_step(edit list, :insert(0, random_rows(edit rng, 1 << rng.below(8))))
+    for _ in 0..200 {
+      near = model.cursor else model.anchor else 0
+      step = if rng.chance(0.4) {
+        random_cursor_step(edit rng, near)
+      } else {
+        random_step(edit rng, near)
+      }
+
+      model.take_step(edit list, step)
+    }
   }
 }
 

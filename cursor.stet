@@ -1,0 +1,39 @@
+// Where the cursor goes, and how the list scrolls to show it.
+
+import ./layout { Height }
+import ./place { Place }
+import ./tree { Tree }
+
+// Returns the place that puts row `index` at `y` on screen, or at the nearest position where it's
+// wholly in view or fills the viewport.
+pub fn showing(rows: Tree, viewport: Height, index: Size, y: Int) -> Place {
+  proved require index < rows.count()
+
+  spare = Int(viewport) - rows.row(index).height
+  Place.holding(rows, viewport, index, y.clamp(min(spare, 0), max(spare, 0)))
+}
+
+// Returns the place that's nearest to `offset` and shows row `index`, with its room above it if
+// that fits.
+pub fn revealing(rows: Tree, viewport: Height, offset: Int, index: Size) -> Place {
+  proved require index < rows.count() and offset >= 0
+
+  y = rows.top(index) - offset
+  fits = rows.row(index).height <= viewport
+  showing(rows, viewport, index, if fits { max(y, room_for(rows, index)) } else { y })
+}
+
+// Returns the space that row `index` needs above it to be clear of its pinned heading.
+fn room_for(rows: Tree, index: Size) -> Int {
+  proved require index < rows.count()
+
+  heading = rows.above(index + 1).last_heading else return 0
+  if heading.index == index { 0 } else { Int(rows.row(heading.index).height) }
+}
+
+// Returns the first row from `start` on that isn't hidden, or else the last such row.
+pub fn shown_from(rows: Tree, start: Size) -> Size {
+  proved require start <= rows.count() and rows.count() > 0
+
+  rows.row_at(min(rows.top(start), rows.height() - 1)).index
+}

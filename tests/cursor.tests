@@ -1,0 +1,112 @@
+// Examples of the cursor, as a viewer sees it.
+
+import ../longlist { NewRow, ScrollList }
+
+// Rows 0, 50, 100 and so on are headings of 30, and the rest are items of 20.
+fn thousand_rows() -> ScrollList {
+  rows = List<NewRow>.filled_by(1000, index => {
+    NewRow { estimate: if index % 50 == 0 { 30 } else { 20 }, is_heading: index % 50 == 0 }
+  })
+
+  ScrollList.new(rows, 200, 16)
+}
+
+fn items(count: Size) -> List<NewRow> {
+  List.filled(count, NewRow { estimate: 20, is_heading: false })
+}
+
+// Writes a row as "index@top", or just its index if it's out of view.
+fn position(list: ScrollList, row: Size?) -> Text {
+  index = row else return "none"
+  placed = list.frame().rows.first_where(other => other.index == index) else return "{index}"
+  "{index}@{placed.top}"
+}
+
+fn cursor(list: ScrollList) -> Text { position(list, list.frame().cursor) }
+
+fn anchor(list: ScrollList) -> Text { position(list, list.frame().anchor) }
+
+fn offset(list: ScrollList) -> Int { list.frame().offset }
+
+test "a put scrolls the least that shows the row below its heading" {
+  var list = thousand_rows()
+  expect cursor(list) == "none"
+
+  list.put_cursor(8)
+  expect cursor(list) == "8@170" and offset(list) == 0
+  list.put_cursor(120)
+  expect cursor(list) == "120@180" and anchor(list) == "120@180"
+  list.put_cursor(60)
+  expect cursor(list) == "60@30"
+  list.put_cursor(50)
+  expect cursor(list) == "50@0"
+}
+
+test "a row in no group needs no room" {
+  var list = ScrollList.new(items(100), 200)
+  list.scroll_by(1000)
+  list.put_cursor(7)
+  expect cursor(list) == "7@0"
+}
+
+test "a row whose room doesn't fit ends at the viewport's bottom" {
+  var list = thousand_rows()
+  list.measure(20, 190)
+  list.scroll_to_row(20, each(-500, 0, 30, 500))
+  list.put_cursor(20)
+  expect cursor(list) == "20@10"
+}
+
+test "a row that's taller than the viewport scrolls the least that fills it" {
+  (from, to) = each((50, 0), (-100, -100), (-400, -300))
+  var list = thousand_rows()
+  list.measure(20, 500)
+  list.scroll_to_row(20, from)
+  list.put_cursor(20)
+  expect cursor(list) == "20@{to}"
+}
+
+test "a put on a hidden row opens its group, but not a put on its heading" {
+  var list = thousand_rows()
+  list.set_collapsed(50, true)
+  list.put_cursor(50)
+  expect list.frame().total_height == 19_220
+
+  list.put_cursor(75)
+  expect cursor(list) == "75@180" and list.frame().total_height == 20_200
+}
+
+test "a removed cursor passes to the next row that isn't hidden, or else the last" {
+  var list = thousand_rows()
+  list.set_collapsed(50, true)
+  list.set_collapsed(100, true)
+  list.set_collapsed(900, true)
+  list.put_cursor(100)
+  list.scroll_to_row(0, 0)
+  list.remove(100, 101)
+  expect cursor(list) == "149"
+
+  list.put_cursor(980)
+  list.scroll_to_row(0, 0)
+  list.remove(949, 999)
+  expect cursor(list) == "899" and offset(list) == 0
+}
+
+test "a collapse passes the cursor to its heading, even out of view" {
+  var list = thousand_rows()
+  list.put_cursor(75)
+  list.scroll_to_row(0, 0)
+  list.set_collapsed(50, true)
+  expect cursor(list) == "50" and offset(list) == 0
+}
+
+test "an emptied list has no cursor, even once it has rows again" {
+  var list = thousand_rows()
+  list.put_cursor(75)
+  list.remove(0, 1000)
+  expect cursor(list) == "none"
+  expect list.put_cursor(0) fails :no_such_row(0)
+
+  list.insert(0, items(100))
+  expect cursor(list) == "none" and anchor(list) == "0@0"
+}
