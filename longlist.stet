@@ -2,7 +2,7 @@
 
 part laws
 
-import ./cursor { revealing, shown_from }
+import ./cursor { revealing, showing, shown_from }
 import ./layout {
   Height, Kind, Row, ends_of_list, height_of, is_first_shown, is_hidden, last_heading_in,
   measuring_shifts_rows_below, too_large, top_of,
@@ -22,7 +22,8 @@ pub data NewRow { estimate: Height, is_heading: Bool }
 pub data Frame {
   // The rows that are at least partly in view, from top to bottom.
   rows: List<PlacedRow>,
-  // The heading to draw over the top of `rows`. It's none if the top row isn't in a group.
+  // The heading to draw over the top of `rows`. It's none if the top row isn't in a group. A
+  // tracked cursor can push it out of sight.
   pinned: PlacedRow?,
   // The scrollbar's thumb. It's none if the whole list fits in the viewport.
   thumb: Thumb?,
@@ -57,6 +58,8 @@ pub type ScrollList {
   min_thumb: Height,
   place: Place,
   cursor: Size? = none,
+  // From a put or a move until the reader scrolls, the cursor is the anchor and is kept in view.
+  is_tracking: Bool = false,
 }
   // The list is never scrolled past an end, and its anchor is in view.
   claim @place.is_valid(@rows.list(), @viewport)
@@ -173,7 +176,7 @@ export fn ScrollList.frame(self) -> Frame {
   }
 
   rows = rows_in_view(@rows, @viewport, @place.offset)
-  pinned = pinned_heading(@rows, rows, @place.offset)
+  pinned = pinned_heading(@rows, rows, @place.offset, @tracked())
   Frame {
     rows,
     pinned,
@@ -183,6 +186,11 @@ export fn ScrollList.frame(self) -> Frame {
     offset: @place.offset,
     total_height: @rows.height(),
   }
+}
+
+// Returns the cursor's row if it's being tracked.
+fn ScrollList.tracked(self) -> Size? {
+  if @is_tracking { @cursor } else { none }
 }
 
 // Scrolls down, or up if `pixels` is negative, and stops at the end of the list. If that cuts it
@@ -203,6 +211,7 @@ export fn ScrollList.scroll_by(edit self, pixels: Int) {
     @place.follows_scroll(@rows.list(), @viewport, old @place)
   }
 
+  @is_tracking = false
   @place = @place.scrolled(@rows, @viewport, pixels)
 }
 
@@ -231,6 +240,7 @@ export fn ScrollList.drag_thumb(edit self, top: Int) {
     @place == before.place
   }
 
+  @is_tracking = false
   track = @track() else return
   offset = track.dragged(@place.offset, top)
 
@@ -244,7 +254,7 @@ fn ScrollList.track(self) -> Track? { Track.of(@viewport, @min_thumb, @rows.heig
 
 // Reports the true height of a row. It can be reported again whenever it changes. The anchor grows
 // downward, except the first time if the reader came to it from below. If it shrinks off the top of
-// the screen, the next row takes over there.
+// the screen, the next row takes over there. But a tracked cursor is scrolled back into view.
 export fn ScrollList.measure(edit self, index: Size, height: Height) fails Problem {
   spec before = old self
   spec rows = before.rows.list()
@@ -294,7 +304,9 @@ export fn ScrollList.measure(edit self, index: Size, height: Height) fails Probl
   grows_upward = index == @place.anchor and @place.edge is :bottom and not row.is_measured
   y = if grows_upward { @anchor_y() + row.height - height } else { @anchor_y() }
   @rows.put(index, Row { ..row, height, is_measured: true })
-  @place = if index == @place.anchor and y + height <= 0 {
+  @place = if @is_tracking and index == @place.anchor {
+    showing(@rows, @viewport, index, y)
+  } else if index == @place.anchor and y + height <= 0 {
     Place.holding(@rows, @viewport, index + 1, 0)
   } else {
     Place.holding(@rows, @viewport, @place.anchor, y, @place.edge)
@@ -383,8 +395,13 @@ export fn ScrollList.remove(edit self, start: Size, end: Size) fails Problem {
 
   if @count() == 0 {
     @cursor = none
+    @is_tracking = false
   } else if @cursor is some(cursor) and cursor >= start {
     @cursor = if cursor >= end { cursor - (end - start) } else { shown_from(@rows, start) }
+  }
+
+  if @is_tracking {
+    @place = showing(@rows, @viewport, @place.anchor, @rows.top(@place.anchor) - @place.offset)
   }
 }
 
@@ -485,10 +502,12 @@ export fn ScrollList.scroll_to_row(edit self, index: Size, y: Int) fails Problem
 
   if index >= @count() { fail :no_such_row(index) }
 
+  @is_tracking = false
   @place = Place.holding(@rows, @viewport, @rows.hidden_by(index) else index, y)
 }
 
-// Changes the viewport's height, and keeps its top edge where it is in the list.
+// Changes the viewport's height, and keeps its top edge where it is in the list, unless it has to
+// scroll to keep a tracked cursor in view.
 export fn ScrollList.resize(edit self, viewport: Height) {
   claim terminates
   claim never panics except [too_large, "deep recursion"]
@@ -500,12 +519,18 @@ export fn ScrollList.resize(edit self, viewport: Height) {
   claim @place.is_nearest_to(@rows.list(), viewport, old @place.anchor)
   claim @place.faces(old @place.anchor, old @place.edge)
 
-  @place = Place.holding(@rows, viewport, @place.anchor, @anchor_y(), @place.edge)
+  @place = if @is_tracking {
+    showing(@rows, viewport, @place.anchor, @anchor_y())
+  } else {
+    Place.holding(@rows, viewport, @place.anchor, @anchor_y(), @place.edge)
+  }
+
   @viewport = viewport
 }
 
 // Puts the cursor on row `index`, and scrolls the least that shows that row below its pinned
-// heading. If the row is hidden, its group opens first.
+// heading. If the row is hidden, its group opens first. The cursor is then tracked: it's the
+// anchor, and is kept in view until it's cleared or the list is scrolled.
 export fn ScrollList.put_cursor(edit self, index: Size) fails Problem {
   claim terminates
   claim never panics except [too_large, "deep recursion"]
@@ -515,6 +540,7 @@ export fn ScrollList.put_cursor(edit self, index: Size) fails Problem {
   if @rows.hidden_by(index) is some(heading) { @set_collapsed(heading, false) }
   @place = revealing(@rows, @viewport, @place.offset, index)
   @cursor = index
+  @is_tracking = true
 }
 
 // Takes the cursor away, and doesn't scroll.
@@ -523,6 +549,7 @@ export fn ScrollList.clear_cursor(edit self) {
   claim never panics
 
   @cursor = none
+  @is_tracking = false
 }
 
 // Returns where the top of the anchor is on screen.

@@ -115,16 +115,24 @@ pub fn rows_in_view(rows: Tree, viewport: Height, offset: Int) -> List<PlacedRow
 
 // Returns the heading of the top row's group, placed at the top of the viewport, or higher if the
 // next heading is pushing it out. A tall heading is pushed before the next one comes into view.
-pub fn pinned_heading(rows: Tree, view: [PlacedRow], offset: Int) -> PlacedRow? {
+// The `tracked` cursor pushes it too, unless it starts above the viewport or is that heading.
+pub fn pinned_heading(rows: Tree, view: [PlacedRow], offset: Int, tracked: Size?) -> PlacedRow? {
   proved require offset >= 0 and every row in view { row.index < rows.count() }
+  proved require if tracked is some(cursor) { cursor < rows.count() }
   claim is_pinned_over(result, view, rows.list(), offset)
 
   below = (try view.first()).index + 1
   index = (try rows.above(below).last_heading).index
   heading = rows.row(index)
 
-  next = rows.first_heading_from(below) else return place(heading, index, 0)
-  place(heading, index, min(rows.top(next) - offset - heading.height, 0))
+  var bottom = Int(heading.height)
+  if rows.first_heading_from(below) is some(next) { bottom = min(bottom, rows.top(next) - offset) }
+  if tracked is some(cursor) and cursor != index {
+    y = rows.top(cursor) - offset
+    if y >= 0 { bottom = min(bottom, y) }
+  }
+
+  place(heading, index, bottom - heading.height)
 }
 
 fn place(row: Row, index: Size, top: Int) -> PlacedRow {

@@ -26,6 +26,8 @@ fn cursor(list: ScrollList) -> Text { position(list, list.frame().cursor) }
 
 fn anchor(list: ScrollList) -> Text { position(list, list.frame().anchor) }
 
+fn pinned(list: ScrollList) -> Text? { list.frame().pinned.map(row => "{row.index}@{row.top}") }
+
 fn offset(list: ScrollList) -> Int { list.frame().offset }
 
 test "a put scrolls the least that shows the row below its heading" {
@@ -109,4 +111,93 @@ test "an emptied list has no cursor, even once it has rows again" {
 
   list.insert(0, items(100))
   expect cursor(list) == "none" and anchor(list) == "0@0"
+}
+
+test "a tall cursor pushes the pinned heading out, and stays the anchor when it shrinks" {
+  var list = thousand_rows()
+  list.measure(20, 500)
+  list.put_cursor(20)
+  expect cursor(list) == "20@0" and offset(list) == 410 and pinned(list) == "0@-30"
+
+  list.scroll_by(100)
+  expect pinned(list) == "0@0"
+  list.put_cursor(20)
+  expect cursor(list) == "20@-100" and pinned(list) == "0@0"
+
+  list.measure(20, 60)
+  expect anchor(list) == "20@0" and offset(list) == 410 and pinned(list) == "0@-30"
+}
+
+test "a cursor on the pinned heading doesn't push it" {
+  var list = thousand_rows()
+  list.scroll_to_row(100, 0)
+  list.put_cursor(100)
+  expect cursor(list) == "100@0" and pinned(list) == "100@0"
+}
+
+test "a scroll, a drag or going to a row ends tracking, even if nothing moves" {
+  var list = thousand_rows()
+  list.put_cursor(9)
+  expect cursor(list) == "9@180" and offset(list) == 10
+
+  match each(0..3) {
+    0 => list.scroll_by(0)
+    1 => list.drag_thumb(1)
+    else => list.scroll_to_row(9, 180)
+  }
+
+  list.measure(9, 50)
+  expect cursor(list) == "9@180" and offset(list) == 10
+  list.clear_cursor()
+  expect cursor(list) == "none" and anchor(list) == "9@180" and offset(list) == 10
+}
+
+test "so does a drag in a list that has no thumb" {
+  var list = ScrollList.new(items(10), 200)
+  list.put_cursor(9)
+  list.drag_thumb(0)
+  list.measure(9, 50)
+  expect cursor(list) == "9@180"
+}
+
+test "so does clearing the cursor" {
+  var list = thousand_rows()
+  list.put_cursor(9)
+  list.clear_cursor()
+  list.measure(9, 50)
+  expect anchor(list) == "9@180"
+}
+
+test "a refused call doesn't" {
+  var list = thousand_rows()
+  list.put_cursor(9)
+  expect list.scroll_to_row(1000, 0) fails :no_such_row(1000)
+  list.measure(9, 50)
+  expect cursor(list) == "9@150"
+}
+
+test "a tracked cursor that passes to a taller row shows all of it" {
+  var list = thousand_rows()
+  list.put_cursor(49)
+  list.remove(49, 50)
+  expect cursor(list) == "49@170" and anchor(list) == "49@170"
+}
+
+test "one that passes to the last row still grows downward" {
+  var list = thousand_rows()
+  list.put_cursor(999)
+  list.remove(999, 1000)
+  list.insert(999, items(5))
+  list.measure(998, 10)
+  expect cursor(list) == "998@180"
+}
+
+test "changes above a tracked cursor don't move it" {
+  var list = thousand_rows()
+  list.put_cursor(520)
+  list.measure(519, 300)
+  list.insert(520, items(7))
+  list.set_collapsed(450, true)
+  list.remove(3, 203)
+  expect cursor(list) == "327@180"
 }

@@ -3,6 +3,7 @@
 
 import random
 import ../longlist { Frame, NewRow, ScrollList }
+import ../view { PlacedRow }
 
 type Pixels = u32 where 1 <= it <= 60
 
@@ -52,6 +53,7 @@ data Model {
   // The reader came to the anchor from below, so it grows upward when it's first measured.
   is_from_below: Bool = false,
   cursor: Int? = none,
+  is_tracked: Bool = false,
 }
 
 const min_thumb = 4
@@ -221,6 +223,7 @@ fn Model.nearest_y(self, slot: Slot, wanted: Int, room: Int = 0) -> Int {
 fn Model.set_cursor(edit self, slot: Slot, y: Int) {
   @hold(slot, y)
   @cursor = slot.index
+  @is_tracked = true
 }
 
 fn Model.show_cursor(edit self, slot: Slot) {
@@ -237,6 +240,18 @@ fn Model.keep_cursor(edit self, before: Model) {
 
   below = Set.of(before.entries[cursor + 1..].map(entry => entry.id))
   @cursor = @slots().first_where(slot => below.has(slot.id))?.index else @slots().last()?.index
+}
+
+// Scrolls the least that keeps a tracked cursor in view after an edit. The model does that after
+// every edit, which also tests that it's only needed after those that NOTES.md names.
+fn Model.follow_cursor(edit self, before: Model) {
+  if @cursor is none { @is_tracked = false }
+  if not @is_tracked { return }
+
+  slot = @slot_at(@cursor else never)
+  old_slot = before.slot_at(before.cursor else never)
+  y = if slot.id == old_slot.id { old_slot.top - before.offset } else { slot.top - @offset }
+  @hold(slot, @nearest_y(slot, y))
 }
 
 // Expects the list to refuse a call, and say why. The model doesn't change, so nor may the list.
@@ -328,12 +343,14 @@ fn Model.take_step(edit self, edit list: ScrollList, step: Step) {
     }
     :scroll_by(pixels) => {
       is_edit = false
+      @is_tracked = false
       list.scroll_by(pixels)
       @scroll_by(pixels)
     }
     :scroll_to_row(at, y) => {
       if count == 0 { return }
       is_edit = false
+      @is_tracked = false
       index = Int(at) % count
       list.scroll_to_row(index, y)
       slot = @slots().last_where(slot => slot.index <= index) else panic("row 0 is always shown")
@@ -341,6 +358,7 @@ fn Model.take_step(edit self, edit list: ScrollList, step: Step) {
     }
     :drag_thumb(top) => {
       is_edit = false
+      @is_tracked = false
       list.drag_thumb(top)
       @drag_thumb(top)
       if list.frame().thumb is some(thumb) {
@@ -363,6 +381,7 @@ fn Model.take_step(edit self, edit list: ScrollList, step: Step) {
       is_edit = false
       list.clear_cursor()
       @cursor = none
+      @is_tracked = false
     }
     :mistake(mistake) => {
       is_edit = false
@@ -374,12 +393,14 @@ fn Model.take_step(edit self, edit list: ScrollList, step: Step) {
     @expect_nothing_skipped(before, list.frame())
     @keep_place(before)
     @keep_cursor(before)
+    @follow_cursor(before)
   }
 
   expect list.count() == @entries.size
   @expect_rows(list.frame())
   @expect_pinned(list.frame())
   @expect_thumb(list.frame())
+  if @is_tracked { expect_cursor_seen(list.frame(), @viewport) }
 }
 
 // Whatever the edit was, the rows that came after the anchor are all still ahead of the reader.
@@ -388,6 +409,23 @@ fn Model.expect_nothing_skipped(self, before: Model, frame: Frame) {
   unread = Set.of(before.entries[anchor + 1..].map(entry => entry.id))
   next = @slots().first_where(slot => unread.has(slot.id)) else return
   expect next.top >= frame.offset
+}
+
+// The pinned heading is drawn over some of `row`.
+fn is_covered(frame: Frame, row: PlacedRow) -> Bool {
+  pinned = frame.pinned else return false
+  pinned.index != row.index and pinned.top + pinned.height > row.top
+}
+
+// All of the row can be read, or else it's too tall for that, and fills the viewport.
+fn is_seen(frame: Frame, row: PlacedRow, viewport: Int) -> Bool {
+  if row.height > viewport { return row.top <= 0 and row.top + row.height >= viewport }
+
+  row.top >= 0 and row.top + row.height <= viewport and not is_covered(frame, row)
+}
+
+fn expect_cursor_seen(frame: Frame, viewport: Int) {
+  expect frame.rows.any(row => row.index == frame.cursor and is_seen(frame, row, viewport))
 }
 
 fn Model.expect_rows(self, frame: Frame) {
@@ -416,7 +454,13 @@ fn Model.expect_pinned(self, frame: Frame) {
   height = @entries[pinned.index].height
   next = @slots().first_where(slot => slot.index > pinned.index and slot.heading != heading)
   group_end = next?.top else @offset + height
-  expect pinned.height == height and pinned.top + height == min(height, group_end - @offset)
+  cursor = @view().first_where(slot => @is_tracked and slot.index == @cursor)
+  limit = match cursor {
+    some(slot) if slot.top >= @offset and slot.index != pinned.index => min(slot.top, group_end)
+    else => group_end
+  }
+
+  expect pinned.height == height and pinned.top + height == min(height, limit - @offset)
 }
 
 fn Model.expect_thumb(self, frame: Frame) {
