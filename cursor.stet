@@ -4,6 +4,9 @@ import ./layout { Height }
 import ./place { Place }
 import ./tree { Tree }
 
+// A key that moves the cursor.
+pub type Move = down | up | first | last
+
 // Returns the place that puts row `index` at `y` on screen, or at the nearest position where it's
 // wholly in view or fills the viewport.
 pub fn showing(rows: Tree, viewport: Height, index: Size, y: Int) -> Place {
@@ -23,6 +26,26 @@ pub fn revealing(rows: Tree, viewport: Height, offset: Int, index: Size) -> Plac
   showing(rows, viewport, index, if fits { max(y, room_for(rows, index)) } else { y })
 }
 
+// Returns the place that ends the row covering `pixel` at the viewport's bottom.
+fn ending_with(rows: Tree, viewport: Height, pixel: Int) -> Place {
+  proved require 0 <= pixel < rows.height()
+
+  found = rows.row_at(pixel)
+  showing(rows, viewport, found.index, Int(viewport) - found.row.height)
+}
+
+pub fn at_first(rows: Tree, viewport: Height) -> Place {
+  proved require rows.count() > 0
+
+  showing(rows, viewport, 0, 0)
+}
+
+pub fn at_last(rows: Tree, viewport: Height) -> Place {
+  proved require rows.count() > 0
+
+  ending_with(rows, viewport, rows.height() - 1)
+}
+
 // Returns the space that row `index` needs above it to be clear of its pinned heading.
 fn room_for(rows: Tree, index: Size) -> Int {
   proved require index < rows.count()
@@ -36,4 +59,11 @@ pub fn shown_from(rows: Tree, start: Size) -> Size {
   proved require start <= rows.count() and rows.count() > 0
 
   rows.row_at(min(rows.top(start), rows.height() - 1)).index
+}
+
+// Returns the last row before `end` that isn't hidden, or else the first row.
+pub fn shown_before(rows: Tree, end: Size) -> Size {
+  proved require end < rows.count()
+
+  rows.row_at(max(rows.top(end) - 1, 0)).index
 }

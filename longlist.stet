@@ -2,7 +2,7 @@
 
 part laws
 
-import ./cursor { revealing, showing, shown_from }
+import ./cursor { Move, at_first, at_last, revealing, showing, shown_before, shown_from }
 import ./layout {
   Height, Kind, Row, ends_of_list, height_of, is_first_shown, is_hidden, last_heading_in,
   measuring_shifts_rows_below, too_large, top_of,
@@ -541,6 +541,33 @@ export fn ScrollList.put_cursor(edit self, index: Size) fails Problem {
   @place = revealing(@rows, @viewport, @place.offset, index)
   @cursor = index
   @is_tracking = true
+}
+
+// Moves the cursor past any hidden rows, scrolls to show it, and tracks it as `put_cursor` does.
+// With no cursor, down and up put it on the anchor.
+export fn ScrollList.move_cursor(edit self, move: Move) {
+  claim terminates
+  claim never panics except [too_large, "deep recursion"]
+
+  if @count() == 0 { return }
+
+  @place = match move {
+    :down => @stepped_to(@cursor.map(cursor => shown_from(@rows, cursor + 1)))
+    :up => @stepped_to(@cursor.map(cursor => shown_before(@rows, cursor)))
+    :first => at_first(@rows, @viewport)
+    :last => at_last(@rows, @viewport)
+  }
+
+  @cursor = @place.anchor
+  @is_tracking = true
+}
+
+// Returns the place after a step to row `index`, or to the anchor if there was no cursor to step
+// from.
+fn ScrollList.stepped_to(self, index: Size?) -> Place {
+  proved require (index else @place.anchor) < @rows.count()
+
+  revealing(@rows, @viewport, @place.offset, index else @place.anchor)
 }
 
 // Takes the cursor away, and doesn't scroll.

@@ -1,5 +1,6 @@
 // Examples of the cursor, as a viewer sees it.
 
+import ../cursor { Move }
 import ../longlist { NewRow, ScrollList }
 
 // Rows 0, 50, 100 and so on are headings of 30, and the rest are items of 20.
@@ -29,6 +30,17 @@ fn anchor(list: ScrollList) -> Text { position(list, list.frame().anchor) }
 fn pinned(list: ScrollList) -> Text? { list.frame().pinned.map(row => "{row.index}@{row.top}") }
 
 fn offset(list: ScrollList) -> Int { list.frame().offset }
+
+// Measures each estimated row of the frame at 35 pixels, the pinned heading too, until there's
+// none.
+fn measure_screen(edit list: ScrollList) {
+  loop {
+    frame = list.frame()
+    estimated_heading = if frame.pinned?.is_measured == false { frame.pinned } else { none }
+    row = frame.rows.first_where(row => not row.is_measured) else estimated_heading else return
+    list.measure(row.index, 35)
+  }
+}
 
 test "a put scrolls the least that shows the row below its heading" {
   var list = thousand_rows()
@@ -200,4 +212,106 @@ test "changes above a tracked cursor don't move it" {
   list.set_collapsed(450, true)
   list.remove(3, 203)
   expect cursor(list) == "327@180"
+}
+
+test "the cursor stays in view as it steps down, is measured and has the viewport shrink" {
+  var list = thousand_rows()
+  list.move_cursor(:down)
+  expect cursor(list) == "0@0"
+  list.put_cursor(8)
+  expect cursor(list) == "8@170" and offset(list) == 0
+  list.move_cursor(:down)
+  expect cursor(list) == "9@180" and offset(list) == 10
+  list.measure(9, 50)
+  expect cursor(list) == "9@150" and offset(list) == 40
+  list.resize(100)
+  expect cursor(list) == "9@50" and offset(list) == 140
+
+  before = list.frame()
+  expect list.put_cursor(1000) fails :no_such_row(1000)
+  expect list.frame() == before
+}
+
+test "a heading that grows over the cursor is pushed up, and the next step makes room for it" {
+  var list = thousand_rows()
+  list.scroll_to_row(100, 0)
+  list.put_cursor(100)
+  expect offset(list) == 2020
+  list.move_cursor(:up)
+  expect cursor(list) == "99@30" and offset(list) == 1970 and pinned(list) == "50@0"
+  list.measure(50, 45)
+  expect cursor(list) == "99@30" and offset(list) == 1985 and pinned(list) == "50@-15"
+  list.move_cursor(:up)
+  expect cursor(list) == "98@45" and offset(list) == 1950 and pinned(list) == "50@0"
+}
+
+test "a step skips a collapsed group, a put opens it, and a collapse leaves the cursor on its heading" {
+  var list = thousand_rows()
+  list.set_collapsed(50, true)
+  list.put_cursor(50)
+  expect cursor(list) == "50@170" and offset(list) == 840
+  list.move_cursor(:down)
+  expect cursor(list) == "100@170" and offset(list) == 870
+  list.put_cursor(75)
+  expect cursor(list) == "75@30" and offset(list) == 1490
+  list.set_collapsed(50, true)
+  expect cursor(list) == "50@0" and offset(list) == 1010
+}
+
+test "last stays at the end as the screen is measured, and first goes back to the top" {
+  var list = thousand_rows()
+  list.move_cursor(:last)
+  expect cursor(list) == "999@180" and offset(list) == 20_000
+  measure_screen(edit list)
+  expect cursor(list) == "999@165" and offset(list) == 20_155
+
+  before = list.frame()
+  list.move_cursor(:down)
+  expect list.frame() == before
+
+  list.remove(999, 1000)
+  expect cursor(list) == "998@165" and offset(list) == 20_120
+  list.move_cursor(:first)
+  expect cursor(list) == "0@0" and offset(list) == 0
+}
+
+test "a cursor that's been scrolled away from keeps to its row, and a step goes back to it" {
+  var list = thousand_rows()
+  list.put_cursor(20)
+  expect cursor(list) == "20@180" and offset(list) == 230
+  list.scroll_by(1000)
+  expect cursor(list) == "20" and anchor(list) == "61@10"
+  list.insert(5, items(3))
+  expect cursor(list) == "23" and anchor(list) == "64@10"
+  list.remove(23, 24)
+  expect cursor(list) == "23" and anchor(list) == "63@10" and offset(list) == 1270
+  list.move_cursor(:down)
+  expect cursor(list) == "24@30" and offset(list) == 460
+}
+
+test "with no cursor, a step either way brings the anchor out from under the heading" {
+  var list = thousand_rows()
+  list.scroll_to_row(520, 0)
+  list.move_cursor(each(Move.down, Move.up))
+  expect cursor(list) == "520@30"
+}
+
+test "a collapsed heading is the last row, if only its items come after it" {
+  var list = thousand_rows()
+  list.set_collapsed(900, true)
+  list.set_collapsed(950, true)
+  list.move_cursor(:last)
+  expect cursor(list) == "950@170"
+  list.move_cursor(:down)
+  expect cursor(list) == "950@170"
+  list.move_cursor(:up)
+  expect cursor(list) == "900@140"
+}
+
+test "a move in an empty list does nothing" {
+  var list = ScrollList.new([], 200)
+  list.move_cursor(each(Move.all))
+  list.insert(0, items(100))
+  list.measure(0, 500)
+  expect cursor(list) == "none" and anchor(list) == "0@0"
 }

@@ -2,6 +2,7 @@
 // out the whole list each time, and chooses its own anchor, which it follows through an edit by id.
 
 import random
+import ../cursor { Move }
 import ../longlist { Frame, NewRow, ScrollList }
 import ../view { PlacedRow }
 
@@ -19,6 +20,7 @@ type Step =
   | scroll_to_row(u16, i8)
   | drag_thumb(i8)
   | put_cursor(u16)
+  | move_cursor(Move)
   | clear_cursor
   | mistake(Mistake)
 
@@ -230,6 +232,25 @@ fn Model.show_cursor(edit self, slot: Slot) {
   @set_cursor(slot, @nearest_y(slot, slot.top - @offset, @room(slot)))
 }
 
+fn Model.move_cursor(edit self, move: Move) {
+  slots = @slots()
+  last = slots.last() else return
+  match move {
+    :down | :up => {
+      cursor = @cursor else return @show_cursor(@slot_at(@anchor else never))
+      next = if move is :down {
+        slots.first_where(slot => slot.index > cursor)
+      } else {
+        slots.last_where(slot => slot.index < cursor)
+      }
+
+      @show_cursor(next else @slot_at(cursor))
+    }
+    :first => @set_cursor(slots[0], 0)
+    :last => @set_cursor(last, @viewport - last.height())
+  }
+}
+
 // Finds the cursor's row after an edit, given the model from before it.
 fn Model.keep_cursor(edit self, before: Model) {
   cursor = before.cursor else return
@@ -376,6 +397,11 @@ fn Model.take_step(edit self, edit list: ScrollList, step: Step) {
       }
 
       @show_cursor(@slot_at(index))
+    }
+    :move_cursor(move) => {
+      is_edit = false
+      list.move_cursor(move)
+      @move_cursor(move)
     }
     :clear_cursor => {
       is_edit = false
@@ -530,7 +556,8 @@ fn random_cursor_step(edit rng: random.Rng, cursor: Int) -> Step {
   match rng.below(10) {
     0 => :clear_cursor
     1 => :mistake(:cursor_past_end(u8(rng.below(3))))
-    else => :put_cursor(random_position(edit rng, cursor))
+    2..=4 => :put_cursor(random_position(edit rng, cursor))
+    else => :move_cursor(Move.all[rng.below(Move.all.size)])
   }
 }
 
