@@ -3,9 +3,10 @@
 import ./layout { Height }
 import ./place { Place }
 import ./tree { Tree }
+import ./view { max_offset }
 
 // A key that moves the cursor.
-pub type Move = down | up | first | last
+pub type Move = down | up | page_down | page_up | first | last
 
 // Returns the place that puts row `index` at `y` on screen, or at the nearest position where it's
 // wholly in view or fills the viewport.
@@ -44,6 +45,37 @@ pub fn at_last(rows: Tree, viewport: Height) -> Place {
   proved require rows.count() > 0
 
   ending_with(rows, viewport, rows.height() - 1)
+}
+
+// Goes to the first row that starts below the viewport's top and ends below its bottom.
+pub fn paged_down(rows: Tree, viewport: Height, offset: Int) -> Place {
+  proved require rows.count() > 0 and offset >= 0
+
+  if offset >= max_offset(rows, viewport) { return at_last(rows, viewport) }
+
+  // Only a row that fills the viewport can run past its bottom without starting below its top.
+  cut = rows.row_at(offset + viewport)
+  pixel = if cut.top > offset { cut.top } else { cut.top + cut.row.height }
+  if pixel == rows.height() { return at_last(rows, viewport) }
+
+  index = rows.row_at(pixel).index
+  showing(rows, viewport, index, room_for(rows, index))
+}
+
+// Goes to the last row that starts above `covered`, which is the pinned heading's bottom on screen,
+// and ends above the viewport's bottom.
+pub fn paged_up(rows: Tree, viewport: Height, offset: Int, covered: Int) -> Place {
+  proved require rows.count() > 0 and 0 <= offset <= max_offset(rows, viewport) and covered >= 0
+
+  // The rows that end above the viewport's bottom are those that start above this.
+  lowest = if rows.height() < viewport {
+    rows.height()
+  } else {
+    rows.row_at(offset + viewport - 1).top
+  }
+
+  limit = offset + min(covered, lowest - offset)
+  if limit == 0 { at_first(rows, viewport) } else { ending_with(rows, viewport, limit - 1) }
 }
 
 // Returns the space that row `index` needs above it to be clear of its pinned heading.

@@ -2,7 +2,9 @@
 
 part laws
 
-import ./cursor { Move, at_first, at_last, revealing, showing, shown_before, shown_from }
+import ./cursor {
+  Move, at_first, at_last, paged_down, paged_up, revealing, showing, shown_before, shown_from,
+}
 import ./layout {
   Height, Kind, Row, ends_of_list, height_of, is_first_shown, is_hidden, last_heading_in,
   measuring_shifts_rows_below, too_large, top_of,
@@ -36,6 +38,9 @@ pub data Frame {
   // The height of all the rows that aren't hidden.
   total_height: Int,
 }
+
+// Returns how far down the screen the pinned heading reaches.
+fn Frame.pinned_bottom(self) -> Int { @pinned.map(heading => heading.top + heading.height) else 0 }
 
 // Why a call was refused. A call that's refused changes nothing.
 pub type Problem = no_such_row(Size) | bad_range(Size, Size) | not_a_heading(Size)
@@ -554,6 +559,8 @@ export fn ScrollList.move_cursor(edit self, move: Move) {
   @place = match move {
     :down => @stepped_to(@cursor.map(cursor => shown_from(@rows, cursor + 1)))
     :up => @stepped_to(@cursor.map(cursor => shown_before(@rows, cursor)))
+    :page_down => paged_down(@rows, @viewport, @place.offset)
+    :page_up => paged_up(@rows, @viewport, @place.offset, @frame().pinned_bottom())
     :first => at_first(@rows, @viewport)
     :last => at_last(@rows, @viewport)
   }

@@ -315,3 +315,41 @@ test "a move in an empty list does nothing" {
   list.measure(0, 500)
   expect cursor(list) == "none" and anchor(list) == "0@0"
 }
+
+test "a page down starts below the heading, and a page up ends with the row that was under it" {
+  var list = thousand_rows()
+  list.move_cursor(:page_down)
+  expect cursor(list) == "9@30" and offset(list) == 160
+  measure_screen(edit list)
+  expect cursor(list) == "9@30" and offset(list) == 195 and pinned(list) == "0@-5"
+  list.move_cursor(:page_down)
+  expect cursor(list) == "13@35" and offset(list) == 330
+  list.move_cursor(:page_up)
+  expect cursor(list) == "12@165" and offset(list) == 165
+}
+
+test "a page goes on from a row that fills the viewport" {
+  var list = thousand_rows()
+  list.measure(20, 500)
+  list.scroll_to_row(20, each(0, -100, -300))
+  (move, expected) = each((Move.page_down, "21@30"), (Move.page_up, "19@180"))
+  list.move_cursor(move)
+  expect cursor(list) == expected
+}
+
+test "a page up goes by where the heading is drawn, even if the cursor has pushed it" {
+  var list = thousand_rows()
+  list.scroll_to_row(120, 30)
+  list.put_cursor(120)
+  list.measure(100, 90)
+  list.move_cursor(:page_up)
+  expect cursor(list) == "119@180"
+}
+
+test "with no row to page to, the cursor goes to that end" {
+  var list = ScrollList.new(items(3), each(60, 200))
+  list.move_cursor(:page_down)
+  expect cursor(list) == "2@40"
+  list.move_cursor(:page_up)
+  expect cursor(list) == "0@0"
+}

@@ -246,6 +246,19 @@ fn Model.move_cursor(edit self, move: Move) {
 
       @show_cursor(next else @slot_at(cursor))
     }
+    :page_down => {
+      next = slots.first_where(slot => slot.top > @offset and slot.bottom > @offset + @viewport)
+      slot = next else return @move_cursor(:last)
+      @set_cursor(slot, @nearest_y(slot, @room(slot)))
+    }
+    :page_up => {
+      next = slots.last_where(slot => {
+        slot.top < @offset + @pinned_bottom() and slot.bottom < @offset + @viewport
+      })
+
+      slot = next else return @move_cursor(:first)
+      @set_cursor(slot, @viewport - slot.height())
+    }
     :first => @set_cursor(slots[0], 0)
     :last => @set_cursor(last, @viewport - last.height())
   }
@@ -472,21 +485,27 @@ fn Model.expect_rows(self, frame: Frame) {
   if frame.anchor is some(anchor) { expect in_view.any(slot => slot.index == anchor) }
 }
 
-fn Model.expect_pinned(self, frame: Frame) {
-  heading = @view().first()?.heading
-  expect frame.pinned?.index == heading
-
-  pinned = frame.pinned else return
-  height = @entries[pinned.index].height
-  next = @slots().first_where(slot => slot.index > pinned.index and slot.heading != heading)
+// Returns where the pinned heading ends on screen, or 0 if there's none.
+fn Model.pinned_bottom(self) -> Int {
+  heading = @view().first()?.heading else return 0
+  height = @entries[heading].height
+  next = @slots().first_where(slot => slot.index > heading and slot.heading != heading)
   group_end = next?.top else @offset + height
   cursor = @view().first_where(slot => @is_tracked and slot.index == @cursor)
   limit = match cursor {
-    some(slot) if slot.top >= @offset and slot.index != pinned.index => min(slot.top, group_end)
+    some(slot) if slot.top >= @offset and slot.index != heading => min(slot.top, group_end)
     else => group_end
   }
 
-  expect pinned.height == height and pinned.top + height == min(height, limit - @offset)
+  min(height, limit - @offset)
+}
+
+fn Model.expect_pinned(self, frame: Frame) {
+  expect frame.pinned?.index == @view().first()?.heading
+
+  pinned = frame.pinned else return
+  height = @entries[pinned.index].height
+  expect pinned.height == height and pinned.top + height == @pinned_bottom()
 }
 
 fn Model.expect_thumb(self, frame: Frame) {
@@ -658,4 +677,56 @@ test "a fling arrives at the true top or end, however wrong the estimates are" {
   true_end = heights.sum(height => Int(height)) - viewport
   after = measured_frame(edit list, heights)
   expect true_offset(after, heights) == if is_upward { 0 } else { true_end }
+}
+
+// Measures the pinned heading too, and takes the rows in any order.
+fn fully_measured_frame(edit list: ScrollList, heights: [Pixels], edit rng: random.Rng) -> Frame {
+  loop {
+    frame = list.frame()
+    var drawn = copy frame.rows
+    if frame.pinned is some(heading) { drawn.push(heading) }
+    estimated = drawn.filter(row => not row.is_measured)
+    row = rng.choice(estimated) else return frame
+    list.measure(row.index, heights[row.index])
+  }
+}
+
+// This knows nothing of where a page lands. Rows and headings are often taller than the viewport.
+test "paging the cursor from one end shows every row that isn't hidden, and reaches the other" {
+  var rng = random.new(each(0..200))
+  viewport = u32(rng.between(1, 1 << rng.between(1, 8)))
+  rows = random_rows(edit rng, rng.between(1, 80))
+    .map(((estimate, is_heading)) => NewRow { estimate, is_heading })
+  heights = List<Pixels>.filled_by(rows.size, _ => u32(rng.between(1, 1 + rng.below(60))))
+
+  var list = ScrollList.new(rows, viewport), shown = List<Int>(), is_collapsed = false
+  for index, row in rows {
+    if row.is_heading {
+      is_collapsed = rng.chance(0.3)
+      list.set_collapsed(index, is_collapsed)
+    }
+
+    if row.is_heading or not is_collapsed { shown.push(index) }
+  }
+
+  is_upward = each(true, false)
+  goal = if is_upward { 0 } else { shown[shown.size - 1] }
+  list.move_cursor(if is_upward { :last } else { :first })
+  var seen = Set<Int>(), pages = 0
+  loop {
+    frame = fully_measured_frame(edit list, heights, edit rng)
+    expect_cursor_seen(frame, viewport)
+    for row in frame.rows {
+      if is_seen(frame, row, viewport) { seen.add(row.index) }
+    }
+
+    if frame.cursor == goal { break }
+
+    // A page up from the pinned heading can stay on that row, but only once.
+    pages += 1
+    expect pages <= 2 * shown.size
+    list.move_cursor(if is_upward { :page_up } else { :page_down })
+  }
+
+  expect seen.keys().sorted() == shown
 }
