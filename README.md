@@ -1,5 +1,5 @@
 # longlist
-The scroll model of a long list, as a library for a viewer in Rust. The list can have millions of rows, in collapsible groups, whose heights are only estimates until they're drawn. The viewer reports measurements, insertions, removals and collapses. The library says which rows to draw and where, which heading to pin and where the scrollbar's thumb is. It holds one visible row, the *anchor*, still on screen while the list changes.
+The scroll model of a long list, as a library for a viewer in Rust. The list can have millions of rows, in collapsible groups, whose heights are only estimates until they're drawn. The viewer reports measurements, insertions, removals and collapses. The library says which rows to draw and where, which heading to pin and where the scrollbar's thumb is. It holds one visible row, the *anchor*, still on screen while the list changes, and keeps a *cursor* for the keyboard and for search.
 
 ## Using it
 Build the crate, and add `stet_longlist = { path = "dist/rust" }` to your dependencies, with the path adjusted to suit.
@@ -7,7 +7,7 @@ Build the crate, and add `stet_longlist = { path = "dist/rust" }` to your depend
 stet release --lib rust longlist.stet -o dist/rust
 ```
 ```rust
-use stet_longlist::{NewRow, ScrollList};
+use stet_longlist::{Move, NewRow, ScrollList};
 
 fn main() -> Result<(), Box<dyn std::error::Error>> {
     let rows: Vec<_> =
@@ -26,6 +26,11 @@ fn main() -> Result<(), Box<dyn std::error::Error>> {
     // Draw `frame.rows` at their `top`s, then `frame.pinned` over them, then `frame.thumb`.
     assert!(frame.rows.iter().any(|row| row.index == 500_010 && row.top == 100));
     assert_eq!(frame.pinned.map(|heading| heading.index), Some(500_000));
+
+    // Put the cursor on a search hit, and press the down arrow. Measure and draw as above.
+    list.put_cursor(700_020)?;
+    list.move_cursor(Move::Down)?;
+    assert_eq!(list.frame()?.cursor, Some(700_021));
     Ok(())
 }
 ```
@@ -33,23 +38,38 @@ The viewer keeps the rows' contents, and names a row by its index, which counts 
 
 | Call | What it does |
 |-|-|
-| `frame()` | Returns the rows in view, the pinned heading, the thumb and the anchor |
+| `frame()` | Returns the rows in view, the pinned heading, the thumb, the anchor and the cursor |
 | `measure(index, height)` | Reports a row's true height, as often as it changes |
 | `insert(index, rows)`, `remove(start, end)` | Adds or removes any number of rows |
 | `set_collapsed(index, is_collapsed)` | Collapses or opens a heading's group |
 | `scroll_by(pixels)`, `drag_thumb(top)` | Scrolls by the wheel, or by the scrollbar |
 | `scroll_to_row(index, y)` | Puts a row at `y` on screen, and makes it the anchor |
+| `put_cursor(index)`, `clear_cursor()` | Puts the cursor on a row and shows it, opening its group if need be, or takes the cursor away |
+| `move_cursor(move)` | Moves the cursor and shows it |
 | `resize(viewport)`, `count()` | Changes the viewport's height, and counts the rows |
 
-- The pinned heading is drawn over the top of the rows. So to show a row, pass `scroll_to_row` a `y` of at least that heading's height, and call it again once the frame is measured, as the demo's `go_to` does.
+- The pinned heading is drawn over the top of the rows. So to show a row without putting the cursor on it, pass `scroll_to_row` a `y` of at least that heading's height, and call it again once the frame is measured, as the demo's `go_to` does.
 - Measuring can nudge the thumb off the pointer. To keep it there, drag again once the frame is measured, as the demo's `drag` does.
-- A *fling* is a `scroll_by` that an end of the list cuts short, with no row staying in view. It stays at that end as the screen is measured, as a drag there does. After any other scroll, measuring can push the end out of view. For Home and End, which have to work from nearby too, use `scroll_to_row(0, 0)` and `drag_thumb(i64::MAX)`.
+- A *fling* is a `scroll_by` that an end of the list cuts short, with no row staying in view. It stays at that end as the screen is measured, as a drag there does. After any other scroll, measuring can push the end out of view. For Home and End, which have to work from nearby too, use the cursor's `First` and `Last`, or to leave the cursor where it is, `scroll_to_row(0, 0)` and `drag_thumb(i64::MAX)`.
 - To keep a clicked heading under the pointer wherever the anchor is, call `scroll_to_row` with its `index` and `top` before you collapse it.
 
+### The cursor
+| `Move` | Where the cursor goes | The demo's command |
+|-|-|-|
+| `Down`, `Up` | To the next or previous row that isn't hidden, scrolling as little as it can. With no cursor, to the anchor | `down`, `up` |
+| `PageDown` | To the next row that runs past the viewport's bottom, which goes just below its heading | `pagedown` |
+| `PageUp` | To the last row that's cut off at the top, under the pinned heading or above the screen, which goes to the bottom | `pageup` |
+| `First`, `Last` | To that end of the list | `first`, `last` |
+
+After a put or a move the cursor is *tracked*. It's the anchor, and stays in view as rows are measured and edited and the viewport is resized, so there's no call to repeat. It pushes the pinned heading up if that would cover it, so clip the heading to the viewport. A row that's taller than the viewport fills it instead, and once its top is off the screen the heading is drawn over it.
+
+Any `scroll_by`, `drag_thumb` or `scroll_to_row` ends tracking, even if nothing moves. The cursor then keeps to its row, in view or not. NOTES.md has the exact rules.
+
 ## The demo
-hosts/rust/ is a small viewer that draws a million rows as text. Once the crate is built, from that folder:
+hosts/rust/ is a small viewer that draws a million rows as text, and marks the cursor with `<`. Once the crate is built, from that folder:
 ```sh
 printf 'goto 600045\nremove 0 300000\ncollapse 300000\n' | cargo run
+printf 'cursor 600045\ndown\npagedown\npageup\nlast\nclear\n' | cargo run
 cargo test
 cargo run --release --example timing
 ```

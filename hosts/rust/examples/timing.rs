@@ -1,6 +1,6 @@
 //! Times each call on a list of a million rows, with about 40 of them in view.
 use std::{hint::black_box, time::Instant};
-use stet_longlist::{NewRow, ScrollList};
+use stet_longlist::{Move, NewRow, ScrollList};
 use viewer::Result;
 
 const COUNT: usize = 1_000_000;
@@ -16,6 +16,19 @@ fn time(name: &str, calls: usize, mut call: impl FnMut(usize) -> Result<()>) -> 
     Ok(())
 }
 
+/// Each call is a move or its opposite. They go a thousand steps one way, and then back.
+fn time_moves(list: &mut ScrollList, calls: usize) -> Result<()> {
+    for (name, moves) in [
+        ("down and up", [Move::Down, Move::Up]),
+        ("page down and up", [Move::PageDown, Move::PageUp]),
+        ("first and last", [Move::First, Move::Last]),
+    ] {
+        let mut turns = (0..).map(|call| moves[call / 1000 % 2]);
+        time(name, calls, |_| Ok(list.move_cursor(turns.next().unwrap())?))?;
+    }
+    Ok(())
+}
+
 fn main() -> Result<()> {
     let rows: Vec<_> = (0..COUNT).map(|i| NewRow { is_heading: i % 50 == 0, ..ITEM }).collect();
     time("new", 10, |_| Ok(ScrollList::new(&rows, 1000, 16).map(drop)?))?;
@@ -28,8 +41,16 @@ fn main() -> Result<()> {
     time("frame", calls, |_| Ok(black_box(list.frame()).map(drop)?))?;
     time("measure", calls, |index| Ok(list.measure(index, 10 + index as u32 % 30)?))?;
     time("set_collapsed", calls, |index| Ok(list.set_collapsed(index / 50 * 50, index % 2 == 0)?))?;
+    time("put_cursor", calls, |index| Ok(list.put_cursor(index)?))?;
+    time_moves(&mut list, calls)?;
     time("insert one row", calls, |index| Ok(list.insert(index, &[ITEM])?))?;
     time("remove one row", calls, |index| Ok(list.remove(index, index + 1)?))?;
     time("insert a million rows", 1, |_| Ok(list.insert(COUNT / 2, &rows)?))?;
-    time("remove a million rows", 1, |_| Ok(list.remove(COUNT / 3, COUNT / 3 + COUNT)?))
+    time("remove a million rows", 1, |_| Ok(list.remove(COUNT / 3, COUNT / 3 + COUNT)?))?;
+
+    println!("\nWith all but a thousand rows hidden in one group:");
+    let mut list = ScrollList::new(&rows[..1000], 1000, 16)?;
+    list.insert(501, &vec![ITEM; COUNT - 1000])?;
+    list.set_collapsed(500, true)?;
+    time_moves(&mut list, calls)
 }

@@ -1,7 +1,7 @@
 //! A small viewer that draws a long list as text, where a pixel is a line of the terminal. It owns
 //! the rows' contents, and the library decides where they go.
 use std::{error::Error, ops::Range};
-use stet_longlist::{Frame, Kind, NewRow, PlacedRow, ScrollList};
+use stet_longlist::{Frame, Kind, Move, NewRow, PlacedRow, ScrollList};
 
 pub type Result<T> = std::result::Result<T, Box<dyn Error>>;
 
@@ -58,6 +58,14 @@ impl Viewer {
             ["scroll", lines] => self.list.scroll_by(lines.parse()?)?,
             ["drag", line] => self.drag(line.parse()?)?,
             ["goto", row] => self.go_to(row.parse()?)?,
+            ["cursor", row] => self.list.put_cursor(row.parse()?)?,
+            ["clear"] => self.list.clear_cursor()?,
+            ["down"] => self.list.move_cursor(Move::Down)?,
+            ["up"] => self.list.move_cursor(Move::Up)?,
+            ["pagedown"] => self.list.move_cursor(Move::PageDown)?,
+            ["pageup"] => self.list.move_cursor(Move::PageUp)?,
+            ["first"] => self.list.move_cursor(Move::First)?,
+            ["last"] => self.list.move_cursor(Move::Last)?,
             ["collapse", row] => self.list.set_collapsed(row.parse()?, true)?,
             ["open", row] => self.list.set_collapsed(row.parse()?, false)?,
             ["insert", row, count] => self.insert(row.parse()?, count.parse()?)?,
@@ -102,14 +110,16 @@ impl Viewer {
         Ok(())
     }
 
-    /// Returns the screen's lines, each of which ends with its part of the scrollbar.
+    /// Returns the screen's lines, each of which ends with its part of the scrollbar. The cursor's
+    /// lines are marked with `<`.
     pub fn draw(&mut self) -> Result<Vec<String>> {
         let frame = self.measured_frame()?;
         let mut screen = vec![String::new(); self.height as usize];
         for row in frame.rows.iter().chain(&frame.pinned) {
+            let mark = if frame.cursor == Some(row.index) { " <" } else { "" };
             for (y, line) in (row.top..).zip(self.lines(row)) {
                 if (0..i64::from(self.height)).contains(&y) {
-                    screen[y as usize] = line;
+                    screen[y as usize] = line + mark;
                 }
             }
         }

@@ -2,7 +2,9 @@
 use viewer::{Result, Viewer};
 
 const HELP: &str = "scroll LINES | drag LINE | goto ROW | collapse ROW | open ROW | \
-                    insert ROW COUNT | remove START END\nEvery 50th row starts as a heading.";
+                    insert ROW COUNT | remove START END\n\
+                    cursor ROW | clear | down | up | pagedown | pageup | first | last\n\
+                    Every 50th row starts as a heading.";
 
 fn main() -> Result<()> {
     let mut viewer = Viewer::new(1_000_000, 12)?;

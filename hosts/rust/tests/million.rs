@@ -1,5 +1,5 @@
 //! Checks the rules on a million rows, from what the frames alone show.
-use stet_longlist::{Frame, NewRow, ScrollList};
+use stet_longlist::{Frame, Move, NewRow, ScrollList};
 
 const COUNT: usize = 1_000_000;
 
@@ -83,6 +83,49 @@ fn the_reader_keeps_their_place_among_the_largest_heights() {
     list.scroll_by(i64::MIN).unwrap();
     list.measure(0, 35).unwrap();
     assert_eq!(anchor_and_top(&list), (0, 0));
+}
+
+fn cursor_and_top(list: &ScrollList) -> (usize, i64) {
+    let frame = list.frame().unwrap();
+    let cursor = frame.rows.iter().find(|row| Some(row.index) == frame.cursor).unwrap();
+    (cursor.index, cursor.top)
+}
+
+#[test]
+fn the_cursor_steps_over_a_million_hidden_rows() {
+    let mut list = ScrollList::new(&million_rows(24)[..51], 1000, 16).unwrap();
+    list.insert(1, &vec![NewRow { estimate: 24, is_heading: false }; COUNT]).unwrap();
+    list.set_collapsed(0, true).unwrap();
+    list.put_cursor(0).unwrap();
+
+    // This would take minutes if a step visited the rows that it skips.
+    for _ in 0..50_000 {
+        list.move_cursor(Move::Down).unwrap();
+        assert_eq!(cursor_and_top(&list), (COUNT + 50, 24));
+        list.move_cursor(Move::Up).unwrap();
+        assert_eq!(cursor_and_top(&list), (0, 0));
+    }
+}
+
+#[test]
+fn the_cursor_moves_exactly_among_the_largest_heights() {
+    for viewport in [1, 600, u32::MAX] {
+        let mut list = ScrollList::new(&million_rows(u32::MAX), viewport, 16).unwrap();
+        let at_bottom = i64::from(viewport) - i64::from(u32::MAX);
+        for (step, expected) in [
+            (Move::Last, (COUNT - 1, at_bottom)),
+            (Move::PageUp, (COUNT - 2, at_bottom)),
+            (Move::Up, (COUNT - 3, at_bottom)),
+            (Move::PageDown, (COUNT - 2, 0)),
+            (Move::Down, (COUNT - 1, 0)),
+            (Move::First, (0, 0)),
+        ] {
+            list.move_cursor(step).unwrap();
+            assert_eq!(cursor_and_top(&list), expected);
+        }
+        list.put_cursor(COUNT / 2).unwrap();
+        assert_eq!(cursor_and_top(&list), (COUNT / 2, 0));
+    }
 }
 
 /// The proofs leave out running out of stack, and a viewer's thread may have little of it.

@@ -88,3 +88,42 @@ fn the_thumb_is_drawn_where_it_was_dragged() {
         assert_eq!(viewer.draw().unwrap().iter().position(|text| text.ends_with('#')), Some(line));
     }
 }
+
+/// Runs a command, and returns the lines that are marked as the cursor's.
+fn cursor_after(viewer: &mut Viewer, command: &str) -> Vec<String> {
+    let screen = after(viewer, command);
+    screen.iter().filter_map(|line| line.strip_suffix(" <")).map(String::from).collect()
+}
+
+#[test]
+fn each_move_shows_all_of_the_cursor() {
+    let mut viewer = million_rows();
+    assert_eq!(cursor_after(&mut viewer, "down"), ["- Day 0"]);
+    assert_eq!(cursor_after(&mut viewer, "cursor 600049"), ["Message 600049", "line 2"]);
+    assert_eq!(cursor_after(&mut viewer, "down"), ["- Day 12001"]);
+    assert_eq!(cursor_after(&mut viewer, "collapse 600050"), ["+ Day 12001"]);
+    assert_eq!(cursor_after(&mut viewer, "down"), ["- Day 12002"]);
+    assert_eq!(cursor_after(&mut viewer, "up"), ["+ Day 12001"]);
+    assert_eq!(cursor_after(&mut viewer, "cursor 600062"), ["Message 600062", "line 2", "line 3"]);
+    assert_eq!(cursor_after(&mut viewer, "last"), ["Message 999999"]);
+    assert_eq!(cursor_after(&mut viewer, "first"), ["- Day 0"]);
+    assert!(cursor_after(&mut viewer, "clear").is_empty());
+}
+
+#[test]
+fn paging_from_either_end_draws_every_message() {
+    for (start, page) in [("first", "pagedown"), ("last", "pageup")] {
+        let mut viewer = Viewer::new(500, 6).unwrap();
+        let mut drawn = after(&mut viewer, start);
+        for _ in 0..500 {
+            drawn.extend(after(&mut viewer, page));
+        }
+        for id in (0..500).filter(|id| id % 50 != 0) {
+            let message = format!("Message {id}");
+            assert!(
+                drawn.iter().any(|line| line.trim_end_matches(" <") == message),
+                "{page}: {id}"
+            );
+        }
+    }
+}
