@@ -3,7 +3,8 @@
 part laws
 
 import ./cursor {
-  Move, at_first, at_last, paged_down, paged_up, revealing, showing, shown_before, shown_from,
+  Move, is_in_full, is_shown_from, tracks, tracks_near, at_first, at_last, paged_down, paged_up,
+  revealing, showing, shown_before, shown_from,
 }
 import ./layout {
   Height, Kind, Row, ends_of_list, height_of, is_first_shown, is_hidden, last_heading_in,
@@ -42,6 +43,14 @@ pub data Frame {
 // Returns how far down the screen the pinned heading reaches.
 fn Frame.pinned_bottom(self) -> Int { @pinned.map(heading => heading.top + heading.height) else 0 }
 
+// All of `row` can be read, or else it's too tall for that and fills the viewport.
+spec fn Frame.shows_in_full(self, row: PlacedRow, viewport: Int) -> Bool {
+  is_in_full(row.top, row.height, viewport)
+    and if row.height <= viewport and @pinned is some(heading) and heading.index != row.index {
+      heading.top + heading.height <= row.top
+    }
+}
+
 // Why a call was refused. A call that's refused changes nothing.
 pub type Problem = no_such_row(Size) | bad_range(Size, Size) | not_a_heading(Size)
 
@@ -68,11 +77,31 @@ pub type ScrollList {
 }
   // The list is never scrolled past an end, and its anchor is in view.
   claim @place.is_valid(@rows.list(), @viewport)
+  // **I see the cursor.** It's never on a hidden row, and while it's tracked it's shown in full.
+  claim if @cursor is some(cursor) {
+    cursor < @rows.count() and not is_hidden(@rows.list(), cursor)
+  }
+  claim if @is_tracking {
+    @cursor is some(cursor) and tracks(@place, @rows.list(), @viewport, cursor)
+  }
   claim every method except [measure, insert, remove, set_collapsed, put_cursor] {
     identical(@rows, old @rows)
   }
   claim every method except [resize] { @viewport == old @viewport }
   claim every method { @min_thumb == old @min_thumb }
+  claim every method except [insert, remove, set_collapsed, put_cursor, move_cursor, clear_cursor] {
+    @cursor == old @cursor
+  }
+
+  claim every method except [
+    scroll_by,
+    drag_thumb,
+    scroll_to_row,
+    remove,
+    put_cursor,
+    move_cursor,
+    clear_cursor,
+  ] { @is_tracking == old @is_tracking }
 
 spec fn ScrollList.screen_top(self, index: Int) -> Int {
   top_of(@rows.list(), index) - @place.offset
@@ -110,6 +139,11 @@ spec fn ScrollList.is_taken_over(self, start: Int, y: Int) -> Bool {
   }
 }
 
+// The cursor is tracked, and is as near to `y` on screen as it can be while it's shown in full.
+spec fn ScrollList.is_tracked_near(self, y: Int) -> Bool {
+  @is_tracking and tracks_near(@place, @rows.list(), @viewport, @place.anchor, y)
+}
+
 // Makes a list that's scrolled to its top, in a viewport that's `viewport` pixels tall.
 // `min_thumb` is the shortest that the scrollbar's thumb may get.
 export fn ScrollList.new(rows: [NewRow], viewport: Height, min_thumb: Height = 16) -> ScrollList {
@@ -119,6 +153,7 @@ export fn ScrollList.new(rows: [NewRow], viewport: Height, min_thumb: Height = 1
   claim result.rows.list() == rows.map(estimated)
   claim result.viewport == viewport and result.min_thumb == min_thumb
   claim result.place == Place { offset: 0, anchor: 0 }
+  claim result.cursor is none
 
   place = Place { offset: 0, anchor: 0 }
   ScrollList { rows: Tree.of(rows.map(estimated)), viewport, min_thumb, place }
@@ -168,7 +203,15 @@ export fn ScrollList.frame(self) -> Frame {
   }
 
   // **The right heading.**
-  claim is_pinned_over(result.pinned, result.rows, @rows.list(), @place.offset)
+  claim is_pinned_over(result.pinned, result.rows, @rows.list(), @place.offset, @tracked())
+
+  // **I see the cursor:** all of it if it fits, and then never under the pinned heading.
+  claim result.cursor == @cursor
+  claim if @is_tracking {
+    any row in result.rows {
+      row.index == @cursor and result.shows_in_full(row, @viewport)
+    }
+  }
 
   // **An honest scrollbar.**
   claim match result.thumb {
@@ -205,6 +248,7 @@ export fn ScrollList.scroll_by(edit self, pixels: Int) {
   claim never panics except ["deep recursion"]
 
   claim @place.offset == within_room(@rows.list(), @viewport, old @place.offset + pixels)
+  claim not @is_tracking
 
   // **My place is kept.** The new anchor is below the rows that are about to be measured, unless
   // the reader has flung the list to an end.
@@ -230,6 +274,8 @@ export fn ScrollList.drag_thumb(edit self, top: Int) {
 
   claim terminates
   claim never panics except ["deep recursion"]
+
+  claim not @is_tracking
 
   // **An honest scrollbar.**
   claim if room > 0 {
@@ -267,6 +313,7 @@ export fn ScrollList.measure(edit self, index: Size, height: Height) fails Probl
   spec edge = before.place.edge
   spec holds_bottom =
     index == anchor < rows.size and edge is :bottom and not rows[index].is_measured
+  spec is_tracked = index == anchor and before.is_tracking
   spec shrinks_off_top =
     index == anchor and not holds_bottom and before.screen_top(anchor) + height <= 0
 
@@ -282,12 +329,12 @@ export fn ScrollList.measure(edit self, index: Size, height: Height) fails Probl
 
   // **My place is kept,** unless the anchor itself shrinks out of view. Its top stays still, except
   // when an estimate that's held by its bottom is replaced.
-  claim if succeeds and not holds_bottom and not shrinks_off_top {
+  claim if succeeds and not is_tracked and not holds_bottom and not shrinks_off_top {
     @is_anchored(anchor, before.screen_top(anchor), edge)
   }
 
   // Even below the screen, that edge stays where it was, and the nearest row in view takes over.
-  claim if succeeds and not shrinks_off_top {
+  claim if succeeds and not is_tracked and not shrinks_off_top {
     top = if holds_bottom {
       before.screen_top(anchor + 1) - height
     } else {
@@ -298,7 +345,10 @@ export fn ScrollList.measure(edit self, index: Size, height: Height) fails Probl
   }
 
   // **The next row takes over.**
-  claim if succeeds and shrinks_off_top { @is_taken_over(anchor + 1, 0) }
+  claim if succeeds and not is_tracked and shrinks_off_top { @is_taken_over(anchor + 1, 0) }
+
+  // **I see the cursor.**
+  claim if succeeds and is_tracked { @is_tracked_near(before.screen_top(anchor)) }
 
   // **Nothing is skipped.** No part of a row after the anchor is pushed off the top of the screen.
   claim every later in anchor + 1..rows.size { @screen_top(later) >= 0 }
@@ -346,6 +396,12 @@ export fn ScrollList.insert(edit self, index: Size, rows: [NewRow]) fails Proble
 
   claim if old_rows.is_empty() { @place == Place { offset: 0, anchor: 0 } }
 
+  // The cursor keeps to its row.
+  claim match before.cursor {
+    some(cursor) => @cursor == cursor + if succeeds and index <= cursor { rows.size } else { 0 }
+    none => @cursor is none
+  }
+
   if index > @count() { fail :no_such_row(index) }
 
   y = @anchor_y()
@@ -383,7 +439,27 @@ export fn ScrollList.remove(edit self, start: Size, end: Size) fails Problem {
   }
 
   // **The next row takes over.**
-  claim if succeeds and start <= anchor < end { @is_taken_over(start, max(y_before, 0)) }
+  claim if succeeds and start <= anchor < end {
+    if not @is_tracking {
+      @is_taken_over(start, max(y_before, 0))
+    } else if @place.anchor >= start {
+      @is_tracked_near(max(y_before, 0))
+    } else {
+      @shows_end()
+    }
+  }
+
+  // The cursor keeps to its row, or passes to the next.
+  claim if succeeds {
+    match before.cursor {
+      some(cursor) if cursor < start => @cursor == cursor
+      some(cursor) if cursor >= end => @cursor == cursor - (end - start)
+      some(_) if @count() > 0 => @cursor is some(next) and is_shown_from(@rows.list(), start, next)
+      else => @cursor is none
+    }
+  }
+
+  claim @is_tracking == (before.is_tracking and @count() > 0)
 
   if not start <= end <= @count() { fail :bad_range(start, end) }
 
@@ -398,7 +474,7 @@ export fn ScrollList.remove(edit self, start: Size, end: Size) fails Problem {
     Place.holding(@rows, @viewport, start, max(y, 0))
   }
 
-  if @count() == 0 {
+  if @rows.count() == 0 {
     @cursor = none
     @is_tracking = false
   } else if @cursor is some(cursor) and cursor >= start {
@@ -470,6 +546,12 @@ export fn ScrollList.set_collapsed(edit self, index: Size, is_collapsed: Bool) f
     }
   }
 
+  // The cursor keeps to its row, or passes to its heading.
+  claim match before.cursor {
+    some(cursor) => @cursor == if is_hidden(@rows.list(), cursor) { index } else { cursor }
+    none => @cursor is none
+  }
+
   if index >= @count() { fail :no_such_row(index) }
   heading = @rows.row(index)
   if heading.kind is :item { fail :not_a_heading(index) }
@@ -477,6 +559,12 @@ export fn ScrollList.set_collapsed(edit self, index: Size, is_collapsed: Bool) f
   y = @anchor_y()
   kind: Kind = if is_collapsed { :collapsed_heading } else { :open_heading }
   @rows.put(index, Row { ..heading, kind })
+
+  // A heading that hides the anchor ended above it, so it's in full view if it takes over.
+  prove if is_hidden(@rows.list(), anchor) {
+    index < anchor and top_of(@rows.list(), index) + heading.height <= top_of(rows, anchor)
+  }
+
   @place = if @rows.hidden_by(@place.anchor) is none {
     Place.holding(@rows, @viewport, @place.anchor, y, @place.edge)
   } else {
@@ -495,7 +583,7 @@ export fn ScrollList.scroll_to_row(edit self, index: Size, y: Int) fails Problem
   claim never panics except [too_large, "deep recursion"]
 
   claim fails == (index >= rows.size)
-  claim if fails { identical(self, old self) }
+  claim if fails { identical(self, old self) } else { not @is_tracking }
   claim if succeeds and not is_hidden(rows, index) and 0 <= y < @viewport {
     @is_anchored(index, y, :top)
   }
@@ -518,7 +606,11 @@ export fn ScrollList.resize(edit self, viewport: Height) {
   claim never panics except [too_large, "deep recursion"]
 
   claim @viewport == viewport
-  claim @place.offset == within_room(@rows.list(), viewport, old @place.offset)
+  claim if @is_tracking {
+    @is_tracked_near((old self).screen_top(@place.anchor))
+  } else {
+    @place.offset == within_room(@rows.list(), viewport, old @place.offset)
+  }
 
   // **My place is kept.** The anchor changes only if it's left out of view.
   claim @place.is_nearest_to(@rows.list(), viewport, old @place.anchor)
@@ -573,6 +665,7 @@ export fn ScrollList.move_cursor(edit self, move: Move) {
 // from.
 fn ScrollList.stepped_to(self, index: Size?) -> Place {
   proved require (index else @place.anchor) < @rows.count()
+  proved require not is_hidden(@rows.list(), index else @place.anchor)
 
   revealing(@rows, @viewport, @place.offset, index else @place.anchor)
 }
@@ -581,6 +674,8 @@ fn ScrollList.stepped_to(self, index: Size?) -> Place {
 export fn ScrollList.clear_cursor(edit self) {
   claim terminates
   claim never panics
+
+  claim @cursor is none and @place == old @place
 
   @cursor = none
   @is_tracking = false

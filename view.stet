@@ -52,12 +52,14 @@ pub spec fn is_seamless(view: [PlacedRow], bottom: Int) -> Bool {
 }
 
 // `pinned` is the last heading at or above the top row. It's at the top of the screen, unless it
-// rests on the next heading, and it covers no later heading, whether or not that's in view.
+// rests on the next heading, and it covers no later heading, whether or not that's in view. The
+// same goes for a `tracked` cursor on another row, unless that starts above the viewport.
 pub spec fn is_pinned_over(
   pinned: PlacedRow?,
   view: [PlacedRow],
   rows: [Row],
   offset: Int,
+  tracked: Size?,
 ) -> Bool {
   if view.is_empty() { return pinned is none }
 
@@ -65,13 +67,20 @@ pub spec fn is_pinned_over(
   heading = last_heading_in(rows[..below])
   pin = pinned else return heading is none
   bottom = offset + pin.top + pin.height
+  cursor = tracked else pin.index
+  is_pushing = cursor != pin.index and top_of(rows, cursor) >= offset
   heading == pin.index
     and pin.is_from(rows)
     and pin.top <= 0
-    and (pin.top == 0 or any next in below..rows.size {
-      rows[next].kind is not :item and top_of(rows, next) == bottom
+    and (pin.top == 0
+      or (is_pushing and top_of(rows, cursor) == bottom)
+      or any next in below..rows.size {
+        rows[next].kind is not :item and top_of(rows, next) == bottom
+      })
+    and (every next in below..rows.size {
+      rows[next].kind is :item or top_of(rows, next) >= bottom
     })
-    and every next in below..rows.size { rows[next].kind is :item or top_of(rows, next) >= bottom }
+    and if is_pushing { top_of(rows, cursor) >= bottom }
 }
 
 // Returns the offset at which the list runs out.
@@ -119,7 +128,7 @@ pub fn rows_in_view(rows: Tree, viewport: Height, offset: Int) -> List<PlacedRow
 pub fn pinned_heading(rows: Tree, view: [PlacedRow], offset: Int, tracked: Size?) -> PlacedRow? {
   proved require offset >= 0 and every row in view { row.index < rows.count() }
   proved require if tracked is some(cursor) { cursor < rows.count() }
-  claim is_pinned_over(result, view, rows.list(), offset)
+  claim is_pinned_over(result, view, rows.list(), offset, tracked)
 
   below = (try view.first()).index + 1
   index = (try rows.above(below).last_heading).index
