@@ -3,8 +3,9 @@
 part laws
 
 import ./cursor {
-  Move, is_in_full, is_shown_from, tracks, tracks_near, at_first, at_last, paged_down, paged_up,
-  revealing, showing, shown_before, shown_from,
+  Move, is_at_first, is_at_last, is_page_down, is_page_up, is_revealed, is_shown_before, is_in_full,
+  is_shown_from, tracks, tracks_near, at_first, at_last, paged_down, paged_up, revealing, showing,
+  shown_before, shown_from,
 }
 import ./layout {
   Height, Kind, Row, ends_of_list, height_of, is_first_shown, is_hidden, last_heading_in,
@@ -629,8 +630,26 @@ export fn ScrollList.resize(edit self, viewport: Height) {
 // heading. If the row is hidden, its group opens first. The cursor is then tracked: it's the
 // anchor, and is kept in view until it's cleared or the list is scrolled.
 export fn ScrollList.put_cursor(edit self, index: Size) fails Problem {
+  spec before = old self
+  spec rows = before.rows.list()
+  spec anchor = before.place.anchor
+
   claim terminates
   claim never panics except [too_large, "deep recursion"]
+
+  claim fails == (index >= rows.size)
+  claim if fails { identical(self, before) } else { @cursor == index and @is_tracking }
+  claim if succeeds and not is_hidden(rows, index) {
+    @rows.list() == rows and is_revealed(@place, rows, @viewport, before.place.offset)
+  }
+
+  // The group opens with the old anchor held still, and the scroll is from there.
+  claim if succeeds and is_hidden(rows, index) {
+    spec held = top_of(@rows.list(), anchor) - before.screen_top(anchor)
+    last_heading_in(rows[..index]) is some(heading)
+      and @rows.list() == rows.with_item_at(heading, Row { ..rows[heading], kind: :open_heading })
+      and is_revealed(@place, @rows.list(), @viewport, within_room(@rows.list(), @viewport, held))
+  }
 
   if index >= @count() { fail :no_such_row(index) }
 
@@ -643,8 +662,31 @@ export fn ScrollList.put_cursor(edit self, index: Size) fails Problem {
 // Moves the cursor past any hidden rows, scrolls to show it, and tracks it as `put_cursor` does.
 // With no cursor, down and up put it on the anchor.
 export fn ScrollList.move_cursor(edit self, move: Move) {
+  spec before = old self
+  spec rows = before.rows.list()
+  spec offset = before.place.offset
+
   claim terminates
   claim never panics except [too_large, "deep recursion"]
+
+  claim if rows.is_empty() { identical(self, before) } else { @is_tracking }
+  claim if not rows.is_empty() {
+    match move {
+      :down | :up => is_revealed(@place, rows, @viewport, offset)
+      :page_down => is_page_down(@place, rows, @viewport, offset)
+      :page_up => is_page_up(@place, rows, @viewport, offset, before.frame().pinned_bottom())
+      :first => is_at_first(@place, rows, @viewport)
+      :last => is_at_last(@place, rows, @viewport)
+    }
+  }
+
+  claim if not rows.is_empty() and move is :down | :up {
+    match before.cursor {
+      some(cursor) if move is :down => is_shown_from(rows, cursor + 1, @place.anchor)
+      some(cursor) => is_shown_before(rows, cursor, @place.anchor)
+      none => @cursor == before.place.anchor
+    }
+  }
 
   if @count() == 0 { return }
 
