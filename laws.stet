@@ -177,6 +177,51 @@ pub fn fling_then_measure(
   )
 }
 
+// **Paging the cursor down skips nothing.** A tracked cursor goes further down, unless it's on the
+// last row already. Each row that it passes over could be read in full before the page.
+pub fn draw_then_page_down(edit list: ScrollList, passed: Size) -> ProofOnly<Bool> {
+  require list.is_tracking
+  claim result
+
+  before = list.frame()
+  spec from = list.place.anchor
+  list.move_cursor(:page_down)
+
+  spec rows = list.rows.list()
+  spec to = list.place.anchor
+  proof_only(
+    (to > from or (to == from and is_last_shown(rows, to)))
+      and if from < passed < to and not is_hidden(rows, passed) {
+        before.has_in_full(passed, list.viewport)
+      }
+  )
+}
+
+// **Nor does paging it up.** It goes further up, unless it's on the first row already. The
+// exception is a cursor on the pinned heading, which can stay on that row while the list scrolls
+// up.
+pub fn draw_then_page_up(edit list: ScrollList, passed: Size) -> ProofOnly<Bool> {
+  require list.is_tracking
+  claim result
+
+  before = list.frame()
+  spec from = list.place.anchor
+  list.move_cursor(:page_up)
+
+  spec to = list.place.anchor
+  spec scrolls_from_heading = before.pinned?.index == from and list.place.offset < before.offset
+  proof_only(
+    (to < from or (to == from and (to == 0 or scrolls_from_heading)))
+      and if to < passed < from and not is_hidden(list.rows.list(), passed) {
+        before.has_in_full(passed, list.viewport)
+      }
+  )
+}
+
+spec fn Frame.has_in_full(self, index: Int, viewport: Int) -> Bool {
+  any row in @rows { row.index == index and @shows_in_full(row, viewport) }
+}
+
 // Row `index` has been measured before, and no row after it is shown.
 spec fn is_last_again(rows: [Row], index: Int) -> Bool {
   rows[index].is_measured and every later in index + 1..rows.size { is_hidden(rows, later) }

@@ -4,8 +4,8 @@ part laws
 
 import ./cursor {
   Move, is_at_first, is_at_last, is_page_down, is_page_up, is_revealed, is_shown_before, is_in_full,
-  is_shown_from, tracks, tracks_near, at_first, at_last, paged_down, paged_up, revealing, showing,
-  shown_before, shown_from,
+  is_last_shown, is_shown_from, tracks, tracks_near, at_first, at_last, paged_down, paged_up,
+  revealing, showing, shown_before, shown_from,
 }
 import ./layout {
   Height, Kind, Row, ends_of_list, height_of, is_first_shown, is_hidden, last_heading_in,
