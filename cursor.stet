@@ -141,7 +141,6 @@ pub fn showing(rows: Tree, viewport: Height, index: Size, y: Int) -> Place {
   claim result.is_valid(rows.list(), viewport)
   claim tracks_near(result, rows.list(), viewport, index, y)
 
-  proof ends_of_list(rows.list())
   spare = Int(viewport) - rows.row(index).height
   Place.holding(rows, viewport, index, y.clamp(min(spare, 0), max(spare, 0)))
 }
@@ -154,7 +153,6 @@ pub fn revealing(rows: Tree, viewport: Height, offset: Int, index: Size) -> Plac
   claim result.is_valid(rows.list(), viewport) and result.anchor == index
   claim is_revealed(result, rows.list(), viewport, offset)
 
-  proof ends_of_list(rows.list())
   y = rows.top(index) - offset
   fits = rows.row(index).height <= viewport
   showing(rows, viewport, index, if fits { max(y, room_for(rows, index)) } else { y })
@@ -172,7 +170,6 @@ pub fn at_first(rows: Tree, viewport: Height) -> Place {
   proved require rows.count() > 0
   claim result.is_valid(rows.list(), viewport) and is_at_first(result, rows.list(), viewport)
 
-  proof ends_of_list(rows.list())
   showing(rows, viewport, 0, 0)
 }
 
@@ -180,7 +177,6 @@ pub fn at_last(rows: Tree, viewport: Height) -> Place {
   proved require rows.count() > 0
   claim result.is_valid(rows.list(), viewport) and is_at_last(result, rows.list(), viewport)
 
-  proof ends_of_list(rows.list())
   ending_with(rows, viewport, rows.height() - 1)
 }
 
