@@ -3,9 +3,9 @@
 part laws
 
 import ./cursor {
-  Move, is_at_first, is_at_last, is_page_down, is_page_up, is_revealed, is_shown_before, is_in_full,
-  is_last_shown, is_shown_from, tracks, tracks_near, at_first, at_last, paged_down, paged_up,
-  revealing, showing, shown_before, shown_from,
+  Move, at_first, at_last, is_at_first, is_at_last, is_in_full, is_last_shown, is_page_down,
+  is_page_up, is_revealed, is_shown_before, is_shown_from, paged_down, paged_up, revealing, showing,
+  shown_before, shown_from, tracks, tracks_near,
 }
 import ./layout {
   Height, Kind, Row, ends_of_list, height_of, is_first_shown, is_hidden, last_heading_in,
@@ -42,7 +42,11 @@ pub data Frame {
 }
 
 // Returns how far down the screen the pinned heading reaches.
-fn Frame.pinned_bottom(self) -> Int { @pinned.map(heading => heading.top + heading.height) else 0 }
+fn Frame.pinned_bottom(self) -> Int {
+  claim if @pinned is some(heading) { result - heading.height == heading.top } else { result == 0 }
+
+  @pinned.map(heading => heading.top + heading.height) else 0
+}
 
 // All of `row` can be read, or else it's too tall for that and fills the viewport.
 spec fn Frame.shows_in_full(self, row: PlacedRow, viewport: Int) -> Bool {
@@ -184,6 +188,7 @@ export fn ScrollList.count(self) -> Size {
 // Returns what to draw.
 export fn ScrollList.frame(self) -> Frame {
   spec total = height_of(@rows.list(), false)
+  spec tracked = if @is_tracking { @cursor } else { none }
 
   claim terminates
   claim never panics except [too_large, "deep recursion"]
@@ -204,7 +209,7 @@ export fn ScrollList.frame(self) -> Frame {
   }
 
   // **The right heading.**
-  claim is_pinned_over(result.pinned, result.rows, @rows.list(), @place.offset, @tracked())
+  claim is_pinned_over(result.pinned, result.rows, @rows.list(), @place.offset, tracked)
 
   // **I see the cursor:** all of it if it fits, and then never under the pinned heading.
   claim result.cursor == @cursor
@@ -225,7 +230,7 @@ export fn ScrollList.frame(self) -> Frame {
   }
 
   rows = rows_in_view(@rows, @viewport, @place.offset)
-  pinned = pinned_heading(@rows, rows, @place.offset, @tracked())
+  pinned = pinned_heading(@rows, rows, @place.offset, if @is_tracking { @cursor } else { none })
   Frame {
     rows,
     pinned,
@@ -235,11 +240,6 @@ export fn ScrollList.frame(self) -> Frame {
     offset: @place.offset,
     total_height: @rows.height(),
   }
-}
-
-// Returns the cursor's row if it's being tracked.
-fn ScrollList.tracked(self) -> Size? {
-  if @is_tracking { @cursor } else { none }
 }
 
 // Scrolls down, or up if `pixels` is negative, and stops at the end of the list. If that cuts it
