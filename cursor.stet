@@ -204,6 +204,7 @@ pub fn paged_up(rows: Tree, viewport: Height, offset: Int, covered: Int) -> Plac
   proved require rows.count() > 0 and 0 <= offset <= max_offset(rows, viewport) and covered >= 0
   claim result.is_valid(rows.list(), viewport)
   claim is_page_up(result, rows.list(), viewport, offset, covered)
+  claim result.offset < offset or result.offset == 0
 
   proof ends_of_list(rows.list())
 

@@ -206,13 +206,36 @@ pub fn draw_then_page_up(edit list: ScrollList, passed: Size) -> ProofOnly<Bool>
 
   before = list.frame()
   spec from = list.place.anchor
+  spec rows = list.rows.list()
+  proof clear_rows_are_drawn_in_full(before, rows, list.viewport, passed)
+
+  // The cursor is the pinned heading, or is clear of it, or fills the viewport.
+  spec y = list.screen_top(from)
+  prove if before.pinned?.index == from {
+    y <= 0 and before.pinned_bottom() <= rows[from].height and (from == 0 or before.offset > 0)
+  } else {
+    before.pinned_bottom() <= y or y + rows[from].height >= list.viewport
+  }
+
   list.move_cursor(:page_up)
 
   spec to = list.place.anchor
   spec scrolls_from_heading = before.pinned?.index == from and list.place.offset < before.offset
+
+  // So no later row can be paged up to, and the cursor can only if it's that heading.
+  prove to <= from
+  prove if to == from and to > 0 { before.pinned?.index == from }
+
+  // A row that's passed over ends above the cursor, so it's only left because it's clear.
+  prove if to < passed < from and not is_hidden(rows, passed) {
+    top_of(rows, passed) + rows[passed].height < before.offset + list.viewport
+      and top_of(rows, passed) >= before.offset + before.pinned_bottom()
+      and before.pinned_bottom() >= 0
+  }
+
   proof_only(
     (to < from or (to == from and (to == 0 or scrolls_from_heading)))
-      and if to < passed < from and not is_hidden(list.rows.list(), passed) {
+      and if to < passed < from and not is_hidden(rows, passed) {
         before.has_in_full(passed, list.viewport)
       }
   )
@@ -220,6 +243,18 @@ pub fn draw_then_page_up(edit list: ScrollList, passed: Size) -> ProofOnly<Bool>
 
 spec fn Frame.has_in_full(self, index: Int, viewport: Int) -> Bool {
   any row in @rows { row.index == index and @shows_in_full(row, viewport) }
+}
+
+// A frame has all of any row that lies between its pinned heading and its bottom.
+proof fn clear_rows_are_drawn_in_full(frame: Frame, rows: [Row], viewport: Int, index: Size) {
+  require is_view_of(frame.rows, rows, viewport, frame.offset)
+  claim if index < rows.size and not is_hidden(rows, index) {
+    spec y = top_of(rows, index) - frame.offset
+    spec is_clear = if frame.pinned is some(heading) { heading.top + heading.height <= y }
+    if y >= 0 and is_clear and y + rows[index].height <= viewport {
+      frame.has_in_full(index, viewport)
+    }
+  }
 }
 
 // Row `index` has been measured before, and no row after it is shown.

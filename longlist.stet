@@ -680,6 +680,7 @@ export fn ScrollList.move_cursor(edit self, move: Move) {
     }
   }
 
+  claim if move is :page_up { @place.offset < offset or @place.offset == 0 }
   claim if not rows.is_empty() and move is :down | :up {
     match before.cursor {
       some(cursor) if move is :down => is_shown_from(rows, cursor + 1, @place.anchor)
