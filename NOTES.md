@@ -1,7 +1,6 @@
 # Notes
 ## Open questions
-1. **Should a heading that's as tall as the viewport give way to a cursor that's taller still?** The heading is pushed up only for a cursor whose y is 0 or more. Up, last and page up can leave a taller cursor above that, and such a heading then covers all of it that's in view. For now it does, since a row under the pinned heading counts as visible.
-2. **Should paging go through a row that's taller than the viewport?** A page shows one screen of it, and the next page goes on to another row, so the rest is only reached by scrolling. For now that counts as showing the row.
+There are none.
 
 ## Rules that must always hold
 1. **No gaps.** The rows on screen meet with no gaps or overlaps, in whole pixels, and fill the viewport if the list is long enough.
@@ -45,7 +44,9 @@ A tracked cursor is the anchor, and where its rules below differ from these, the
 - First and last go to that row, with the list at that end.
 - Page down goes to the first row that starts below the viewport's top and ends below its bottom. Its y is its room, or the nearest that shows it whole or fills the viewport. With no such row, it does as last.
 - Page up goes to the last row that starts above the pinned heading's bottom, as that's drawn, and ends above the viewport's bottom. With nothing pinned, the row has to start above the viewport's top. It's placed to end at the viewport's bottom. With no such row, page up does as first.
+- A page shows one screen of a row that's taller than the viewport, which counts as showing that row. The next page goes on to another row, so the rest is only reached by scrolling.
 - After a put or a move the cursor is *tracked*: it's the anchor, and grows downward. Clearing it ends that, and so does any scroll, drag or going to a row that isn't refused, even if nothing moves. That doesn't itself scroll or change the anchor, which still grows downward.
 - When a tracked cursor is measured or passes to another row, or the viewport is resized, the list then scrolls the least that keeps it wholly in view, or filling the viewport. So a tall cursor that shrinks stays the anchor.
 - If a tracked cursor's y is 0 or more, the pinned heading is pushed up so as not to cover it, unless it is that heading. The list doesn't scroll for this. A heading that's pushed out of sight is still in the frame.
+- The heading isn't pushed for a cursor that starts above the viewport, as up, last and page up can leave one that's taller than it. So a heading that's at least as tall as the viewport can cover all of that cursor that's in view.
 - The cursor keeps to its row through insertions and removals. If its row is removed, it passes to the next surviving row that isn't hidden, or else the last such row. If a collapse hides it, it passes to its heading. None of this starts or ends tracking, but an emptied list has no cursor.

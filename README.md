@@ -61,7 +61,9 @@ The viewer keeps the rows' contents, and names a row by its index, which counts 
 | `PageUp` | To the last row that's cut off at the top, under the pinned heading or above the screen, which goes to the bottom | `pageup` |
 | `First`, `Last` | To that end of the list | `first`, `last` |
 
-After a put or a move the cursor is *tracked*. It's the anchor, and stays in view as rows are measured and edited and the viewport is resized, so there's no call to repeat. It pushes the pinned heading up if that would cover it, so clip the heading to the viewport. A row that's taller than the viewport fills it instead, and once its top is off the screen the heading is drawn over it.
+After a put or a move the cursor is *tracked*. It's the anchor, and stays in view as rows are measured and edited and the viewport is resized, so there's no call to repeat. It pushes the pinned heading up if that would cover it, so clip the heading to the viewport. A row that's taller than the viewport fills it instead, and there are two limits on such a row:
+- Once its top is off the screen, the pinned heading is drawn over it. A heading that's at least as tall as the viewport can then cover all of it that's in view.
+- Paging shows one screen of it, and then goes on to another row. The rest of it takes a scroll.
 
 Any `scroll_by`, `drag_thumb` or `scroll_to_row` ends tracking, even if nothing moves. The cursor then keeps to its row, in view or not. NOTES.md has the exact rules.
 
