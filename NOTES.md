@@ -1,17 +1,18 @@
 # Notes
 ## Open questions
-There are none.
+1. **Should following give way to a tracked cursor?** Both can be on at once, after a put or a move that leaves the list at its end. Going on to each new end would then take the cursor off the screen, which rule 8 forbids. For now the cursor stays the anchor, the list follows only until the cursor reaches the top of the screen, and following goes off once that leaves the list short of its end.
 
 ## Rules that must always hold
 1. **No gaps.** The rows on screen meet with no gaps or overlaps, in whole pixels, and fill the viewport if the list is long enough.
 2. **The right rows.** I see my rows in order, at their latest heights. None is skipped, except the items of a collapsed group, which I never see.
 3. **My place is kept.** The anchor is a row that's in view. Changes above it never move it on screen, unless the list runs out of room. Measuring it never pushes any of a later row off the top of the screen.
-4. **The next row takes over.** If the anchor is removed, the next surviving row becomes the anchor.
+4. **The next row takes over.** If the anchor is removed, the next surviving row becomes the anchor. A list that's following then scrolls on from there.
 5. **The right heading.** The pinned heading is that of the top row's group, and it never covers the next heading.
 6. **An honest scrollbar.** The thumb stays in its track, and is at an end of it when the list is. If it has two pixels or more to travel, it's at an end only then, and taking hold of it without moving it never scrolls the list.
 7. **Paging skips nothing.** A scroll of up to a screen moves the text by just the distance asked, unless the list runs out of room.
 8. **I see the cursor.** Once I've moved it, I see it until I scroll away: all of it if it fits, and then never under the pinned heading. It's never on a hidden row.
 9. **Paging the cursor shows every row.** Paging it from one end, measuring each screen, shows every row that isn't hidden and reaches the other end.
+10. **I see the end.** While the list is following, every frame shows its end.
 
 ## Other rules
 A tracked cursor is the anchor, and where its rules below differ from these, they apply instead.
@@ -50,3 +51,11 @@ A tracked cursor is the anchor, and where its rules below differ from these, the
 - If a tracked cursor's y is 0 or more, the pinned heading is pushed up so as not to cover it, unless it is that heading. The list doesn't scroll for this. A heading that's pushed out of sight is still in the frame.
 - The heading isn't pushed for a cursor that starts above the viewport, as up, last and page up can leave one that's taller than it. So a heading that's at least as tall as the viewport can cover all of that cursor that's in view.
 - The cursor keeps to its row through insertions and removals. If its row is removed, it passes to the next surviving row that isn't hidden, or else the last such row. If a collapse hides it, it passes to its heading. None of this starts or ends tracking, but an emptied list has no cursor.
+
+### Following
+- Following is off at first, and never comes on by itself.
+- Turning it on is a scroll to the list's end, so it ends tracking, even if following was on already. The last row that isn't hidden becomes the anchor, as after a drag there. A list that's empty or fits in the viewport is at its end, and can follow too.
+- While it's on, an insertion, removal, measurement, collapse, opening or resize is made as usual. The list then scrolls on to its end, and is anchored in the same way.
+- It goes off when it's turned off, when I go to a row, and whenever a call leaves the list short of its end. So a scroll, a drag, a put or a move that leaves the list at its end doesn't stop it. Going off doesn't itself scroll, change the anchor or end tracking.
+- A tracked cursor stays the anchor. After an edit or a resize, the list scrolls toward its end only as far as keeps that row wholly in view, or filling the viewport. If that's short of the end, following goes off.
+- When a put opens a group, the list follows that opening to its end, wherever the cursor was. The put then scrolls from there.
