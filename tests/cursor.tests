@@ -1,35 +1,8 @@
 // Examples of the cursor, as a viewer sees it.
 
-import ../cursor { Move }
+import ../cursor as moves { Move }
 import ../longlist { NewRow, ScrollList }
-
-// Rows 0, 50, 100 and so on are headings of 30, and the rest are items of 20.
-fn thousand_rows() -> ScrollList {
-  rows = List<NewRow>.filled_by(1000, index => {
-    NewRow { estimate: if index % 50 == 0 { 30 } else { 20 }, is_heading: index % 50 == 0 }
-  })
-
-  ScrollList.new(rows, 200, 16)
-}
-
-fn items(count: Size) -> List<NewRow> {
-  List.filled(count, NewRow { estimate: 20, is_heading: false })
-}
-
-// Writes a row as "index@top", or just its index if it's out of view.
-fn position(list: ScrollList, row: Size?) -> Text {
-  index = row else return "none"
-  placed = list.frame().rows.first_where(other => other.index == index) else return "{index}"
-  "{index}@{placed.top}"
-}
-
-fn cursor(list: ScrollList) -> Text { position(list, list.frame().cursor) }
-
-fn anchor(list: ScrollList) -> Text { position(list, list.frame().anchor) }
-
-fn pinned(list: ScrollList) -> Text? { list.frame().pinned.map(row => "{row.index}@{row.top}") }
-
-fn offset(list: ScrollList) -> Int { list.frame().offset }
+import ./helpers { anchor, cursor, items, offset, pinned, thousand_rows }
 
 // Measures each estimated row of the frame at 35 pixels, the pinned heading too, until there's
 // none.
