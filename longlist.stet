@@ -35,6 +35,8 @@ pub data Frame {
   anchor: Size?,
   // The index of the cursor's row, which may be out of view but is never hidden.
   cursor: Size?,
+  // Whether the list is following its end, which is then in view.
+  is_following: Bool,
   // How many pixels of the list are above the viewport.
   offset: Int,
   // The height of all the rows that aren't hidden.
@@ -79,6 +81,8 @@ pub type ScrollList {
   cursor: Size? = none,
   // From a put or a move until the reader scrolls, the cursor is the anchor and is kept in view.
   is_tracking: Bool = false,
+  // The list is at its end, and goes on to the new end after each edit.
+  is_following: Bool = false,
 }
   // The list is never scrolled past an end, and its anchor is in view.
   claim @place.is_valid(@rows.list(), @viewport)
@@ -237,6 +241,7 @@ export fn ScrollList.frame(self) -> Frame {
     thumb: @track().map(track => track.thumb(@place.offset)),
     anchor: if @count() == 0 { none } else { @place.anchor },
     cursor: @cursor,
+    is_following: @is_following,
     offset: @place.offset,
     total_height: @rows.height(),
   }
@@ -263,6 +268,7 @@ export fn ScrollList.scroll_by(edit self, pixels: Int) {
 
   @is_tracking = false
   @place = @place.scrolled(@rows, @viewport, pixels)
+  @is_following = @is_following and @place.reaches_end(@rows, @viewport)
 }
 
 // Scrolls so that the top of the scrollbar's thumb is at `top`, or as near as its track allows.
@@ -300,6 +306,8 @@ export fn ScrollList.drag_thumb(edit self, top: Int) {
   if offset != @place.offset or offset == 0 or offset == max_offset(@rows, @viewport) {
     @place = Place.jumped(@rows, @viewport, offset)
   }
+
+  @is_following = @is_following and @place.reaches_end(@rows, @viewport)
 }
 
 fn ScrollList.track(self) -> Track? { Track.of(@viewport, @min_thumb, @rows.height()) }
@@ -367,6 +375,8 @@ export fn ScrollList.measure(edit self, index: Size, height: Height) fails Probl
   } else {
     Place.holding(@rows, @viewport, @place.anchor, y, @place.edge)
   }
+
+  if replace(edit @is_following, false) { @follow_end() }
 }
 
 // Inserts rows before row `index`, or at the end if that's the count. Items join the group above
@@ -411,6 +421,7 @@ export fn ScrollList.insert(edit self, index: Size, rows: [NewRow]) fails Proble
   @rows.splice(index, index, rows.map(estimated))
   @place = Place.holding(@rows, @viewport, anchor, y, @place.edge)
   if @cursor is some(cursor) and index <= cursor { @cursor = cursor + rows.size }
+  if replace(edit @is_following, false) { @follow_end() }
 }
 
 // Removes the rows in `start..end`. If the anchor is one of them, the next row takes its place.
@@ -485,6 +496,8 @@ export fn ScrollList.remove(edit self, start: Size, end: Size) fails Problem {
   if @is_tracking {
     @place = showing(@rows, @viewport, @place.anchor, @rows.top(@place.anchor) - @place.offset)
   }
+
+  if replace(edit @is_following, false) { @follow_end() }
 }
 
 // `after` has the rows of `before` that are outside `start..end`. They're unchanged, except that
@@ -573,6 +586,7 @@ export fn ScrollList.set_collapsed(edit self, index: Size, is_collapsed: Bool) f
   }
 
   if @cursor is some(cursor) and @rows.hidden_by(cursor) is not none { @cursor = index }
+  if replace(edit @is_following, false) { @follow_end() }
 }
 
 // Puts the top of row `index` at `y` on screen, or as near as the list has room for, and makes it
@@ -597,6 +611,7 @@ export fn ScrollList.scroll_to_row(edit self, index: Size, y: Int) fails Problem
   if index >= @count() { fail :no_such_row(index) }
 
   @is_tracking = false
+  @is_following = false
   @place = Place.holding(@rows, @viewport, @rows.hidden_by(index) else index, y)
 }
 
@@ -624,6 +639,29 @@ export fn ScrollList.resize(edit self, viewport: Height) {
   }
 
   @viewport = viewport
+  if replace(edit @is_following, false) { @follow_end() }
+}
+
+// Turns following on or off. Turning it on is a scroll to the list's end, and the list then goes on
+// to the new end after each edit or resize. It goes off by itself when the viewer goes to a row, or
+// a call leaves the list short of its end. Going off doesn't scroll.
+export fn ScrollList.set_following(edit self, is_following: Bool) {
+  claim terminates
+  claim never panics except [too_large, "deep recursion"]
+
+  if is_following {
+    @is_tracking = false
+    @follow_end()
+  } else {
+    @is_following = false
+  }
+}
+
+// Scrolls to the end, and follows from there. An edit turns following off before it calls this,
+// since a list that's passed on mustn't be following while it's short of its end.
+fn ScrollList.follow_end(edit self) {
+  @place = Place.holding(@rows, @viewport, @count(), 0)
+  @is_following = true
 }
 
 // Puts the cursor on row `index`, and scrolls the least that shows that row below its pinned
@@ -653,6 +691,7 @@ export fn ScrollList.put_cursor(edit self, index: Size) fails Problem {
 
   if index >= @count() { fail :no_such_row(index) }
 
+  @is_following = false
   if @rows.hidden_by(index) is some(heading) { @set_collapsed(heading, false) }
   @place = revealing(@rows, @viewport, @place.offset, index)
   @cursor = index
@@ -702,6 +741,7 @@ export fn ScrollList.move_cursor(edit self, move: Move) {
 
   @cursor = @place.anchor
   @is_tracking = true
+  @is_following = false
 }
 
 // Returns the place after a step to row `index`, or to the anchor if there was no cursor to step

@@ -191,6 +191,11 @@ pub fn Place.scrolled(self, rows: Tree, viewport: Height, pixels: Int) -> Place 
   Place { offset, anchor, edge: edge_facing(@anchor, @edge, anchor) }
 }
 
+// Returns whether the list can't scroll down from here.
+pub fn Place.reaches_end(self, rows: Tree, viewport: Height) -> Bool {
+  @offset == max_offset(rows, viewport)
+}
+
 // Returns whether some row is in view at both offsets.
 fn shares_a_row(rows: Tree, viewport: Height, offset: Int, other: Int) -> Bool {
   spec list = rows.list()
