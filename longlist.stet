@@ -644,7 +644,8 @@ export fn ScrollList.resize(edit self, viewport: Height) {
 
 // Turns following on or off. Turning it on is a scroll to the list's end, and the list then goes on
 // to the new end after each edit or resize. It goes off by itself when the viewer goes to a row, or
-// a call leaves the list short of its end. Going off doesn't scroll.
+// a call leaves the list short of its end, as an edit does if going on would take a tracked cursor
+// off the screen. Going off doesn't scroll.
 export fn ScrollList.set_following(edit self, is_following: Bool) {
   claim terminates
   claim never panics except [too_large, "deep recursion"]
@@ -657,11 +658,17 @@ export fn ScrollList.set_following(edit self, is_following: Bool) {
   }
 }
 
-// Scrolls to the end, and follows from there. An edit turns following off before it calls this,
-// since a list that's passed on mustn't be following while it's short of its end.
+// Scrolls toward the end as far as a tracked cursor allows, and follows if that reaches it. An edit
+// turns following off before it calls this, since a list that's passed to a method mustn't be
+// following while it's short of its end.
 fn ScrollList.follow_end(edit self) {
-  @place = Place.holding(@rows, @viewport, @count(), 0)
-  @is_following = true
+  @place = if @is_tracking {
+    showing(@rows, @viewport, @place.anchor, Int.min_value())
+  } else {
+    Place.holding(@rows, @viewport, @count(), 0)
+  }
+
+  @is_following = @place.reaches_end(@rows, @viewport)
 }
 
 // Puts the cursor on row `index`, and scrolls the least that shows that row below its pinned
@@ -691,11 +698,13 @@ export fn ScrollList.put_cursor(edit self, index: Size) fails Problem {
 
   if index >= @count() { fail :no_such_row(index) }
 
-  @is_following = false
+  // The cursor's old row mustn't hold back a list that follows the opening.
+  @is_tracking = false
   if @rows.hidden_by(index) is some(heading) { @set_collapsed(heading, false) }
   @place = revealing(@rows, @viewport, @place.offset, index)
   @cursor = index
   @is_tracking = true
+  @is_following = @is_following and @place.reaches_end(@rows, @viewport)
 }
 
 // Moves the cursor past any hidden rows, scrolls to show it, and tracks it as `put_cursor` does.
@@ -741,7 +750,7 @@ export fn ScrollList.move_cursor(edit self, move: Move) {
 
   @cursor = @place.anchor
   @is_tracking = true
-  @is_following = false
+  @is_following = @is_following and @place.reaches_end(@rows, @viewport)
 }
 
 // Returns the place after a step to row `index`, or to the anchor if there was no cursor to step

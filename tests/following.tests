@@ -1,7 +1,8 @@
 // Examples of following the end of the list, as a viewer sees it.
 
+import ../cursor as moves { Move }
 import ../longlist { NewRow, ScrollList }
-import ./helpers { anchor, items, offset, thousand_rows }
+import ./helpers { anchor, cursor, items, offset, pinned, thousand_rows }
 
 fn following_list() -> ScrollList {
   var list = thousand_rows()
@@ -131,4 +132,86 @@ test "once it's off, the last row grows upward when it's first measured, as afte
   expect anchor(list) == "999@150"
   list.measure(999, 80)
   expect anchor(list) == "999@150"
+}
+
+test "a put or a move stops following only if it leaves the end" {
+  var list = following_list()
+  list.move_cursor(each(Move.down, Move.up, Move.page_down, Move.last))
+  expect cursor(list) == "999@180" and is_following(list)
+  list.put_cursor(992)
+  expect cursor(list) == "992@40" and is_following(list)
+
+  if each(true, false) { list.move_cursor(:up) } else { list.put_cursor(991) }
+  expect cursor(list) == "991@30" and offset(list) == 19_990 and not is_following(list)
+  list.move_cursor(:last)
+  expect offset(list) == 20_000 and not is_following(list)
+}
+
+test "the list follows until a tracked cursor reaches the top of the screen, and then stops" {
+  var list = following_list()
+  list.move_cursor(:last)
+  append(edit list, items(9))
+  expect anchor(list) == "999@0" and pinned(list) == "950@-30" and is_following(list)
+
+  append(edit list, items(1))
+  expect anchor(list) == "999@0" and offset(list) == 20_180 and not is_following(list)
+  list.resize(10)
+  expect cursor(list) == "999@0"
+}
+
+test "it goes as far as it can when one change would take the cursor off the screen" {
+  var list = following_list()
+  list.put_cursor(995)
+  match each(0..3) {
+    0 => append(edit list, items(20))
+    1 => list.measure(999, 500)
+    else => list.resize(60)
+  }
+
+  expect anchor(list) == "995@0" and offset(list) == 20_100 and not is_following(list)
+}
+
+test "a tracked cursor on the last row is followed to its bottom, however tall it grows" {
+  var list = following_list()
+  list.move_cursor(:last)
+  list.measure(999, 500)
+  expect cursor(list) == "999@-300" and is_following(list)
+
+  append(edit list, items(1))
+  expect cursor(list) == "999@-300" and not is_following(list)
+}
+
+test "a cursor that's no longer tracked doesn't hold the list back" {
+  var list = following_list()
+  list.put_cursor(995)
+  match each(0..4) {
+    0 => list.set_following(true)
+    1 => list.scroll_by(0)
+    2 => list.drag_thumb(184)
+    else => list.clear_cursor()
+  }
+
+  append(edit list, items(20))
+  expect anchor(list) == "1019@180" and is_following(list)
+}
+
+test "turning following on leaves the cursor behind, and turning it off keeps it tracked" {
+  var list = thousand_rows()
+  list.put_cursor(20)
+  list.set_following(false)
+  list.measure(20, 50)
+  expect cursor(list) == "20@150"
+
+  list.set_following(true)
+  expect cursor(list) == "20" and anchor(list) == "999@180" and is_following(list)
+}
+
+test "a put that opens the last group scrolls from the new end, wherever the cursor was" {
+  (row, expected, stays_on) = each((995, "995@100", true), (960, "960@30", false))
+  var list = following_list()
+  list.set_collapsed(950, true)
+  if each(true, false) { list.move_cursor(:last) }
+
+  list.put_cursor(row)
+  expect cursor(list) == expected and is_following(list) == stays_on
 }
