@@ -22,6 +22,7 @@ type Step =
   | put_cursor(u16)
   | move_cursor(Move)
   | clear_cursor
+  | set_following(Bool)
   | mistake(Mistake)
 
 // A call that has to be refused. Each u8 is how much further it goes than the nearest bad position.
@@ -56,6 +57,7 @@ data Model {
   is_from_below: Bool = false,
   cursor: Int? = none,
   is_tracked: Bool = false,
+  is_following: Bool = false,
 }
 
 const min_thumb = 4
@@ -288,6 +290,22 @@ fn Model.follow_cursor(edit self, before: Model) {
   @hold(slot, @nearest_y(slot, y))
 }
 
+fn Model.is_at_end(self) -> Bool { @offset + @viewport >= @total() }
+
+// Scrolls toward the end. A tracked cursor goes up a pixel at a time, while it's still in view.
+fn Model.follow_end(edit self) {
+  if not @is_tracked {
+    @scroll_to(@total())
+    @anchor = @slots().last()?.index
+    @is_from_below = true
+    return
+  }
+
+  slot = @slot_at(@cursor else never)
+  while @offset < slot.top or @offset + @viewport < slot.bottom { @offset += 1 }
+  @scroll_to(@offset)
+}
+
 // Expects the list to refuse a call, and say why. The model doesn't change, so nor may the list.
 fn Model.expect_refusal(self, edit list: ScrollList, mistake: Mistake) {
   count = @entries.size
@@ -385,6 +403,7 @@ fn Model.take_step(edit self, edit list: ScrollList, step: Step) {
       if count == 0 { return }
       is_edit = false
       @is_tracked = false
+      @is_following = false
       index = Int(at) % count
       list.scroll_to_row(index, y)
       slot = @slots().last_where(slot => slot.index <= index) else panic("row 0 is always shown")
@@ -407,6 +426,8 @@ fn Model.take_step(edit self, edit list: ScrollList, step: Step) {
       if @heading_of(index) is some(heading) and heading != index {
         @entries[heading].is_collapsed = false
         @keep_place(before)
+        @is_tracked = false
+        if @is_following and before.entries[heading].is_collapsed { @follow_end() }
       }
 
       @show_cursor(@slot_at(index))
@@ -422,6 +443,15 @@ fn Model.take_step(edit self, edit list: ScrollList, step: Step) {
       @cursor = none
       @is_tracked = false
     }
+    :set_following(is_following) => {
+      is_edit = false
+      list.set_following(is_following)
+      @is_following = is_following
+      if is_following {
+        @is_tracked = false
+        @follow_end()
+      }
+    }
     :mistake(mistake) => {
       is_edit = false
       @expect_refusal(edit list, mistake)
@@ -429,17 +459,41 @@ fn Model.take_step(edit self, edit list: ScrollList, step: Step) {
   }
 
   if is_edit {
-    @expect_nothing_skipped(before, list.frame())
     @keep_place(before)
     @keep_cursor(before)
     @follow_cursor(before)
+
+    held = @offset
+    if @is_following { @follow_end() }
+    if @is_changed_only_above_anchor(before) { expect @offset == held }
+
+    // Following may leave rows behind, but never because the anchor was measured.
+    measures_anchor = step is :measure(at, _) and Int(at) % count == before.anchor
+    if @offset == held or measures_anchor { @expect_nothing_skipped(before, list.frame()) }
   }
+
+  if not @is_at_end() { @is_following = false }
 
   expect list.count() == @entries.size
   @expect_rows(list.frame())
   @expect_pinned(list.frame())
   @expect_thumb(list.frame())
   if @is_tracked { expect_cursor_seen(list.frame(), @viewport) }
+
+  expect list.frame().is_following == @is_following
+  if @is_following { @expect_end_seen(list.frame()) }
+}
+
+fn Model.is_changed_only_above_anchor(self, before: Model) -> Bool {
+  anchor = before.anchor else return false
+  rest = before.entries[anchor..]
+  is_still_shown = @slot(rest[0].id) is not none
+  is_still_shown and @viewport == before.viewport and @entries.last_items(rest.size) == rest
+}
+
+fn Model.expect_end_seen(self, frame: Frame) {
+  expect frame.rows.last()?.index == @slots().last()?.index
+  if frame.rows.last() is some(last) { expect last.top + last.height <= @viewport }
 }
 
 // Whatever the edit was, the rows that came after the anchor are all still ahead of the reader.
@@ -600,6 +654,28 @@ test "so does a list with a cursor" {
   }
 }
 
+// Following is turned on often, since most scrolls and moves stop it. The steps land near the end.
+test "so does a list that follows its end" {
+  var rng = random.new(each(1, 2, 3))
+  var list = ScrollList.new([], 100, min_thumb), model = Model { viewport: 100 }
+  for _ in 0..10 {
+    model.take_step(edit list, :remove(0, 255))
+    model.take_step(edit list, :insert(0, random_rows(edit rng, 1 << rng.below(6))))
+    for _ in 0..300 {
+      last = max(list.count() - 1, 0)
+      step: Step = match rng.below(10) {
+        _ if not model.is_following and rng.chance(0.5) => :set_following(true)
+        0 => :set_following(rng.chance(0.5))
+        1 | 2 => :insert(u16(list.count()), random_rows(edit rng, rng.below(4)))
+        3 | 4 => random_cursor_step(edit rng, last)
+        else => random_step(edit rng, last)
+      }
+
+      model.take_step(edit list, step)
+    }
+  }
+}
+
 // Measures the rows in view as a viewer would, until a frame has no estimates.
 fn measured_frame(edit list: ScrollList, heights: [Pixels]) -> Frame {
   loop {
@@ -711,6 +787,7 @@ test "paging the cursor from one end shows every row that isn't hidden, and reac
 
   is_upward = each(true, false)
   goal = if is_upward { 0 } else { shown[shown.size - 1] }
+  list.set_following(each(false, true))
   list.move_cursor(if is_upward { :last } else { :first })
   var seen = Set<Int>(), pages = 0
   loop {
