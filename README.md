@@ -1,5 +1,5 @@
 # longlist
-The scroll model of a long list, as a library for a viewer in Rust. The list can have millions of rows, in collapsible groups, whose heights are only estimates until they're drawn. The viewer reports measurements, insertions, removals and collapses. The library says which rows to draw and where, which heading to pin and where the scrollbar's thumb is. It holds one visible row, the *anchor*, still on screen while the list changes, and keeps a *cursor* for the keyboard and for search.
+The scroll model of a long list, as a library for a viewer in Rust. The list can have millions of rows, in collapsible groups, whose heights are only estimates until they're drawn. The viewer reports measurements, insertions, removals and collapses. The library says which rows to draw and where, which heading to pin and where the scrollbar's thumb is. It holds one visible row, the *anchor*, still on screen while the list changes, and keeps a *cursor* for the keyboard and for search. It can also *follow* the end of a log that's still being written.
 
 ## Using it
 Build the crate, and add `stet_longlist = { path = "dist/rust" }` to your dependencies, with the path adjusted to suit.
@@ -31,6 +31,13 @@ fn main() -> Result<(), Box<dyn std::error::Error>> {
     list.put_cursor(700_020)?;
     list.move_cursor(Move::Down)?;
     assert_eq!(list.frame()?.cursor, Some(700_021));
+
+    // Follow the end, and watch a new row arrive at the bottom.
+    list.set_following(true)?;
+    list.insert(list.count()?, &[NewRow { estimate: 40, is_heading: false }])?;
+    let frame = list.frame()?;
+    assert!(frame.is_following);
+    assert_eq!(frame.rows.last().map(|row| (row.index, row.top)), Some((1_000_000, 560)));
     Ok(())
 }
 ```
@@ -38,7 +45,7 @@ The viewer keeps the rows' contents, and names a row by its index, which counts 
 
 | Call | What it does |
 |-|-|
-| `frame()` | Returns the rows in view, the pinned heading, the thumb, the anchor and the cursor |
+| `frame()` | Returns the rows in view, the pinned heading, the thumb, the anchor, the cursor and whether the list is following |
 | `measure(index, height)` | Reports a row's true height, as often as it changes |
 | `insert(index, rows)`, `remove(start, end)` | Adds or removes any number of rows |
 | `set_collapsed(index, is_collapsed)` | Collapses or opens a heading's group |
@@ -46,6 +53,7 @@ The viewer keeps the rows' contents, and names a row by its index, which counts 
 | `scroll_to_row(index, y)` | Puts a row at `y` on screen, and makes it the anchor |
 | `put_cursor(index)`, `clear_cursor()` | Puts the cursor on a row and shows it, opening its group if need be, or takes the cursor away |
 | `move_cursor(move)` | Moves the cursor and shows it |
+| `set_following(is_following)` | Scrolls to the end and follows it, or stops following |
 | `resize(viewport)`, `count()` | Changes the viewport's height, and counts the rows |
 
 - The pinned heading is drawn over the top of the rows. So to show a row without putting the cursor on it, pass `scroll_to_row` a `y` of at least that heading's height, and call it again once the frame is measured, as the demo's `go_to` does.
@@ -65,17 +73,25 @@ After a put or a move the cursor is *tracked*. It's the anchor, and stays in vie
 - Once its top is off the screen, the pinned heading is drawn over it. A heading that's at least as tall as the viewport can then cover all of it that's in view.
 - Paging shows one screen of it, and then goes on to another row. The rest of it takes a scroll.
 
-Any `scroll_by`, `drag_thumb` or `scroll_to_row` ends tracking, even if nothing moves. The cursor then keeps to its row, in view or not. NOTES.md has the exact rules.
+Any `scroll_by`, `drag_thumb`, `scroll_to_row` or `set_following(true)` ends tracking, even if nothing moves. The cursor then keeps to its row, in view or not. NOTES.md has the exact rules.
+
+### Following the end
+`set_following(true)` scrolls to the end and anchors the last row that isn't hidden. The list then goes on to the new end after each insertion, removal, measurement, collapse, opening and resize. A list that's empty or fits in the viewport can follow too.
+
+Following goes off on `set_following(false)`, on `scroll_to_row`, and whenever a call leaves the list short of its end, as a scroll up of one pixel does. It never comes on by itself, so draw its switch from `frame.is_following`.
+
+A put or a move that leaves the list at its end doesn't stop following, but a tracked cursor is never scrolled out of view. The list follows until that row reaches the top of the screen, and following goes off when it can't keep up. To carry on, call `set_following(true)` again, which leaves the cursor behind.
 
 ## The demo
 hosts/rust/ is a small viewer that draws a million rows as text, and marks the cursor with `<`. Once the crate is built, from that folder:
 ```sh
 printf 'goto 600045\nremove 0 300000\ncollapse 300000\n' | cargo run
 printf 'cursor 600045\ndown\npagedown\npageup\nlast\nclear\n' | cargo run
+printf 'follow on\ninsert 1000000 20\nfollow off\ninsert 1000020 20\n' | cargo run
 cargo test
 cargo run --release --example timing
 ```
-On a million rows with 40 in view, a frame, a scroll, a move of the cursor, a collapse or a change to one row takes under 10 µs, and making the list takes about 10 ms. Rows are kept in a balanced tree, so a collapse, or a move past a collapsed group, costs the same whatever the group's size.
+On a million rows with 40 in view, a frame, a scroll, a move of the cursor, a collapse or a change to one row takes under 10 µs, following or not, and making the list takes about 10 ms. Rows are kept in a balanced tree, so a collapse, or a move past a collapsed group, costs the same whatever the group's size.
 
 ## What's proved
 For every list, and every call of the Stet library:

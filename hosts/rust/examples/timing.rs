@@ -48,6 +48,13 @@ fn main() -> Result<()> {
     time("insert a million rows", 1, |_| Ok(list.insert(COUNT / 2, &rows)?))?;
     time("remove a million rows", 1, |_| Ok(list.remove(COUNT / 3, COUNT / 3 + COUNT)?))?;
 
+    println!("\nWhile following the end:");
+    time("set_following", calls, |_| Ok(list.set_following(true)?))?;
+    time("append one row", calls, |_| Ok(list.insert(list.count()?, &[ITEM])?))?;
+    time("measure", calls, |index| Ok(list.measure(index, 10 + index as u32 % 30)?))?;
+    time("resize", calls, |index| Ok(list.resize(900 + index as u32 % 200)?))?;
+    time("remove the first row", calls, |_| Ok(list.remove(0, 1)?))?;
+
     println!("\nWith all but a thousand rows hidden in one group:");
     let mut list = ScrollList::new(&rows[..1000], 1000, 16)?;
     list.insert(501, &vec![ITEM; COUNT - 1000])?;

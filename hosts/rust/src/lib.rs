@@ -66,6 +66,8 @@ impl Viewer {
             ["pageup"] => self.list.move_cursor(Move::PageUp)?,
             ["first"] => self.list.move_cursor(Move::First)?,
             ["last"] => self.list.move_cursor(Move::Last)?,
+            ["follow", "on"] => self.list.set_following(true)?,
+            ["follow", "off"] => self.list.set_following(false)?,
             ["collapse", row] => self.list.set_collapsed(row.parse()?, true)?,
             ["open", row] => self.list.set_collapsed(row.parse()?, false)?,
             ["insert", row, count] => self.insert(row.parse()?, count.parse()?)?,

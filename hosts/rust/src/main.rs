@@ -2,7 +2,7 @@
 use viewer::{Result, Viewer};
 
 const HELP: &str = "scroll LINES | drag LINE | goto ROW | collapse ROW | open ROW | \
-                    insert ROW COUNT | remove START END\n\
+                    insert ROW COUNT | remove START END | follow on | follow off\n\
                     cursor ROW | clear | down | up | pagedown | pageup | first | last\n\
                     Every 50th row starts as a heading.";
 

@@ -128,6 +128,27 @@ fn the_cursor_moves_exactly_among_the_largest_heights() {
     }
 }
 
+#[test]
+fn following_keeps_up_with_a_log_of_a_million_rows() {
+    for (height, viewport) in [(24, 1000), (u32::MAX, 1), (u32::MAX, u32::MAX)] {
+        let mut list = ScrollList::new(&million_rows(height), viewport, 16).unwrap();
+        list.set_following(true).unwrap();
+
+        // The log drops its oldest row for each new one.
+        for _ in 0..10_000 {
+            list.insert(COUNT, &[NewRow { estimate: 1, is_heading: false }]).unwrap();
+            list.measure(COUNT, height).unwrap();
+            list.remove(0, 1).unwrap();
+
+            let frame = list.frame().unwrap();
+            assert_no_gaps(&frame, viewport);
+            let last = frame.rows.last().unwrap();
+            assert_eq!((last.index, last.top + i64::from(height)), (COUNT - 1, viewport.into()));
+            assert!(frame.is_following);
+        }
+    }
+}
+
 /// The proofs leave out running out of stack, and a viewer's thread may have little of it.
 #[test]
 fn a_small_stack_is_enough() {

@@ -127,3 +127,16 @@ fn paging_from_either_end_draws_every_message() {
         }
     }
 }
+
+#[test]
+fn following_shows_all_of_the_newest_message_until_it_stops() {
+    for stop in ["follow off", "scroll -1", "goto 1000019"] {
+        let mut viewer = million_rows();
+        assert_eq!(after(&mut viewer, "follow on")[5], "Message 999999");
+        let screen = after(&mut viewer, "insert 1000000 20");
+        assert_eq!(screen[3..], ["Message 1000019", "line 2", "line 3"]);
+
+        let screen = after(&mut viewer, stop);
+        assert_eq!(after(&mut viewer, "insert 1000020 20"), screen, "after {stop}");
+    }
+}
