@@ -93,6 +93,9 @@ pub type ScrollList {
   claim if @is_tracking {
     @cursor is some(cursor) and tracks(@place, @rows.list(), @viewport, cursor)
   }
+  // **I see the end** while the list is following, and following never comes on by itself.
+  claim if @is_following { height_of(@rows.list(), false) <= @place.offset + @viewport }
+  claim every method except [set_following, follow_end] { old @is_following or not @is_following }
   claim every method except [measure, insert, remove, set_collapsed, put_cursor] {
     identical(@rows, old @rows)
   }
@@ -110,6 +113,7 @@ pub type ScrollList {
     put_cursor,
     move_cursor,
     clear_cursor,
+    set_following,
   ] { @is_tracking == old @is_tracking }
 
 spec fn ScrollList.screen_top(self, index: Int) -> Int {
@@ -153,6 +157,17 @@ spec fn ScrollList.is_tracked_near(self, y: Int) -> Bool {
   @is_tracking and tracks_near(@place, @rows.list(), @viewport, @place.anchor, y)
 }
 
+// The list is at its end, and is anchored as after a drag there. But a tracked cursor goes no
+// higher than it can while it's shown in full, and the list is still following only if that's far
+// enough.
+spec fn ScrollList.has_followed(self) -> Bool {
+  rows = @rows.list()
+  if not @is_tracking { return @is_following and @place.is_at_end(rows, @viewport) }
+
+  highest = min(Int(@viewport) - rows[@place.anchor].height, 0)
+  @is_tracked_near(highest) and @is_following == @shows_end()
+}
+
 // Makes a list that's scrolled to its top, in a viewport that's `viewport` pixels tall.
 // `min_thumb` is the shortest that the scrollbar's thumb may get.
 export fn ScrollList.new(rows: [NewRow], viewport: Height, min_thumb: Height = 16) -> ScrollList {
@@ -162,7 +177,7 @@ export fn ScrollList.new(rows: [NewRow], viewport: Height, min_thumb: Height = 1
   claim result.rows.list() == rows.map(estimated)
   claim result.viewport == viewport and result.min_thumb == min_thumb
   claim result.place == Place { offset: 0, anchor: 0 }
-  claim result.cursor is none
+  claim result.cursor is none and not result.is_following
 
   place = Place { offset: 0, anchor: 0 }
   ScrollList { rows: Tree.of(rows.map(estimated)), viewport, min_thumb, place }
@@ -223,6 +238,15 @@ export fn ScrollList.frame(self) -> Frame {
     }
   }
 
+  // **I see the end.**
+  claim result.is_following == @is_following
+  claim if @is_following {
+    match result.rows.last() {
+      some(last) => is_last_shown(@rows.list(), last.index) and last.top + last.height <= @viewport
+      none => @rows.list().is_empty()
+    }
+  }
+
   // **An honest scrollbar.**
   claim match result.thumb {
     some(thumb) => total > @viewport and thumb.is_honest(@viewport, total, @place.offset)
@@ -255,6 +279,7 @@ export fn ScrollList.scroll_by(edit self, pixels: Int) {
 
   claim @place.offset == within_room(@rows.list(), @viewport, old @place.offset + pixels)
   claim not @is_tracking
+  claim @is_following == (old @is_following and @shows_end())
 
   // **My place is kept.** The new anchor is below the rows that are about to be measured, unless
   // the reader has flung the list to an end.
@@ -283,6 +308,7 @@ export fn ScrollList.drag_thumb(edit self, top: Int) {
   claim never panics except ["deep recursion"]
 
   claim not @is_tracking
+  claim @is_following == (old @is_following and @shows_end())
 
   // **An honest scrollbar.**
   claim if room > 0 {
@@ -323,6 +349,7 @@ export fn ScrollList.measure(edit self, index: Size, height: Height) fails Probl
   spec holds_bottom =
     index == anchor < rows.size and edge is :bottom and not rows[index].is_measured
   spec is_tracked = index == anchor and before.is_tracking
+  spec is_plain = not is_tracked and not before.is_following
   spec shrinks_off_top =
     index == anchor and not holds_bottom and before.screen_top(anchor) + height <= 0
 
@@ -338,12 +365,12 @@ export fn ScrollList.measure(edit self, index: Size, height: Height) fails Probl
 
   // **My place is kept,** unless the anchor itself shrinks out of view. Its top stays still, except
   // when an estimate that's held by its bottom is replaced.
-  claim if succeeds and not is_tracked and not holds_bottom and not shrinks_off_top {
+  claim if succeeds and is_plain and not holds_bottom and not shrinks_off_top {
     @is_anchored(anchor, before.screen_top(anchor), edge)
   }
 
   // Even below the screen, that edge stays where it was, and the nearest row in view takes over.
-  claim if succeeds and not is_tracked and not shrinks_off_top {
+  claim if succeeds and is_plain and not shrinks_off_top {
     top = if holds_bottom {
       before.screen_top(anchor + 1) - height
     } else {
@@ -353,14 +380,25 @@ export fn ScrollList.measure(edit self, index: Size, height: Height) fails Probl
     @is_placed(anchor, top, edge)
   }
 
+  // A change above it doesn't move it in a list that's following, either.
+  claim if index < anchor { @is_held(anchor, before.screen_top(anchor)) }
+
   // **The next row takes over.**
-  claim if succeeds and not is_tracked and shrinks_off_top { @is_taken_over(anchor + 1, 0) }
+  claim if succeeds and is_plain and shrinks_off_top { @is_taken_over(anchor + 1, 0) }
 
   // **I see the cursor.**
-  claim if succeeds and is_tracked { @is_tracked_near(before.screen_top(anchor)) }
+  claim if succeeds and is_tracked and not before.is_following {
+    @is_tracked_near(before.screen_top(anchor))
+  }
 
-  // **Nothing is skipped.** No part of a row after the anchor is pushed off the top of the screen.
-  claim every later in anchor + 1..rows.size { @screen_top(later) >= 0 }
+  // **I see the end.**
+  claim if succeeds and before.is_following { @has_followed() }
+
+  // **Nothing is skipped.** No part of a row after the anchor is pushed off the top of the screen,
+  // except by following a change below it.
+  claim if index <= anchor or before.is_tracking or not before.is_following {
+    every later in anchor + 1..rows.size { @screen_top(later) >= 0 }
+  }
 
   if index >= @count() { fail :no_such_row(index) }
 
@@ -374,6 +412,13 @@ export fn ScrollList.measure(edit self, index: Size, height: Height) fails Probl
     Place.holding(@rows, @viewport, index + 1, 0)
   } else {
     Place.holding(@rows, @viewport, @place.anchor, y, @place.edge)
+  }
+
+  // The rows after the anchor were all in view at the end, and still fit if they haven't changed.
+  proof measuring_shifts_rows_below(rows, index, @rows.list()[index], anchor + 1)
+  proof measuring_shifts_rows_below(rows, index, @rows.list()[index], rows.size)
+  prove if before.is_following and index <= anchor {
+    height_of(@rows.list(), false) - top_of(@rows.list(), anchor + 1) < @viewport
   }
 
   if replace(edit @is_following, false) { @follow_end() }
@@ -397,7 +442,7 @@ export fn ScrollList.insert(edit self, index: Size, rows: [NewRow]) fails Proble
   }
 
   // **My place is kept.**
-  claim if succeeds and not old_rows.is_empty() {
+  claim if succeeds and not old_rows.is_empty() and not before.is_following {
     @is_anchored(
       old_anchor + if index <= old_anchor { rows.size } else { 0 },
       before.screen_top(old_anchor),
@@ -405,7 +450,16 @@ export fn ScrollList.insert(edit self, index: Size, rows: [NewRow]) fails Proble
     )
   }
 
-  claim if old_rows.is_empty() { @place == Place { offset: 0, anchor: 0 } }
+  claim if succeeds and index <= old_anchor < old_rows.size {
+    @is_held(old_anchor + rows.size, before.screen_top(old_anchor))
+  }
+
+  claim if old_rows.is_empty() and not before.is_following {
+    @place == Place { offset: 0, anchor: 0 }
+  }
+
+  // **I see the end.**
+  claim if succeeds and before.is_following { @has_followed() }
 
   // The cursor keeps to its row.
   claim match before.cursor {
@@ -442,16 +496,17 @@ export fn ScrollList.remove(edit self, start: Size, end: Size) fails Problem {
   }
 
   // **My place is kept.**
-  claim if succeeds and anchor < min(start, before.rows.list().size) {
+  claim if succeeds and not before.is_following and anchor < min(start, before.rows.list().size) {
     @is_anchored(anchor, y_before, before.place.edge)
   }
 
   claim if succeeds and end <= anchor < before.rows.list().size {
-    @is_anchored(anchor - (end - start), y_before, before.place.edge)
+    @is_held(anchor - (end - start), y_before)
+      and (before.is_following or @is_anchored(anchor - (end - start), y_before, before.place.edge))
   }
 
   // **The next row takes over.**
-  claim if succeeds and start <= anchor < end {
+  claim if succeeds and not before.is_following and start <= anchor < end {
     if not @is_tracking {
       @is_taken_over(start, max(y_before, 0))
     } else if @place.anchor >= start {
@@ -460,6 +515,9 @@ export fn ScrollList.remove(edit self, start: Size, end: Size) fails Problem {
       @shows_end()
     }
   }
+
+  // **I see the end.**
+  claim if succeeds and before.is_following { @has_followed() }
 
   // The cursor keeps to its row, or passes to the next.
   claim if succeeds {
@@ -552,13 +610,20 @@ export fn ScrollList.set_collapsed(edit self, index: Size, is_collapsed: Bool) f
   }
 
   // **My place is kept.**
-  claim if succeeds {
+  claim if succeeds and not before.is_following {
     if is_hidden(@rows.list(), anchor) {
       @is_anchored(index, max(before.screen_top(index), 0), :top)
     } else {
       @is_anchored(anchor, before.screen_top(anchor), before.place.edge)
     }
   }
+
+  claim if index < anchor and not is_hidden(@rows.list(), anchor) {
+    @is_held(anchor, before.screen_top(anchor))
+  }
+
+  // **I see the end.**
+  claim if succeeds and before.is_following { @has_followed() }
 
   // The cursor keeps to its row, or passes to its heading.
   claim match before.cursor {
@@ -598,7 +663,7 @@ export fn ScrollList.scroll_to_row(edit self, index: Size, y: Int) fails Problem
   claim never panics except [too_large, "deep recursion"]
 
   claim fails == (index >= rows.size)
-  claim if fails { identical(self, old self) } else { not @is_tracking }
+  claim if fails { identical(self, old self) } else { not @is_tracking and not @is_following }
   claim if succeeds and not is_hidden(rows, index) and 0 <= y < @viewport {
     @is_anchored(index, y, :top)
   }
@@ -622,15 +687,19 @@ export fn ScrollList.resize(edit self, viewport: Height) {
   claim never panics except [too_large, "deep recursion"]
 
   claim @viewport == viewport
-  claim if @is_tracking {
+  claim if old @is_following {
+    @has_followed()
+  } else if @is_tracking {
     @is_tracked_near((old self).screen_top(@place.anchor))
   } else {
     @place.offset == within_room(@rows.list(), viewport, old @place.offset)
   }
 
-  // **My place is kept.** The anchor changes only if it's left out of view.
-  claim @place.is_nearest_to(@rows.list(), viewport, old @place.anchor)
-  claim @place.faces(old @place.anchor, old @place.edge)
+  // **My place is kept.** The anchor changes only if it's left out of view, or by following.
+  claim if @is_tracking or not old @is_following {
+    @place.is_nearest_to(@rows.list(), viewport, old @place.anchor)
+      and @place.faces(old @place.anchor, old @place.edge)
+  }
 
   @place = if @is_tracking {
     showing(@rows, viewport, @place.anchor, @anchor_y())
@@ -650,6 +719,13 @@ export fn ScrollList.set_following(edit self, is_following: Bool) {
   claim terminates
   claim never panics except [too_large, "deep recursion"]
 
+  claim @is_following == is_following
+  claim if is_following {
+    not @is_tracking and @place.is_at_end(@rows.list(), @viewport)
+  } else {
+    @is_tracking == old @is_tracking and @place == old @place
+  }
+
   if is_following {
     @is_tracking = false
     @follow_end()
@@ -662,6 +738,8 @@ export fn ScrollList.set_following(edit self, is_following: Bool) {
 // turns following off before it calls this, since a list that's passed to a method mustn't be
 // following while it's short of its end.
 fn ScrollList.follow_end(edit self) {
+  claim @has_followed()
+
   @place = if @is_tracking {
     showing(@rows, @viewport, @place.anchor, Int.min_value())
   } else {
@@ -684,13 +762,20 @@ export fn ScrollList.put_cursor(edit self, index: Size) fails Problem {
 
   claim fails == (index >= rows.size)
   claim if fails { identical(self, before) } else { @cursor == index and @is_tracking }
+  claim @is_following == (old @is_following and @shows_end())
   claim if succeeds and not is_hidden(rows, index) {
     @rows.list() == rows and is_revealed(@place, rows, @viewport, before.place.offset)
   }
 
-  // The group opens with the old anchor held still, and the scroll is from there.
+  // The group opens with the old anchor held still, or the end followed, and the scroll is from
+  // there.
   claim if succeeds and is_hidden(rows, index) {
-    spec held = top_of(@rows.list(), anchor) - before.screen_top(anchor)
+    spec held = if before.is_following {
+      height_of(@rows.list(), false)
+    } else {
+      top_of(@rows.list(), anchor) - before.screen_top(anchor)
+    }
+
     last_heading_in(rows[..index]) is some(heading)
       and @rows.list() == rows.with_item_at(heading, Row { ..rows[heading], kind: :open_heading })
       and is_revealed(@place, @rows.list(), @viewport, within_room(@rows.list(), @viewport, held))
@@ -718,6 +803,7 @@ export fn ScrollList.move_cursor(edit self, move: Move) {
   claim never panics except [too_large, "deep recursion"]
 
   claim if rows.is_empty() { identical(self, before) } else { @is_tracking }
+  claim @is_following == (old @is_following and @shows_end())
   claim if not rows.is_empty() {
     match move {
       :down | :up => is_revealed(@place, rows, @viewport, offset)
@@ -767,7 +853,7 @@ export fn ScrollList.clear_cursor(edit self) {
   claim terminates
   claim never panics
 
-  claim @cursor is none and @place == old @place
+  claim @cursor is none and @place == old @place and @is_following == old @is_following
 
   @cursor = none
   @is_tracking = false
