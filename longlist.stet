@@ -681,7 +681,7 @@ export fn ScrollList.scroll_to_row(edit self, index: Size, y: Int) fails Problem
 }
 
 // Changes the viewport's height, and keeps its top edge where it is in the list, unless it has to
-// scroll to keep a tracked cursor in view.
+// scroll to keep a tracked cursor in view, or to follow the end.
 export fn ScrollList.resize(edit self, viewport: Height) {
   claim terminates
   claim never panics except [too_large, "deep recursion"]
