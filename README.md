@@ -94,26 +94,45 @@ cargo run --release --example timing
 On a million rows with 40 in view, a frame, a scroll, a move of the cursor, a collapse or a change to one row takes under 10 µs, following or not, and making the list takes about 10 ms. Rows are kept in a balanced tree, so a collapse, or a move past a collapsed group, costs the same whatever the group's size.
 
 ## What's proved
-These hold for every list, and every call of the Stet library. If the list was following, **I see the end** says where an edit or a resize leaves the offset and the anchor, in place of the other items, unless they mention following.
+These hold for every list, and every call of the Stet library. A row is *in view* if any of it is in the viewport, even under the pinned heading. The heading can therefore cover the anchor, or the end that's being followed.
+
+### Every frame
 - **No gaps.** A frame's rows meet exactly, and cover the viewport, or all of the list if that's shorter.
 - **The right rows.** They're all the rows in view, in order and at their latest heights, and no item of a collapsed group is among them. An edit changes only the rows that it names, except that a removal opens a group that would otherwise hide rows. The only other call that changes a row is `put_cursor`, which opens a hidden row's group.
-- **My place is kept.** The anchor is always in view, though the pinned heading may be drawn over it. Measuring, inserting, removing or collapsing never moves it on screen, unless the list runs out of room, or the anchor itself is removed, hidden or shrunk out of view. When the anchor is measured its top stays still, or its bottom the first time if the reader came to it from below. A resize keeps the viewport's top edge if there's room, and keeps the anchor if that's still in view. The exception is a tracked cursor that's measured or resized, for which see below. Following or not, an edit above the anchor that leaves it shown doesn't move that row, unless the list runs out of room.
-- **The next row takes over.** When the anchor is removed, the next surviving row that isn't hidden becomes the anchor, in its place if there is room, or at the top if the anchor was cut off there. If there's no such row, the list shows its end and its last shown row takes over. When the anchor is hidden, the collapsed heading takes over. When measuring would leave it wholly above the viewport, the next row that isn't hidden takes over, at the top or as near as there's room for, or else the list shows its end. When measuring or a resize leaves it below the viewport, the nearest row in view takes over. A tracked cursor differs only in being kept in view, as below.
-- **Measuring skips nothing.** It never pushes any of a row that comes after the anchor off the top of the screen. In a list that's following, that holds if the cursor is tracked, or the measured row is the anchor or above it.
+- **The right heading.** The pinned heading is that of the top row's group. It's at the top unless it rests on the next heading or on a tracked cursor, and covers no later heading.
+- **There's an anchor.** It's always in view, unless the list is empty.
+
+### Edits and resizes, when the list isn't following
+An *edit* is a measurement, an insertion, a removal, a collapse or an opening. There's one exception to where these rules leave the anchor: when a tracked cursor is measured or removed, or the viewport is resized, the list may scroll to keep the cursor in view.
+- **My place is kept.** An edit never moves the anchor on screen, unless the list runs out of room, or the anchor itself is removed, hidden or shrunk out of view. When the anchor is measured its top stays still, or its bottom the first time if the reader came to it from below. A resize keeps the viewport's top edge if there's room, and keeps the anchor if that's still in view.
+- **The next row takes over.** When the anchor is removed, or measuring would leave it wholly above the viewport, the next row that isn't hidden becomes the anchor. It goes to the old anchor's place, or to the top if that was cut off there, as near as there's room for. If there's no such row, the list shows its end, and its last shown row takes over.
+- **Otherwise a nearby row does.** When the anchor is hidden, its heading takes over. When measuring or a resize leaves it below the viewport, the nearest row in view does.
+- **Measuring skips nothing.** It never pushes any of a row that comes after the anchor off the top of the screen.
+
+### Scrolling
 - **Scrolling doesn't make the text jump.** `scroll_by` moves by just the distance asked, or stops at an end, and chooses the anchor as NOTES.md says. If the next call measures a row that was out of view before the scroll, no row that stayed in view through the scroll moves, unless the list runs out of room.
 - **A scroll up skips nothing.** If the next call measures an estimated row that the scroll uncovered, the old anchor doesn't move either, even if it's now below the screen, unless the list runs out of room. The one exception is a fling, so this holds for every scroll of up to a screen.
 - **A fling arrives.** It anchors the list as a drag to that end does. The next measurement leaves the list there, unless it changes a last row that was already measured.
 - **Going to a row.** `scroll_to_row` puts the row, or its heading if it's hidden, at any `y` or as near as there's room for. That row is then the anchor, or else the nearest row in view is.
-- **The right heading.** The pinned heading is that of the top row's group. It's at the top unless it rests on the next heading or on a tracked cursor, and covers no later heading.
 - **An honest scrollbar.** There's a thumb just when the list doesn't fit. It stays in its track, and is at an end when the list is. It has gone the same share of its way as the list has, rounded down, except that it's at 1 and not 0 once the list is scrolled, if it has two pixels or more to travel. Its length is the viewport's share of the list, but at least the minimum if the track has room.
 - **Taking hold of the thumb doesn't scroll.** If it has two pixels or more to travel, it's at an end of its track just when the list is at that end, and a drag to where it's drawn leaves the offset as it was.
-- **The thumb follows the pointer.** It lands just where it's dragged, or at the nearest end of its track, and the list never scrolls against the drag. The offset and the anchor are then those that NOTES.md gives. After a drag to either end, the next measurement leaves the list there, unless it changes a last row that was already measured.
+- **The thumb follows the pointer.** It lands just where it's dragged, or at the nearest end of its track, and the list never scrolls against the drag. The offset and the anchor are then those that NOTES.md gives.
+- **A drag to an end stays there.** If a drag leaves the list at either end, so does the next measurement, unless it changes a last row that was already measured. This needs a thumb, so a list that fits in the viewport isn't held at its end.
+
+### With a cursor
 - **I see the cursor.** It's never on a hidden row. It's tracked from a put or a move until a clear, a scroll, a drag, going to a row or turning following on, or until the list is emptied. All that time, following or not, it's the anchor, and every frame shows all of it, clear of the pinned heading. If it's taller than the viewport it fills it instead, and the heading may be drawn over it.
-- **It's kept in view by the least scroll.** When a tracked cursor is measured or passes to the next row, or the viewport is resized, it stays as near to where it was as it can while it's shown like that and the list has room. If it's removed and no row after it is shown, the list shows its end.
+- **It's kept in view by the least scroll,** unless the list is following. When a tracked cursor is measured or passes to the next row, or the viewport is resized, it stays as near to where it was as it can while it's shown like that and the list has room. If it's removed and no row after it is shown, the list shows its end.
 - **The cursor goes where it's sent.** A put and each move choose the row and the offset that NOTES.md gives. The cursor keeps to its row through edits and scrolls. If that row is removed, it passes to the next that isn't hidden, or else the last, and if it's hidden, to its heading.
-- **A page of the cursor skips nothing.** From a tracked cursor, each row that a page passes over was wholly in view and clear of the pinned heading just before. The cursor goes further that way unless it's on the row at that end, except that a page up from the pinned heading can stay on that row and scroll up.
-- **I see the end.** While the list is following, every frame says so, and has the bottom of the last row that isn't hidden, if there are any rows. Turning it on leaves the list at its end and anchored by that row, and so does each edit or resize while it's on. The exception is a tracked cursor, which stays the anchor: the list goes as near to its end as it can with that row shown as above.
+- **A page of the cursor skips no row.** From a tracked cursor, each row that a page passes over is hidden, or was wholly in view and clear of the pinned heading just before. The cursor goes further that way unless it's on the row at that end, except that a page up from the pinned heading can stay on that row and scroll up.
+
+### While following
+- **I see the end.** While the list is following, every frame says so, and has the bottom of the last row that isn't hidden, if there are any rows. Turning it on leaves the list at its end and anchored by that row, and so does each edit or resize while it's on. So new rows can go past without ever being in a frame.
+- **A tracked cursor comes first.** It stays the anchor instead, and an edit or a resize takes the list only as near to its end as keeps the cursor shown. If that's short of the end, following goes off, even if an estimate that's too tall was the only cause.
+- **My place is still kept.** An edit above the anchor doesn't move that row, unless it hides it or the list runs out of room.
+- **Measuring still skips nothing,** if the cursor is tracked, or the measured row is the anchor or above it.
 - **Following stops just when it should.** It's off at first, and only `set_following(true)` turns it on. It goes off just when it's turned off, on going to a row, or when a call leaves the list short of its end. Turning it off doesn't scroll or change the anchor.
+
+### Every call
 - **A refusal changes nothing.** A call returns a `Problem` just when it's given a bad position, and leaves the rows, the cursor, following and the reader's place as they were.
 - **Every call ends, and doesn't panic,** apart from the cases below. The tree stays balanced.
 
