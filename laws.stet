@@ -35,9 +35,9 @@ pub fn scroll_then_measure(
 }
 
 // **A scroll up skips nothing.** Take any row from the old anchor on, whether or not it's still in
-// view. Measuring an estimated row that the scroll uncovered doesn't move that row, unless the list
-// runs out of room. So the reader has gone just as far from it as they asked to. The exception is a
-// fling of more than a screen, which holds the top instead.
+// view. Measuring any row that the scroll uncovered doesn't move that row, unless the list runs out
+// of room. So the reader has gone just as far from it as they asked to. The exception is a fling of
+// more than a screen, which holds the top instead.
 pub fn scroll_up_then_measure(
   edit list: ScrollList,
   pixels: Int,
@@ -61,7 +61,7 @@ pub fn scroll_up_then_measure(
     pixels < -Int(before.viewport) and before.place.is_fling(rows, before.viewport, pixels)
   spec is_uncovered = scrolled.shows(index) and not before.shows(index)
   proof_only(
-    if is_uncovered and not rows[index].is_measured and not is_long_fling {
+    if is_uncovered and not is_long_fling {
       list.is_held(left_behind, scrolled.screen_top(left_behind))
     } else {
       true
