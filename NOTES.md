@@ -9,7 +9,7 @@
 4. **The next row takes over.** If the anchor is removed, the next surviving row becomes the anchor. A list that's following then scrolls on from there.
 5. **The right heading.** The pinned heading is that of the top row's group, and it never covers the next heading.
 6. **An honest scrollbar.** The thumb stays in its track, and is at an end of it when the list is. If it has two pixels or more to travel, it's at an end only then, and taking hold of it without moving it never scrolls the list.
-7. **Paging skips nothing.** A scroll of up to a screen moves the text by just the distance asked, unless the list runs out of room.
+7. **Paging skips nothing.** A scroll of up to a screen moves the text by just the distance asked, unless the list runs out of room. So paging by a screen in either direction, measuring each screen, skips no text, even where every earlier measurement is out of date.
 8. **I see the cursor.** Once I've moved it, I see it until I scroll away: all of it if it fits, and then never under the pinned heading. It's never on a hidden row.
 9. **Paging the cursor shows every row.** Paging it from one end, measuring each screen, shows every row that isn't hidden and reaches the other end.
 10. **I see the end.** While the list is following, every frame shows its end.
@@ -21,6 +21,7 @@ A tracked cursor is the anchor, and where its rules below differ from these, the
 - After a scroll in either direction, the anchor is the first row that starts in view, or else the row that fills the viewport. But it stays below any row in view that's above the old anchor and was just uncovered or isn't measured yet, so that measuring those doesn't push what's being read. If the old anchor has left by the bottom edge, the last row in view stands in for it. A scroll that moves nothing keeps the anchor.
 - The exception is a fling: a scroll that an end of the list cuts short, and that leaves in view no row that was in view before. The list is then held at that end, just as after a drag to it. A scroll that lands exactly on an end isn't cut short.
 - An anchor that took over from a row further down, or from the end of the list, grows upward when it's first measured. Otherwise the anchor grows downward.
+- When a scroll up anchors a row that was wholly out of view before it, that row's next measurement holds the edge that an estimated row's would, even if it was measured before. This lasts until it's measured, or a call leaves another row as the anchor. A frame still says that it's been measured.
 - A drag that leaves the list at its top or its end anchors the first or the last row, even if the list was already there. Any other drag that scrolls anchors the first row that starts in view, or else the row that fills the viewport.
 - Rows that are inserted at the anchor's index go above it, even at the top of the list, where they're then out of view.
 - The row that takes over from a removed anchor moves up into its place, or starts at the top of the viewport if the anchor was cut off there. If no row survives below a removed anchor, the list shows its end, and its last row takes over.

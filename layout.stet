@@ -173,6 +173,21 @@ pub proof fn ends_of_list(rows: [Row]) {
   claim (height_of(rows, false) == 0) == rows.is_empty()
 }
 
+// What's above a row that's shown makes no difference to the height from there to the end.
+pub proof fn same_height_from(rows: [Row], index: Size, others: [Row], other: Size) {
+  claim if index < rows.size and other < others.size and rows[index..] == others[other..] {
+    is_hidden(rows, index)
+      or is_hidden(others, other)
+      or height_of(rows, false) - top_of(rows, index)
+        == height_of(others, false) - top_of(others, other)
+  }
+
+  if index < rows.size and other < others.size {
+    runs_add_up(rows[..index + 1], rows[index + 1..])
+    runs_add_up(others[..other + 1], others[other + 1..])
+  }
+}
+
 // A change to one row's height moves all the rows below it together, and no other row.
 pub proof fn measuring_shifts_rows_below(rows: [Row], index: Int, measured: Row, other: Int) {
   require 0 <= index < rows.size and 0 <= other <= rows.size and measured.kind == rows[index].kind

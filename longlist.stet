@@ -9,7 +9,7 @@ import ./cursor {
 }
 import ./layout {
   Height, Kind, Row, ends_of_list, height_of, is_first_shown, is_hidden, last_heading_in,
-  measuring_shifts_rows_below, too_large, top_of,
+  measuring_shifts_rows_below, same_height_from, too_large, top_of,
 }
 import ./place { Edge, Place, within_room }
 import ./scrollbar { Thumb, Track, is_drag, length_of_thumb, thumb_follows_list }
@@ -78,6 +78,9 @@ pub type ScrollList {
   viewport: Height,
   min_thumb: Height,
   place: Place,
+  // A scroll up brought the anchor into view, and it hasn't been measured since. Any measurement
+  // that it has may be out of date, so it counts as an estimate.
+  is_anchor_stale: Bool = false,
   cursor: Size? = none,
   // From a put or a move until the reader scrolls, the cursor is the anchor and is kept in view.
   is_tracking: Bool = false,
@@ -98,6 +101,10 @@ pub type ScrollList {
   claim every method except [set_following, follow_end] { old @is_following or not @is_following }
   claim every method except [measure, insert, remove, set_collapsed, put_cursor] {
     identical(@rows, old @rows)
+  }
+  // A stale anchor stays so until another row takes over. Each export left out has its own claim.
+  claim every method except [scroll_by, measure, insert, remove, follow_end] {
+    @is_anchor_stale == (old @is_anchor_stale and @place.anchor == old @place.anchor)
   }
   claim every method except [resize] { @viewport == old @viewport }
   claim every method { @min_thumb == old @min_thumb }
@@ -176,7 +183,7 @@ export fn ScrollList.new(rows: [NewRow], viewport: Height, min_thumb: Height = 1
 
   claim result.rows.list() == rows.map(estimated)
   claim result.viewport == viewport and result.min_thumb == min_thumb
-  claim result.place == Place { offset: 0, anchor: 0 }
+  claim result.place == Place { offset: 0, anchor: 0 } and not result.is_anchor_stale
   claim result.cursor is none and not result.is_following
 
   place = Place { offset: 0, anchor: 0 }
@@ -291,8 +298,21 @@ export fn ScrollList.scroll_by(edit self, pixels: Int) {
     @place.follows_scroll(@rows.list(), @viewport, old @place)
   }
 
+  // **Paging skips nothing.** The anchor is stale if a scroll up has just uncovered it.
+  claim @is_anchor_stale
+    == if @place.anchor == old @place.anchor {
+      old @is_anchor_stale
+    } else {
+      pixels < 0 and not (old self).shows(@place.anchor)
+    }
+
+  from = @place
   @is_tracking = false
-  @place = @place.scrolled(@rows, @viewport, pixels)
+  @place = from.scrolled(@rows, @viewport, pixels)
+  if @place.anchor != from.anchor {
+    @is_anchor_stale = @place.anchor < @rows.row_at(from.offset).index
+  }
+
   @is_following = @is_following and @place.reaches_end(@rows, @viewport)
 }
 
@@ -330,7 +350,9 @@ export fn ScrollList.drag_thumb(edit self, top: Int) {
 
   // A drag to an end anchors the row at that end, even if the list was already there.
   if offset != @place.offset or offset == 0 or offset == max_offset(@rows, @viewport) {
+    held = @place.anchor
     @place = Place.jumped(@rows, @viewport, offset)
+    if @place.anchor != held { @is_anchor_stale = false }
   }
 
   @is_following = @is_following and @place.reaches_end(@rows, @viewport)
@@ -339,15 +361,17 @@ export fn ScrollList.drag_thumb(edit self, top: Int) {
 fn ScrollList.track(self) -> Track? { Track.of(@viewport, @min_thumb, @rows.height()) }
 
 // Reports the true height of a row. It can be reported again whenever it changes. The anchor grows
-// downward, except the first time if the reader came to it from below. If it shrinks off the top of
-// the screen, the next row takes over there. But a tracked cursor is scrolled back into view.
+// downward, unless the reader came to it from below and this is its first measurement, or its first
+// since a scroll up uncovered it. If it shrinks off the top of the screen, the next row takes over
+// there. But a tracked cursor is scrolled back into view.
 export fn ScrollList.measure(edit self, index: Size, height: Height) fails Problem {
   spec before = old self
   spec rows = before.rows.list()
   spec anchor = before.place.anchor
   spec edge = before.place.edge
-  spec holds_bottom =
-    index == anchor < rows.size and edge is :bottom and not rows[index].is_measured
+  spec holds_bottom = index == anchor < rows.size
+    and edge is :bottom
+    and (before.is_anchor_stale or not rows[index].is_measured)
   spec is_tracked = index == anchor and before.is_tracking
   spec is_plain = not is_tracked and not before.is_following
   spec shrinks_off_top =
@@ -364,7 +388,7 @@ export fn ScrollList.measure(edit self, index: Size, height: Height) fails Probl
   }
 
   // **My place is kept,** unless the anchor itself shrinks out of view. Its top stays still, except
-  // when an estimate that's held by its bottom is replaced.
+  // when an estimate or a stale height that's held by its bottom is replaced.
   claim if succeeds and is_plain and not holds_bottom and not shrinks_off_top {
     @is_anchored(anchor, before.screen_top(anchor), edge)
   }
@@ -400,10 +424,16 @@ export fn ScrollList.measure(edit self, index: Size, height: Height) fails Probl
     every later in anchor + 1..rows.size { @screen_top(later) >= 0 }
   }
 
+  claim if succeeds {
+    @is_anchor_stale == (before.is_anchor_stale and index != anchor and @place.anchor == anchor)
+  }
+
   if index >= @count() { fail :no_such_row(index) }
 
   row = @rows.row(index)
-  grows_upward = index == @place.anchor and @place.edge is :bottom and not row.is_measured
+  held = @place.anchor
+  grows_upward =
+    index == held and @place.edge is :bottom and (@is_anchor_stale or not row.is_measured)
   y = if grows_upward { @anchor_y() + row.height - height } else { @anchor_y() }
   @rows.put(index, Row { ..row, height, is_measured: true })
   @place = if @is_tracking and index == @place.anchor {
@@ -422,6 +452,7 @@ export fn ScrollList.measure(edit self, index: Size, height: Height) fails Probl
   }
 
   if replace(edit @is_following, false) { @follow_end() }
+  if index == held or @place.anchor != held { @is_anchor_stale = false }
 }
 
 // Inserts rows before row `index`, or at the end if that's the count. Items join the group above
@@ -467,6 +498,11 @@ export fn ScrollList.insert(edit self, index: Size, rows: [NewRow]) fails Proble
     none => @cursor is none
   }
 
+  claim if succeeds {
+    spec shift = if index <= old_anchor < old_rows.size { rows.size } else { 0 }
+    @is_anchor_stale == (before.is_anchor_stale and @place.anchor == old_anchor + shift)
+  }
+
   if index > @count() { fail :no_such_row(index) }
 
   y = @anchor_y()
@@ -476,6 +512,7 @@ export fn ScrollList.insert(edit self, index: Size, rows: [NewRow]) fails Proble
   @place = Place.holding(@rows, @viewport, anchor, y, @place.edge)
   if @cursor is some(cursor) and index <= cursor { @cursor = cursor + rows.size }
   if replace(edit @is_following, false) { @follow_end() }
+  if @place.anchor != anchor { @is_anchor_stale = false }
 }
 
 // Removes the rows in `start..end`. If the anchor is one of them, the next row takes its place.
@@ -530,18 +567,24 @@ export fn ScrollList.remove(edit self, start: Size, end: Size) fails Problem {
   }
 
   claim @is_tracking == (before.is_tracking and @count() > 0)
+  claim if succeeds {
+    spec shift = if end <= anchor { end - start } else { 0 }
+    @is_anchor_stale
+      == (before.is_anchor_stale and not start <= anchor < end and @place.anchor == anchor - shift)
+  }
 
   if not start <= end <= @count() { fail :bad_range(start, end) }
 
   y = @anchor_y()
   remove_without_hiding(edit @rows, start, end)
-  @place = if @place.anchor < start {
-    Place.holding(@rows, @viewport, @place.anchor, y, @place.edge)
-  } else if @place.anchor >= end {
-    Place.holding(@rows, @viewport, @place.anchor - (end - start), y, @place.edge)
-  } else {
+  held = if @place.anchor >= end { @place.anchor - (end - start) } else { @place.anchor }
+  proof same_height_from(before.rows.list(), anchor, @rows.list(), held)
+  if start <= @place.anchor < end {
     // If the anchor was cut off at the top, a shorter row in its place could be out of view.
-    Place.holding(@rows, @viewport, start, max(y, 0))
+    @place = Place.holding(@rows, @viewport, start, max(y, 0))
+    @is_anchor_stale = false
+  } else {
+    @place = Place.holding(@rows, @viewport, held, y, @place.edge)
   }
 
   if @rows.count() == 0 {
@@ -556,6 +599,7 @@ export fn ScrollList.remove(edit self, start: Size, end: Size) fails Problem {
   }
 
   if replace(edit @is_following, false) { @follow_end() }
+  if @place.anchor != held { @is_anchor_stale = false }
 }
 
 // `after` has the rows of `before` that are outside `start..end`. They're unchanged, except that
@@ -635,9 +679,11 @@ export fn ScrollList.set_collapsed(edit self, index: Size, is_collapsed: Bool) f
   heading = @rows.row(index)
   if heading.kind is :item { fail :not_a_heading(index) }
 
+  held = @place.anchor
   y = @anchor_y()
   kind: Kind = if is_collapsed { :collapsed_heading } else { :open_heading }
   @rows.put(index, Row { ..heading, kind })
+  proof same_height_from(rows, anchor, @rows.list(), anchor)
 
   // A heading that hides the anchor ended above it, so it's in full view if it takes over.
   prove if is_hidden(@rows.list(), anchor) {
@@ -652,6 +698,7 @@ export fn ScrollList.set_collapsed(edit self, index: Size, is_collapsed: Bool) f
 
   if @cursor is some(cursor) and @rows.hidden_by(cursor) is not none { @cursor = index }
   if replace(edit @is_following, false) { @follow_end() }
+  if @place.anchor != held { @is_anchor_stale = false }
 }
 
 // Puts the top of row `index` at `y` on screen, or as near as the list has room for, and makes it
@@ -675,9 +722,11 @@ export fn ScrollList.scroll_to_row(edit self, index: Size, y: Int) fails Problem
 
   if index >= @count() { fail :no_such_row(index) }
 
+  held = @place.anchor
   @is_tracking = false
   @is_following = false
   @place = Place.holding(@rows, @viewport, @rows.hidden_by(index) else index, y)
+  if @place.anchor != held { @is_anchor_stale = false }
 }
 
 // Changes the viewport's height, and keeps its top edge where it is in the list, unless it has to
@@ -701,6 +750,7 @@ export fn ScrollList.resize(edit self, viewport: Height) {
       and @place.faces(old @place.anchor, old @place.edge)
   }
 
+  held = @place.anchor
   @place = if @is_tracking {
     showing(@rows, viewport, @place.anchor, @anchor_y())
   } else {
@@ -709,6 +759,7 @@ export fn ScrollList.resize(edit self, viewport: Height) {
 
   @viewport = viewport
   if replace(edit @is_following, false) { @follow_end() }
+  if @place.anchor != held { @is_anchor_stale = false }
 }
 
 // Turns following on or off. Turning it on is a scroll to the list's end, and the list then goes on
@@ -727,8 +778,10 @@ export fn ScrollList.set_following(edit self, is_following: Bool) {
   }
 
   if is_following {
+    held = @place.anchor
     @is_tracking = false
     @follow_end()
+    if @place.anchor != held { @is_anchor_stale = false }
   } else {
     @is_following = false
   }
@@ -786,6 +839,7 @@ export fn ScrollList.put_cursor(edit self, index: Size) fails Problem {
   // The cursor's old row mustn't hold back a list that follows the opening.
   @is_tracking = false
   if @rows.hidden_by(index) is some(heading) { @set_collapsed(heading, false) }
+  if @place.anchor != index { @is_anchor_stale = false }
   @place = revealing(@rows, @viewport, @place.offset, index)
   @cursor = index
   @is_tracking = true
@@ -825,6 +879,7 @@ export fn ScrollList.move_cursor(edit self, move: Move) {
 
   if @count() == 0 { return }
 
+  held = @place.anchor
   @place = match move {
     :down => @stepped_to(@cursor.map(cursor => shown_from(@rows, cursor + 1)))
     :up => @stepped_to(@cursor.map(cursor => shown_before(@rows, cursor)))
@@ -834,6 +889,7 @@ export fn ScrollList.move_cursor(edit self, move: Move) {
     :last => at_last(@rows, @viewport)
   }
 
+  if @place.anchor != held { @is_anchor_stale = false }
   @cursor = @place.anchor
   @is_tracking = true
   @is_following = @is_following and @place.reaches_end(@rows, @viewport)

@@ -10,7 +10,7 @@ pub data Place {
   offset: Int,
   // The index of a row that's in view, or 0 if the list is empty.
   anchor: Size,
-  // The edge of the anchor that stays still when its true height replaces an estimate.
+  // The anchor's edge that stays still when a measurement replaces an estimate or a stale height.
   edge: Edge = :top,
 }
 

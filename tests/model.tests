@@ -55,6 +55,8 @@ data Model {
   anchor: Int? = none,
   // The reader came to the anchor from below, so it grows upward when it's first measured.
   is_from_below: Bool = false,
+  // The id of an anchor that a scroll up uncovered, until it's measured or stops being the anchor.
+  uncovered: Int? = none,
   cursor: Int? = none,
   is_tracked: Bool = false,
   is_following: Bool = false,
@@ -114,7 +116,8 @@ fn Model.keep_place(edit self, before: Model) {
   old_slot = before.slot(id) else panic("the anchor was hidden")
   y = old_slot.top - before.offset
   if @slot(id) is some(slot) {
-    grows_upward = before.is_from_below and not before.entries[anchor].is_measured
+    is_estimate = not before.entries[anchor].is_measured or before.uncovered == id
+    grows_upward = before.is_from_below and is_estimate
     growth = (slot.bottom - slot.top) - (old_slot.bottom - old_slot.top)
     if grows_upward { return @hold(slot, y - growth, true) }
     if y + (slot.bottom - slot.top) > 0 { return @hold(slot, y, before.is_from_below) }
@@ -378,6 +381,7 @@ fn Model.take_step(edit self, edit list: ScrollList, step: Step) {
       index = Int(at) % count
       list.measure(index, height)
       @entries[index] = Entry { ..@entries[index], height, is_measured: true }
+      if @uncovered == @entries[index].id { @uncovered = none }
     }
     :measure_view(height) => {
       for slot in @view() { @take_step(edit list, :measure(u16(slot.index), height)) }
@@ -398,6 +402,9 @@ fn Model.take_step(edit self, edit list: ScrollList, step: Step) {
       @is_tracked = false
       list.scroll_by(pixels)
       @scroll_by(pixels)
+      if pixels < 0 and @anchor is some(anchor) and not before.is_in_view(@slot_at(anchor)) {
+        @uncovered = @entries[anchor].id
+      }
     }
     :scroll_to_row(at, y) => {
       if count == 0 { return }
@@ -473,6 +480,7 @@ fn Model.take_step(edit self, edit list: ScrollList, step: Step) {
   }
 
   if not @is_at_end() { @is_following = false }
+  if @uncovered != @anchor.map(anchor => @entries[anchor].id) { @uncovered = none }
 
   expect list.count() == @entries.size
   @expect_rows(list.frame())

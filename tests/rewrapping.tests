@@ -2,7 +2,7 @@
 
 import random
 import ../longlist { Frame, NewRow, ScrollList }
-import ./helpers { anchor, offset, thousand_rows }
+import ./helpers { anchor, items, offset, thousand_rows }
 
 // Measures row 519 at `height`, and pages up from row 520 at `y`.
 fn paged_up(height: u32, y: Int) -> ScrollList {
@@ -34,6 +34,61 @@ test "a measured row that was in view before the page up grows downward" {
   expect anchor(list) == "519@190"
   list.measure(519, 100)
   expect anchor(list) == "519@190" and offset(list) == 10_300
+}
+
+test "the uncovered row still grows upward after calls that leave it the anchor" {
+  var list = paged_up(20, 0)
+  match each(0..7) {
+    0 => list.measure(518, 70)
+    1 => list.insert(each(0, 519, 520), items(3))
+    2 => list.remove(510, 519)
+    3 => list.set_collapsed(0, true)
+    4 => list.resize(300)
+    5 => list.drag_thumb(list.frame().thumb?.top else never)
+    else => {
+      list.scroll_by(-5)
+      list.scroll_by(5)
+    }
+  }
+
+  row = list.frame().anchor else never
+  list.measure(row, 100)
+  expect anchor(list) == "{row}@100"
+}
+
+test "but not once it's measured, even at the height that it had" {
+  var list = paged_up(20, 0)
+  list.measure(519, 20)
+  list.measure(519, 100)
+  expect anchor(list) == "519@180"
+}
+
+test "nor if the reader goes to it, since an estimated row wouldn't" {
+  var list = paged_up(20, 0)
+  list.scroll_to_row(519, 180)
+  list.measure(519, 100)
+  expect anchor(list) == "519@180"
+}
+
+test "nor does a measured row that takes over from it" {
+  var list = paged_up(20, 0)
+  list.measure(518, 20)
+  if each(true, false) { list.remove(519, 1000) } else { list.resize(180) }
+
+  before = anchor(list)
+  list.measure(518, 100)
+  expect before.starts_with("518@") and anchor(list) == before
+}
+
+test "held at the list's end, it grows upward only if no other row has been the anchor since" {
+  var list = paged_up(20, 0)
+  list.remove(520, 1000)
+  (visited, expected) = each((519, "519@100"), (518, "519@180"))
+  if each(true, false) { list.scroll_to_row(visited, 0) } else { list.put_cursor(visited) }
+
+  list.drag_thumb(184)
+  list.measure(519, 100)
+  expect anchor(list) == expected
 }
 
 fn random_height(edit rng: random.Rng) -> u32 { u32(rng.between(1, 1 << rng.below(8))) }
