@@ -147,6 +147,46 @@ test "a put or a move stops following only if it leaves the end" {
   expect offset(list) == 20_000 and not is_following(list)
 }
 
+test "last keeps following, and leaves the cursor behind" {
+  var list = following_list()
+  list.move_cursor(:last)
+  append(edit list, items(10))
+  expect cursor(list) == "999" and anchor(list) == "1009@180"
+  expect offset(list) == 20_200 and is_following(list)
+
+  list.move_cursor(:up)
+  expect cursor(list) == "998@30" and offset(list) == 20_130 and not is_following(list)
+}
+
+test "so does a page down from a tracked cursor, however tall the next estimate is" {
+  var list = following_list()
+  list.put_cursor(995)
+  list.move_cursor(:page_down)
+  expect cursor(list) == "999@180"
+
+  append(edit list, [NewRow { estimate: 200, is_heading: false }])
+  expect anchor(list) == "1000@0" and offset(list) == 20_200
+  list.measure(1000, 20)
+  expect anchor(list) == "1000@180" and offset(list) == 20_020
+  expect cursor(list) == "999@160" and is_following(list)
+}
+
+test "last still tracks the cursor if the list isn't following" {
+  var list = thousand_rows()
+  list.move_cursor(:last)
+  append(edit list, items(10))
+  list.resize(100)
+  expect cursor(list) == "999@80" and offset(list) == 20_100
+}
+
+test "so does a put or a step onto the last row, even if it is" {
+  var list = following_list()
+  if each(true, false) { list.put_cursor(999) } else { list.move_cursor(:down) }
+
+  append(edit list, items(10))
+  expect cursor(list) == "999@0" and offset(list) == 20_180 and not is_following(list)
+}
+
 test "the list follows until a tracked cursor reaches the top of the screen, and then stops" {
   var list = following_list()
   list.move_cursor(:last)
