@@ -241,6 +241,43 @@ pub fn draw_then_page_up(edit list: ScrollList, passed: Size) -> ProofOnly<Bool>
   )
 }
 
+// What can happen to a list while the reader only watches.
+pub type Change =
+  | insert(Size, List<NewRow>)
+  | remove(Size, Size)
+  | measure(Size, Height)
+  | set_collapsed(Size, Bool)
+  | resize(Height)
+
+// **Pressing End never stops following,** whatever changes come after it. Nor does a page down.
+pub fn press_end_then_watch(
+  edit list: ScrollList,
+  move: Move,
+  changes: [Change],
+) -> ProofOnly<Bool> {
+  require list.is_following and move is :last | :page_down
+  claim result
+
+  list.move_cursor(move)
+  for change in changes {
+    invariant list.is_following and not list.is_tracking
+
+    make_change(edit list, change) catch _ {}  // The reader goes on watching after a refusal.
+  }
+
+  proof_only(list.is_following)
+}
+
+fn make_change(edit list: ScrollList, change: Change) {
+  match change {
+    :insert(index, rows) => list.insert(index, rows)
+    :remove(start, end) => list.remove(start, end)
+    :measure(index, height) => list.measure(index, height)
+    :set_collapsed(index, is_collapsed) => list.set_collapsed(index, is_collapsed)
+    :resize(viewport) => list.resize(viewport)
+  }
+}
+
 spec fn Frame.has_in_full(self, index: Int, viewport: Int) -> Bool {
   any row in @rows { row.index == index and @shows_in_full(row, viewport) }
 }
