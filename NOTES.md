@@ -1,6 +1,6 @@
 # Notes
 ## Open questions
-1. **Should following give way to a tracked cursor?** Both can be on at once, after a put or a move that leaves the list at its end. Going on to each new end would then take the cursor off the screen, which rule 8 forbids. For now the cursor stays the anchor, the list follows only until the cursor reaches the top of the screen, and following goes off once that leaves the list short of its end.
+There are none.
 
 ## Rules that must always hold
 1. **No gaps.** The rows on screen meet with no gaps or overlaps, in whole pixels, and fill the viewport if the list is long enough.
@@ -10,9 +10,10 @@
 5. **The right heading.** The pinned heading is that of the top row's group, and it never covers the next heading.
 6. **An honest scrollbar.** The thumb stays in its track, and is at an end of it when the list is. If it has two pixels or more to travel, it's at an end only then, and taking hold of it without moving it never scrolls the list.
 7. **Paging skips nothing.** A scroll of up to a screen moves the text by just the distance asked, unless the list runs out of room. So paging by a screen in either direction, measuring each screen, skips no text, even where every earlier measurement is out of date.
-8. **I see the cursor.** Once I've moved it, I see it until I scroll away: all of it if it fits, and then never under the pinned heading. It's never on a hidden row.
-9. **Paging the cursor shows every row.** Paging it from one end, measuring each screen, shows every row that isn't hidden and reaches the other end.
+8. **I see the cursor.** Once I've moved it, I see it until I scroll away: all of it if it fits, and then never under the pinned heading. Last counts as scrolling away while the list is following, and so does a page down. The cursor is never on a hidden row.
+9. **Paging the cursor shows every row.** Paging it from one end, measuring each screen, shows every row that isn't hidden and reaches the other end. If I start from the end of a list that's following, the pinned heading may cover the last row.
 10. **I see the end.** While the list is following, every frame shows its end.
+11. **End keeps following.** Moving the cursor to last while the list is following never leads to following going off.
 
 ## Other rules
 A tracked cursor is the anchor, and where its rules below differ from these, they apply instead.
@@ -47,7 +48,7 @@ A tracked cursor is the anchor, and where its rules below differ from these, the
 - Page down goes to the first row that starts below the viewport's top and ends below its bottom. Its y is its room, or the nearest that shows it whole or fills the viewport. With no such row, it does as last.
 - Page up goes to the last row that starts above the pinned heading's bottom, as that's drawn, and ends above the viewport's bottom. With nothing pinned, the row has to start above the viewport's top. It's placed to end at the viewport's bottom. With no such row, page up does as first.
 - A page shows one screen of a row that's taller than the viewport, which counts as showing that row. The next page goes on to another row, so the rest is only reached by scrolling.
-- After a put or a move the cursor is *tracked*: it's the anchor, and grows downward. Clearing it ends that, and so does any scroll, drag or going to a row that isn't refused, even if nothing moves. That doesn't itself scroll or change the anchor, which still grows downward.
+- After a put or a move the cursor is *tracked*, except after last or a page down while the list is following. A tracked cursor is the anchor, and grows downward. Clearing it ends that, and so does any scroll, drag or going to a row that isn't refused, even if nothing moves. That doesn't itself scroll or change the anchor, which still grows downward.
 - When a tracked cursor is measured or passes to another row, or the viewport is resized, the list then scrolls the least that keeps it wholly in view, or filling the viewport. So a tall cursor that shrinks stays the anchor.
 - If a tracked cursor's y is 0 or more, the pinned heading is pushed up so as not to cover it, unless it is that heading. The list doesn't scroll for this. A heading that's pushed out of sight is still in the frame.
 - The heading isn't pushed for a cursor that starts above the viewport, as up, last and page up can leave one that's taller than it. So a heading that's at least as tall as the viewport can cover all of that cursor that's in view.
@@ -58,5 +59,6 @@ A tracked cursor is the anchor, and where its rules below differ from these, the
 - Turning it on is a scroll to the list's end, so it ends tracking, even if following was on already. The last row that isn't hidden becomes the anchor, as after a drag there. A list that's empty or fits in the viewport is at its end, and can follow too.
 - While it's on, an insertion, removal, measurement, collapse, opening or resize is made as usual. The list then scrolls on to its end, and is anchored in the same way.
 - It goes off when it's turned off, when I go to a row, and whenever a call leaves the list short of its end. So a scroll, a drag, a put or a move that leaves the list at its end doesn't stop it. Going off doesn't itself scroll, change the anchor or end tracking.
-- A tracked cursor stays the anchor. After an edit or a resize, the list scrolls toward its end only as far as keeps that row wholly in view, or filling the viewport. If that's short of the end, following goes off.
+- While it's on, last puts the cursor on the last row that isn't hidden, and then does just what turning following on again would. So the cursor isn't tracked, keeps to its row, and may leave the screen or be under the pinned heading. A page down does the same, since at the end it always does as last.
+- Following gives way to a tracked cursor, which stays the anchor. After an edit or a resize, the list scrolls toward its end only as far as keeps that row wholly in view, or filling the viewport. If that's short of the end, following goes off.
 - When a put opens a group, the list follows that opening to its end, wherever the cursor was. The put then scrolls from there.

@@ -69,7 +69,7 @@ The viewer keeps the rows' contents, and names a row by its index, which counts 
 | `PageUp` | To the last row that's cut off at the top, under the pinned heading or above the screen, which goes to the bottom | `pageup` |
 | `First`, `Last` | To that end of the list | `first`, `last` |
 
-After a put or a move the cursor is *tracked*. It's the anchor, and stays in view as rows are measured and edited and the viewport is resized, so there's no call to repeat. It pushes the pinned heading up if that would cover it, so clip the heading to the viewport. A row that's taller than the viewport fills it instead, and there are two limits on such a row:
+After a put or a move the cursor is *tracked*, except after `Last` or `PageDown` while the list is following. A tracked cursor is the anchor, and stays in view as rows are measured and edited and the viewport is resized, so there's no call to repeat. It pushes the pinned heading up if that would cover it, so clip the heading to the viewport. A row that's taller than the viewport fills it instead, and there are two limits on such a row:
 - Once its top is off the screen, the pinned heading is drawn over it. A heading that's at least as tall as the viewport can then cover all of it that's in view.
 - Paging shows one screen of it, and then goes on to another row. The rest of it takes a scroll.
 
@@ -80,7 +80,9 @@ Any `scroll_by`, `drag_thumb`, `scroll_to_row` or `set_following(true)` ends tra
 
 Following goes off on `set_following(false)`, on `scroll_to_row`, and whenever a call leaves the list short of its end, as a scroll up of one pixel does. It never comes on by itself, so draw its switch from `frame.is_following`.
 
-A put or a move that leaves the list at its end doesn't stop following, but a tracked cursor is never scrolled out of view. The list follows until that row reaches the top of the screen, and following goes off when it can't keep up. To carry on, call `set_following(true)` again, which leaves the cursor behind.
+While the list is following, `Last` and `PageDown` put the cursor on the last row that isn't hidden, and then do as `set_following(true)` does. So following carries on, and the cursor isn't tracked. It keeps to its row, and may leave the screen or be under the pinned heading.
+
+A put or any other move that leaves the list at its end doesn't stop following either, but it tracks the cursor, which is never scrolled out of view. The list follows until that row reaches the top of the screen, and following goes off when it can't keep up. To carry on, call `set_following(true)` again, which leaves the cursor behind.
 
 ## The demo
 hosts/rust/ is a small viewer that draws a million rows as text, and marks the cursor with `<`. Once the crate is built, from that folder:
@@ -120,13 +122,14 @@ An *edit* is a measurement, an insertion, a removal, a collapse or an opening. T
 - **A drag to an end stays there.** If a drag leaves the list at either end, so does the next measurement, unless it changes a last row that was already measured. This needs a thumb, so a list that fits in the viewport isn't held at its end.
 
 ### With a cursor
-- **I see the cursor.** It's never on a hidden row. It's tracked from a put or a move until a clear, a scroll, a drag, going to a row or turning following on, or until the list is emptied. All that time, following or not, it's the anchor, and every frame shows all of it, clear of the pinned heading. If it's taller than the viewport it fills it instead, and the heading may be drawn over it.
+- **I see the cursor.** It's never on a hidden row. It's tracked from a put or a move until a clear, a scroll, a drag, going to a row or turning following on, or until the list is emptied. While the list is following, last and page down count as turning it on. All the time that the cursor is tracked, following or not, it's the anchor, and every frame shows all of it, clear of the pinned heading. If it's taller than the viewport it fills it instead, and the heading may be drawn over it.
 - **It's kept in view by the least scroll,** unless the list is following. When a tracked cursor is measured or passes to the next row, or the viewport is resized, it stays as near to where it was as it can while it's shown like that and the list has room. If it's removed and no row after it is shown, the list shows its end.
 - **The cursor goes where it's sent.** A put and each move choose the row and the offset that NOTES.md gives. The cursor keeps to its row through edits and scrolls. If that row is removed, it passes to the next that isn't hidden, or else the last, and if it's hidden, to its heading.
-- **A page of the cursor skips no row.** From a tracked cursor, each row that a page passes over is hidden, or was wholly in view and clear of the pinned heading just before. The cursor goes further that way unless it's on the row at that end, except that a page up from the pinned heading can stay on that row and scroll up.
+- **A page of the cursor skips no row.** From a tracked cursor, or going up from where last leaves it while following, each row that a page passes over is hidden, or was wholly in view and clear of the pinned heading just before. The cursor goes further that way unless it's on the row at that end, except that a page up from the pinned heading can stay on that row and scroll up.
 
 ### While following
 - **I see the end.** While the list is following, every frame says so, and has the bottom of the last row that isn't hidden, if there are any rows. Turning it on leaves the list at its end and anchored by that row, and so does each edit or resize while it's on. So new rows can go past without ever being in a frame.
+- **Pressing End never stops following.** Last and page down put the cursor on the last row that isn't hidden, and don't track it. The list is still following after any run of edits and resizes that comes next.
 - **A tracked cursor comes first.** It stays the anchor instead, and an edit or a resize takes the list only as near to its end as keeps the cursor shown. If that's short of the end, following goes off, even if an estimate that's too tall was the only cause.
 - **My place is still kept.** An edit above the anchor doesn't move that row, unless it hides it or the list runs out of room.
 - **Measuring still skips nothing,** if the cursor is tracked, or the measured row is the anchor or above it.
@@ -146,7 +149,7 @@ An *edit* is a measurement, an insertion, a removal, a collapse or an opening. T
 - Which `Problem` a refused call returns, the position in it, and its message.
 - That a scroll of up to a screen, from a frame that's been measured, still moves by just the distance asked once the whole new frame is measured, unless the list runs out of room. The proofs cover the first measurement.
 - That a fling is still at its end once the whole frame is measured. The proofs cover the first measurement here too.
-- That paging the cursor from one end, measuring each screen, shows every row and reaches the other end. The proofs cover each page, and that measuring keeps the cursor on its row and in view.
+- That paging the cursor from one end, measuring each screen, shows every row and reaches the other end. The pinned heading may cover the last row if it starts from the end of a list that's following. The proofs cover each page, and that measuring keeps the cursor on its row, and in view if it's tracked.
 - That a height of 0 is rejected, and leaves the list unchanged and usable.
 - That 256 KiB of stack is enough for two million rows.
 - The Rust crate and the demo.

@@ -199,9 +199,10 @@ pub fn draw_then_page_down(edit list: ScrollList, passed: Size) -> ProofOnly<Boo
 
 // **Nor does paging it up.** It goes further up, unless it's on the first row already. The
 // exception is a cursor on the pinned heading, which can stay on that row while the list scrolls
-// up.
+// up. The cursor is tracked, or is where last leaves it in a list that's following.
 pub fn draw_then_page_up(edit list: ScrollList, passed: Size) -> ProofOnly<Bool> {
-  require list.is_tracking
+  proved require list.is_tracking
+    or (list.cursor == list.place.anchor and list.place.is_at_end(list.rows.list(), list.viewport))
   claim result
 
   before = list.frame()

@@ -83,6 +83,7 @@ pub type ScrollList {
   is_anchor_stale: Bool = false,
   cursor: Size? = none,
   // From a put or a move until the reader scrolls, the cursor is the anchor and is kept in view.
+  // The exception is a last or a page down while the list is following.
   is_tracking: Bool = false,
   // The list is at its end, and goes on to the new end after each edit.
   is_following: Bool = false,
@@ -847,18 +848,24 @@ export fn ScrollList.put_cursor(edit self, index: Size) fails Problem {
 }
 
 // Moves the cursor past any hidden rows, scrolls to show it, and tracks it as `put_cursor` does.
-// With no cursor, down and up put it on the anchor.
+// With no cursor, down and up put it on the anchor. While the list is following, last and page down
+// put it on the last row that isn't hidden and don't track it, so that following carries on.
 export fn ScrollList.move_cursor(edit self, move: Move) {
   spec before = old self
   spec rows = before.rows.list()
   spec offset = before.place.offset
+  spec asks_to_follow = before.is_following and move is :last | :page_down
 
   claim terminates
   claim never panics except [too_large, "deep recursion"]
 
-  claim if rows.is_empty() { identical(self, before) } else { @is_tracking }
+  claim if rows.is_empty() { identical(self, before) } else { @is_tracking != asks_to_follow }
   claim @is_following == (old @is_following and @shows_end())
-  claim if not rows.is_empty() {
+  claim if not rows.is_empty() and asks_to_follow {
+    @is_following and @place.is_at_end(rows, @viewport) and @cursor == @place.anchor
+  }
+
+  claim if not rows.is_empty() and not asks_to_follow {
     match move {
       :down | :up => is_revealed(@place, rows, @viewport, offset)
       :page_down => is_page_down(@place, rows, @viewport, offset)
@@ -878,6 +885,13 @@ export fn ScrollList.move_cursor(edit self, move: Move) {
   }
 
   if @count() == 0 { return }
+
+  // A list that's following is at its end, where a page down always does as last.
+  if @is_following and move is :last | :page_down {
+    @set_following(true)
+    @cursor = @place.anchor
+    return
+  }
 
   held = @place.anchor
   @place = match move {

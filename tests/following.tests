@@ -171,6 +171,26 @@ test "so does a page down from a tracked cursor, however tall the next estimate 
   expect cursor(list) == "999@160" and is_following(list)
 }
 
+test "either goes to the heading of a collapsed last group, which the cursor keeps to" {
+  var list = following_list()
+  list.set_collapsed(950, true)
+  list.move_cursor(each(Move.last, Move.page_down))
+  expect cursor(list) == "950@170"
+
+  list.set_collapsed(950, false)
+  expect cursor(list) == "950" and anchor(list) == "999@180" and is_following(list)
+}
+
+test "neither pushes the pinned heading off the last row, as turning following on doesn't" {
+  var list = following_list()
+  list.resize(40)
+  list.put_cursor(999)
+  expect cursor(list) == "999@20" and pinned(list) == "950@-10"
+
+  list.move_cursor(each(Move.last, Move.page_down))
+  expect cursor(list) == "999@20" and pinned(list) == "950@0" and is_following(list)
+}
+
 test "last still tracks the cursor if the list isn't following" {
   var list = thousand_rows()
   list.move_cursor(:last)
@@ -189,7 +209,7 @@ test "so does a put or a step onto the last row, even if it is" {
 
 test "the list follows until a tracked cursor reaches the top of the screen, and then stops" {
   var list = following_list()
-  list.move_cursor(:last)
+  list.put_cursor(999)
   append(edit list, items(9))
   expect anchor(list) == "999@0" and pinned(list) == "950@-30" and is_following(list)
 
@@ -213,7 +233,7 @@ test "it goes as far as it can when one change would take the cursor off the scr
 
 test "a tracked cursor on the last row is followed to its bottom, however tall it grows" {
   var list = following_list()
-  list.move_cursor(:last)
+  list.put_cursor(999)
   list.measure(999, 500)
   expect cursor(list) == "999@-300" and is_following(list)
 
@@ -250,7 +270,11 @@ test "a put that opens the last group scrolls from the new end, wherever the cur
   (row, expected, stays_on) = each((995, "995@100", true), (960, "960@30", false))
   var list = following_list()
   list.set_collapsed(950, true)
-  if each(true, false) { list.move_cursor(:last) }
+  match each(0..3) {
+    0 => list.move_cursor(:last)
+    1 => list.put_cursor(950)
+    else => {}
+  }
 
   list.put_cursor(row)
   expect cursor(list) == expected and is_following(list) == stays_on

@@ -265,6 +265,11 @@ fn Model.move_cursor(edit self, move: Move) {
       @set_cursor(slot, @viewport - slot.height())
     }
     :first => @set_cursor(slots[0], 0)
+    :last if @is_following => {
+      @cursor = last.index
+      @is_tracked = false
+      @follow_end()
+    }
     :last => @set_cursor(last, @viewport - last.height())
   }
 }
@@ -800,9 +805,17 @@ test "paging the cursor from one end shows every row that isn't hidden, and reac
   var seen = Set<Int>(), pages = 0
   loop {
     frame = fully_measured_frame(edit list, heights, edit rng)
-    expect_cursor_seen(frame, viewport)
     for row in frame.rows {
       if is_seen(frame, row, viewport) { seen.add(row.index) }
+    }
+
+    // Last and page down don't track the cursor while following, so the heading may cover its row.
+    asked_for_end = if is_upward { pages == 0 } else { pages > 0 }
+    if asked_for_end and frame.is_following {
+      expect_cursor_seen(Frame { ..frame, pinned: none }, viewport)
+      if is_upward { seen.add(shown[shown.size - 1]) }
+    } else {
+      expect_cursor_seen(frame, viewport)
     }
 
     if frame.cursor == goal { break }
