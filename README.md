@@ -58,8 +58,17 @@ The viewer keeps the rows' contents, and names a row by its index, which counts 
 
 - The pinned heading is drawn over the top of the rows. So to show a row without putting the cursor on it, pass `scroll_to_row` a `y` of at least that heading's height, and call it again once the frame is measured, as the demo's `go_to` does.
 - Measuring can nudge the thumb off the pointer. To keep it there, drag again once the frame is measured, as the demo's `drag` does.
-- A *fling* is a `scroll_by` that an end of the list cuts short, with no row staying in view. It stays at that end as the screen is measured, as a drag there does. After any other scroll, measuring can push the end out of view. For Home and End, which have to work from nearby too, use the cursor's `First` and `Last`, or to leave the cursor where it is, `scroll_to_row(0, 0)` and `drag_thumb(i64::MAX)`.
+- A *fling* is a `scroll_by` that an end of the list cuts short, with no row staying in view. It stays at that end as the screen is measured, as a drag there does. After any other scroll, measuring can push the end out of view. For Home and End, which have to work from nearby too, use the cursor's `First` and `Last`, or to leave the cursor where it is, `scroll_to_row(0, 0)` and `go_to_end` below.
 - To keep a clicked heading under the pointer wherever the anchor is, call `scroll_to_row` with its `index` and `top` before you collapse it.
+
+```rust
+use std::error::Error;
+use stet_longlist::ScrollList;
+
+pub fn go_to_end(list: &mut ScrollList) -> Result<(), Box<dyn Error>> {
+    Ok(list.drag_thumb(i64::MAX)?)
+}
+```
 
 ### The cursor
 | `Move` | Where the cursor goes | The demo's command |
