@@ -279,6 +279,35 @@ fn make_change(edit list: ScrollList, change: Change) {
   }
 }
 
+// **README.md's `go_to_end` gets there and stays,** whichever estimated rows are then measured. It
+// leaves the cursor's row and following as they were.
+pub fn go_to_end_then_measure(
+  edit list: ScrollList,
+  measurements: [(Size, Height)],
+) -> ProofOnly<Bool> {
+  claim succeeds and result
+
+  before = list.frame()
+  list.drag_thumb(Int.max_value())
+
+  for (index, height) in measurements {
+    invariant list.place.is_at_end(list.rows.list(), list.viewport) and not list.is_tracking
+    invariant list.cursor == before.cursor and list.is_following == before.is_following
+
+    if index >= list.count() or list.rows.row(index).is_measured { continue }
+
+    spec rows = list.rows.list()
+    spec measured = Row { ..rows[index], height, is_measured: true }
+    proof measuring_shifts_rows_below(rows, index, measured, list.place.anchor)
+    proof measuring_shifts_rows_below(rows, index, measured, rows.size)
+    list.measure(index, height)
+  }
+
+  proof_only(
+    list.shows_end() and list.cursor == before.cursor and list.is_following == before.is_following
+  )
+}
+
 spec fn Frame.has_in_full(self, index: Int, viewport: Int) -> Bool {
   any row in @rows { row.index == index and @shows_in_full(row, viewport) }
 }
