@@ -65,8 +65,12 @@ The viewer keeps the rows' contents, and names a row by its index, which counts 
 use std::error::Error;
 use stet_longlist::ScrollList;
 
+/// Goes to the end of any list, and stays there as the screen's estimated rows are measured. The
+/// cursor keeps to its row, and following is left as it was.
 pub fn go_to_end(list: &mut ScrollList) -> Result<(), Box<dyn Error>> {
-    Ok(list.drag_thumb(i64::MAX)?)
+    let was_following = list.frame()?.is_following;
+    list.set_following(true)?;
+    Ok(list.set_following(was_following)?)
 }
 ```
 
@@ -129,6 +133,7 @@ An *edit* is a measurement, an insertion, a removal, a collapse or an opening. T
 - **Taking hold of the thumb doesn't scroll.** If it has two pixels or more to travel, it's at an end of its track just when the list is at that end, and a drag to where it's drawn leaves the offset as it was.
 - **The thumb follows the pointer.** It lands just where it's dragged, or at the nearest end of its track, and the list never scrolls against the drag. The offset and the anchor are then those that NOTES.md gives.
 - **A drag to an end stays there.** If a drag leaves the list at either end, so does the next measurement, unless it changes a last row that was already measured. This needs a thumb, so a list that fits in the viewport isn't held at its end.
+- **`go_to_end` gets there and stays.** Its calls leave any list at its end, and so does any run of measurements of estimated rows after them. The cursor's row and following are as they were. Measuring the last row a second time can still push the end out of view, unless the list is following.
 
 ### With a cursor
 - **I see the cursor.** It's never on a hidden row. It's tracked from a put or a move until a clear, a scroll, a drag, going to a row or turning following on, or until the list is emptied. While the list is following, last and page down count as turning it on. All the time that the cursor is tracked, following or not, it's the anchor, and every frame shows all of it, clear of the pinned heading. If it's taller than the viewport it fills it instead, and the heading may be drawn over it.
@@ -162,5 +167,6 @@ An *edit* is a measurement, an insertion, a removal, a collapse or an opening. T
 - That a height of 0 is rejected, and leaves the list unchanged and usable.
 - That 256 KiB of stack is enough for two million rows.
 - The Rust crate and the demo.
+- The Rust code of the advice above, which hosts/rust/tests/advice/ runs word for word. The proofs are about the same calls, made from Stet.
 
 tests/model.tests also runs every call, including refused ones, beside a plain model that lays out the whole list and works out its own offset, anchor and cursor, and whether it's following. The timings above are measured by hand. NOTES.md has the choices that the spec left open.

@@ -288,7 +288,8 @@ pub fn go_to_end_then_measure(
   claim succeeds and result
 
   before = list.frame()
-  list.drag_thumb(Int.max_value())
+  list.set_following(true)
+  list.set_following(before.is_following)
 
   for (index, height) in measurements {
     invariant list.place.is_at_end(list.rows.list(), list.viewport) and not list.is_tracking

@@ -45,3 +45,14 @@ fn going_to_the_end_works_when_the_thumb_fills_its_track() {
     go_to_end(&mut list).unwrap();
     assert_eq!(list.frame().unwrap().offset, 20184);
 }
+
+#[test]
+fn going_to_the_end_leaves_following_as_it_was_even_in_an_empty_list() {
+    for (count, is_following) in [(1000, false), (1000, true), (0, false), (0, true)] {
+        let mut list = thousand_rows();
+        list.remove(count, 1000).unwrap();
+        list.set_following(is_following).unwrap();
+        go_to_end(&mut list).unwrap();
+        assert_eq!(list.frame().unwrap().is_following, is_following);
+    }
+}
