@@ -59,11 +59,11 @@ The viewer keeps the rows' contents, and names a row by its index, which counts 
 - The pinned heading is drawn over the top of the rows. So to show a row without putting the cursor on it, pass `scroll_to_row` a `y` of at least that heading's height, and call it again once the frame is measured, as the demo's `go_to` does.
 - Measuring can nudge the thumb off the pointer. To keep it there, drag again once the frame is measured, as the demo's `drag` does.
 - A *fling* is a `scroll_by` that an end of the list cuts short, with no row staying in view. It stays at that end as the screen is measured, as a drag there does. After any other scroll, measuring can push the end out of view. For Home and End, which have to work from nearby too, use the cursor's `First` and `Last`, or to leave the cursor where it is, `scroll_to_row(0, 0)` and `go_to_end` below.
-- To keep a clicked heading under the pointer wherever the anchor is, call `scroll_to_row` with its `index` and `top` before you collapse it.
+- To keep a clicked heading under the pointer wherever the anchor is, pass it to `collapse_clicked` below, as the frame has it.
 
 ```rust
 use std::error::Error;
-use stet_longlist::ScrollList;
+use stet_longlist::{PlacedRow, ScrollList};
 
 /// Goes to the end of any list, and stays there as the screen's estimated rows are measured. The
 /// cursor keeps to its row, and following is left as it was.
@@ -71,6 +71,11 @@ pub fn go_to_end(list: &mut ScrollList) -> Result<(), Box<dyn Error>> {
     let was_following = list.frame()?.is_following;
     list.set_following(true)?;
     Ok(list.set_following(was_following)?)
+}
+
+pub fn collapse_clicked(list: &mut ScrollList, heading: &PlacedRow) -> Result<(), Box<dyn Error>> {
+    list.scroll_to_row(heading.index, heading.top)?;
+    Ok(list.set_collapsed(heading.index, true)?)
 }
 ```
 

@@ -1,7 +1,7 @@
 //! Runs the advice in README.md. Its code is in readme.rs, and has to match it word for word.
 mod readme;
 
-use readme::go_to_end;
+use readme::{collapse_clicked, go_to_end};
 use stet_longlist::{NewRow, ScrollList};
 
 #[test]
@@ -54,5 +54,50 @@ fn going_to_the_end_leaves_following_as_it_was_even_in_an_empty_list() {
         list.set_following(is_following).unwrap();
         go_to_end(&mut list).unwrap();
         assert_eq!(list.frame().unwrap().is_following, is_following);
+    }
+}
+
+/// Clicks a heading where it's drawn, which is over the rows if it's pinned.
+fn click(list: &mut ScrollList, index: usize) {
+    let frame = list.frame().unwrap();
+    let heading = frame.pinned.iter().chain(&frame.rows).find(|row| row.index == index).unwrap();
+    collapse_clicked(list, heading).unwrap();
+}
+
+#[test]
+fn a_click_leaves_a_followed_log_following() {
+    let mut list = thousand_rows();
+    list.insert(1000, &[HEADING, ITEM, ITEM]).unwrap();
+    list.set_following(true).unwrap();
+    click(&mut list, 1000);
+    assert_eq!(place(&list), (1000, 170, 20030));
+    assert!(list.frame().unwrap().is_following);
+}
+
+#[test]
+fn a_click_does_even_if_the_cursor_passes_to_a_heading_that_does_not_fit_with_the_end() {
+    let mut list = thousand_rows();
+    list.set_following(true).unwrap();
+    list.put_cursor(999).unwrap();
+    list.insert(1000, &[HEADING, NewRow { estimate: 145, ..ITEM }]).unwrap();
+    assert_eq!(place(&list), (999, 5, 20175));
+
+    click(&mut list, 950);
+    assert_eq!(place(&list), (1001, 55, 19195));
+    let frame = list.frame().unwrap();
+    assert_eq!((frame.cursor, frame.is_following), (Some(950), true));
+}
+
+#[test]
+fn a_click_otherwise_keeps_the_heading_under_the_pointer() {
+    // The heading is among the rows, pinned, and pushed up by the next.
+    for (row, y, expected) in
+        [(505, 150, (500, 40, 10060)), (520, 0, (500, 0, 10100)), (550, 10, (500, -20, 10120))]
+    {
+        let mut list = thousand_rows();
+        list.scroll_to_row(row, y).unwrap();
+        click(&mut list, 500);
+        assert_eq!(place(&list), expected);
+        assert!(!list.frame().unwrap().is_following);
     }
 }
