@@ -309,6 +309,24 @@ pub fn go_to_end_then_measure(
   )
 }
 
+// **README.md's `collapse_clicked` leaves following as it was.** If that's off, the heading stays
+// under the pointer, unless the list runs out of room. The click is on the frame's row at position
+// `at`, or on the pinned heading if that's past the last.
+pub fn draw_then_click(edit list: ScrollList, at: Size) -> ProofOnly<Bool> {
+  claim succeeds and result
+
+  before = list.frame()
+  heading = before.rows.get(at) else before.pinned else return proof_only(true)
+  if heading.kind is :item or heading.top + heading.height <= 0 { return proof_only(true) }
+
+  list.scroll_to_row(heading.index, heading.top)
+  list.set_collapsed(heading.index, true)
+  proof_only(
+    list.is_following == before.is_following
+      and (list.is_following or list.is_held(heading.index, heading.top))
+  )
+}
+
 spec fn Frame.has_in_full(self, index: Int, viewport: Int) -> Bool {
   any row in @rows { row.index == index and @shows_in_full(row, viewport) }
 }
