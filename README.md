@@ -59,7 +59,7 @@ The viewer keeps the rows' contents, and names a row by its index, which counts 
 - The pinned heading is drawn over the top of the rows. So to show a row without putting the cursor on it, pass `scroll_to_row` a `y` of at least that heading's height, and call it again once the frame is measured, as the demo's `go_to` does.
 - Measuring can nudge the thumb off the pointer. To keep it there, drag again once the frame is measured, as the demo's `drag` does.
 - A *fling* is a `scroll_by` that an end of the list cuts short, with no row staying in view. It stays at that end as the screen is measured, as a drag there does. After any other scroll, measuring can push the end out of view. For Home and End, which have to work from nearby too, use the cursor's `First` and `Last`, or to leave the cursor where it is, `scroll_to_row(0, 0)` and `go_to_end` below.
-- To keep a clicked heading under the pointer wherever the anchor is, pass it to `collapse_clicked` below, as the frame has it.
+- To collapse a clicked heading, pass the frame's row or pinned heading to `collapse_clicked` below. A plain `set_collapsed` holds the anchor still, which can move the heading off the pointer.
 
 ```rust
 use std::error::Error;
@@ -73,8 +73,14 @@ pub fn go_to_end(list: &mut ScrollList) -> Result<(), Box<dyn Error>> {
     Ok(list.set_following(was_following)?)
 }
 
+/// Collapses one of the frame's headings. A list that's following carries on, and any other keeps
+/// the heading under the pointer if it has room.
 pub fn collapse_clicked(list: &mut ScrollList, heading: &PlacedRow) -> Result<(), Box<dyn Error>> {
-    list.scroll_to_row(heading.index, heading.top)?;
+    if list.frame()?.is_following {
+        list.set_following(true)?; // This ends tracking, so the cursor can't hold the list back.
+    } else {
+        list.scroll_to_row(heading.index, heading.top)?;
+    }
     Ok(list.set_collapsed(heading.index, true)?)
 }
 ```
@@ -128,6 +134,7 @@ An *edit* is a measurement, an insertion, a removal, a collapse or an opening. T
 - **The next row takes over.** When the anchor is removed, or measuring would leave it wholly above the viewport, the next row that isn't hidden becomes the anchor. It goes to the old anchor's place, or to the top if that was cut off there, as near as there's room for. If there's no such row, the list shows its end, and its last shown row takes over.
 - **Otherwise a nearby row does.** When the anchor is hidden, its heading takes over. When measuring or a resize leaves it below the viewport, the nearest row in view does.
 - **Measuring skips nothing.** It never pushes any of a row that comes after the anchor off the top of the screen.
+- **A clicked heading stays under the pointer.** The calls of `collapse_clicked` leave any heading where it was drawn, unless the list runs out of room.
 
 ### Scrolling
 - **Scrolling doesn't make the text jump.** `scroll_by` moves by just the distance asked, or stops at an end, and chooses the anchor as NOTES.md says. If the next call measures a row that was out of view before the scroll, no row that stayed in view through the scroll moves, unless the list runs out of room.
@@ -149,6 +156,7 @@ An *edit* is a measurement, an insertion, a removal, a collapse or an opening. T
 ### While following
 - **I see the end.** While the list is following, every frame says so, and has the bottom of the last row that isn't hidden, if there are any rows. Turning it on leaves the list at its end and anchored by that row, and so does each edit or resize while it's on. So new rows can go past without ever being in a frame.
 - **Pressing End never stops following.** Last and page down put the cursor on the last row that isn't hidden, and don't track it. The list is still following after any run of edits and resizes that comes next.
+- **Nor does a click on a heading.** The calls of `collapse_clicked` leave following as it was, wherever the cursor is.
 - **A tracked cursor comes first.** It stays the anchor instead, and an edit or a resize takes the list only as near to its end as keeps the cursor shown. If that's short of the end, following goes off, even if an estimate that's too tall was the only cause.
 - **My place is still kept.** An edit above the anchor doesn't move that row, unless it hides it or the list runs out of room.
 - **Measuring still skips nothing,** if the cursor is tracked, or the measured row is the anchor or above it.

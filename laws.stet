@@ -319,7 +319,12 @@ pub fn draw_then_click(edit list: ScrollList, at: Size) -> ProofOnly<Bool> {
   heading = before.rows.get(at) else before.pinned else return proof_only(true)
   if heading.kind is :item or heading.top + heading.height <= 0 { return proof_only(true) }
 
-  list.scroll_to_row(heading.index, heading.top)
+  if before.is_following {
+    list.set_following(true)
+  } else {
+    list.scroll_to_row(heading.index, heading.top)
+  }
+
   list.set_collapsed(heading.index, true)
   proof_only(
     list.is_following == before.is_following

@@ -9,7 +9,13 @@ pub fn go_to_end(list: &mut ScrollList) -> Result<(), Box<dyn Error>> {
     Ok(list.set_following(was_following)?)
 }
 
+/// Collapses one of the frame's headings. A list that's following carries on, and any other keeps
+/// the heading under the pointer if it has room.
 pub fn collapse_clicked(list: &mut ScrollList, heading: &PlacedRow) -> Result<(), Box<dyn Error>> {
-    list.scroll_to_row(heading.index, heading.top)?;
+    if list.frame()?.is_following {
+        list.set_following(true)?; // This ends tracking, so the cursor can't hold the list back.
+    } else {
+        list.scroll_to_row(heading.index, heading.top)?;
+    }
     Ok(list.set_collapsed(heading.index, true)?)
 }
