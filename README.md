@@ -52,15 +52,17 @@ The viewer keeps the rows' contents, and names a row by its index, which counts 
 | `scroll_by(pixels)`, `drag_thumb(top)` | Scrolls by the wheel, or by the scrollbar |
 | `scroll_to_row(index, y)` | Puts a row at `y` on screen, and makes it the anchor |
 | `put_cursor(index)`, `clear_cursor()` | Puts the cursor on a row and shows it, opening its group if need be, or takes the cursor away |
-| `move_cursor(move)` | Moves the cursor and shows it |
+| `move_cursor(move)` | Moves the cursor and scrolls to it |
 | `set_following(is_following)` | Scrolls to the end and follows it, or stops following |
 | `resize(viewport)`, `count()` | Changes the viewport's height, and counts the rows |
 
 - The pinned heading is drawn over the top of the rows. So to show a row without putting the cursor on it, pass `scroll_to_row` a `y` of at least that heading's height, and call it again once the frame is measured, as the demo's `go_to` does.
+- When the window's width changes, measure each row again as it's drawn. A frame still says `is_measured` for those rows, so keep track of which are out of date. Paging by a screen then skips no text in either direction.
 - Measuring can nudge the thumb off the pointer. To keep it there, drag again once the frame is measured, as the demo's `drag` does.
-- A *fling* is a `scroll_by` that an end of the list cuts short, with no row staying in view. It stays at that end as the screen is measured, as a drag there does. After any other scroll, measuring can push the end out of view. For Home and End, which have to work from nearby too, use the cursor's `First` and `Last`, or to leave the cursor where it is, `scroll_to_row(0, 0)` and `go_to_end` below.
+- A *fling* is a `scroll_by` that an end of the list cuts short, with no row staying in view. It stays at that end as the screen is measured, as a drag there does. After any other scroll, measuring can push the end out of view. For Home and End, which have to work from nearby too, use the cursor's `First` and `Last`, or to leave the cursor on its row, `scroll_to_row(0, 0)` and `go_to_end` below.
 - To collapse a clicked heading, pass the frame's row or pinned heading to `collapse_clicked` below. A plain `set_collapsed` holds the anchor still, which can move the heading off the pointer.
 
+These two are for you to copy. Both end tracking of the cursor, which is described next.
 ```rust
 use std::error::Error;
 use stet_longlist::{PlacedRow, ScrollList};
@@ -130,7 +132,7 @@ These hold for every list, and every call of the Stet library. A row is *in view
 
 ### Edits and resizes, when the list isn't following
 An *edit* is a measurement, an insertion, a removal, a collapse or an opening. There's one exception to where these rules leave the anchor: when a tracked cursor is measured or removed, or the viewport is resized, the list may scroll to keep the cursor in view.
-- **My place is kept.** An edit never moves the anchor on screen, unless the list runs out of room, or the anchor itself is removed, hidden or shrunk out of view. When the anchor is measured its top stays still, or its bottom the first time if the reader came to it from below. A resize keeps the viewport's top edge if there's room, and keeps the anchor if that's still in view.
+- **My place is kept.** An edit never moves the anchor on screen, unless the list runs out of room, or the anchor itself is removed, hidden or shrunk out of view. When the anchor is measured its top stays still, or its bottom if the reader came to it from below and this is its first measurement, or its first since a scroll up uncovered it and made it the anchor. A resize keeps the viewport's top edge if there's room, and keeps the anchor if that's still in view.
 - **The next row takes over.** When the anchor is removed, or measuring would leave it wholly above the viewport, the next row that isn't hidden becomes the anchor. It goes to the old anchor's place, or to the top if that was cut off there, as near as there's room for. If there's no such row, the list shows its end, and its last shown row takes over.
 - **Otherwise a nearby row does.** When the anchor is hidden, its heading takes over. When measuring or a resize leaves it below the viewport, the nearest row in view does.
 - **Measuring skips nothing.** It never pushes any of a row that comes after the anchor off the top of the screen.
@@ -138,7 +140,7 @@ An *edit* is a measurement, an insertion, a removal, a collapse or an opening. T
 
 ### Scrolling
 - **Scrolling doesn't make the text jump.** `scroll_by` moves by just the distance asked, or stops at an end, and chooses the anchor as NOTES.md says. If the next call measures a row that was out of view before the scroll, no row that stayed in view through the scroll moves, unless the list runs out of room.
-- **A scroll up skips nothing.** If the next call measures an estimated row that the scroll uncovered, the old anchor doesn't move either, even if it's now below the screen, unless the list runs out of room. The one exception is a fling, so this holds for every scroll of up to a screen.
+- **A scroll up skips nothing.** If the next call measures a row that the scroll uncovered, whether or not it was measured before, the old anchor doesn't move either, even if it's now below the screen, unless the list runs out of room. The one exception is a fling, so this holds for every scroll of up to a screen.
 - **A fling arrives.** It anchors the list as a drag to that end does. The next measurement leaves the list there, unless it changes a last row that was already measured.
 - **Going to a row.** `scroll_to_row` puts the row, or its heading if it's hidden, at any `y` or as near as there's room for. That row is then the anchor, or else the nearest row in view is.
 - **An honest scrollbar.** There's a thumb just when the list doesn't fit. It stays in its track, and is at an end when the list is. It has gone the same share of its way as the list has, rounded down, except that it's at 1 and not 0 once the list is scrolled, if it has two pixels or more to travel. Its length is the viewport's share of the list, but at least the minimum if the track has room.
@@ -175,6 +177,7 @@ An *edit* is a measurement, an insertion, a removal, a collapse or an opening. T
 ## What's only tested
 - Which `Problem` a refused call returns, the position in it, and its message.
 - That a scroll of up to a screen, from a frame that's been measured, still moves by just the distance asked once the whole new frame is measured, unless the list runs out of room. The proofs cover the first measurement.
+- That paging by a screen from either end, measuring each screen, shows all of the text, even where every earlier measurement is out of date. The proofs cover the first measurement after each page.
 - That a fling is still at its end once the whole frame is measured. The proofs cover the first measurement here too.
 - That paging the cursor from one end, measuring each screen, shows every row and reaches the other end. The pinned heading may cover the last row if it starts from the end of a list that's following. The proofs cover each page, and that measuring keeps the cursor on its row, and in view if it's tracked.
 - That a height of 0 is rejected, and leaves the list unchanged and usable.
