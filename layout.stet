@@ -181,11 +181,6 @@ pub proof fn same_height_from(rows: [Row], index: Size, others: [Row], other: Si
       or height_of(rows, false) - top_of(rows, index)
         == height_of(others, false) - top_of(others, other)
   }
-
-  if index < rows.size and other < others.size {
-    runs_add_up(rows[..index + 1], rows[index + 1..])
-    runs_add_up(others[..other + 1], others[other + 1..])
-  }
 }
 
 // A change to one row's height moves all the rows below it together, and no other row.
