@@ -177,7 +177,7 @@ An *edit* is a measurement, an insertion, a removal, a collapse or an opening. T
 ## What's only tested
 - Which `Problem` a refused call returns, the position in it, and its message.
 - That a scroll of up to a screen, from a frame that's been measured, still moves by just the distance asked once the whole new frame is measured, unless the list runs out of room. The proofs cover the first measurement.
-- That paging by a screen from either end, measuring each screen, shows all of the text, even where every earlier measurement is out of date. The proofs cover the first measurement after each page.
+- That paging by a screen from either end, measuring each screen, shows all of the text, even where every earlier measurement is out of date. The proofs cover the first measurement after a page up.
 - That a fling is still at its end once the whole frame is measured. The proofs cover the first measurement here too.
 - That paging the cursor from one end, measuring each screen, shows every row and reaches the other end. The pinned heading may cover the last row if it starts from the end of a list that's following. The proofs cover each page, and that measuring keeps the cursor on its row, and in view if it's tracked.
 - That a height of 0 is rejected, and leaves the list unchanged and usable.
