@@ -1,3 +1,5 @@
+import ./tests/helpers { anchor, offset, pinned, thousand_rows }
+
 // Makes rows from a sketch such as "H..H.", where H is a heading. Each is estimated at 10 pixels.
 fn sketch(text: Str) -> List<NewRow> {
   text.bytes.map(letter => NewRow { estimate: 10, is_heading: letter == 'H' })
@@ -84,6 +86,22 @@ test "the anchor moves when the list runs out of room above or below" {
   expect list.screen() == "0@-18 1@2 2@12 3@22"
   list.measure(3, 1)
   expect list.screen() == "0@-11 1@9 2@19 3@29" and list.frame().anchor == 1
+}
+
+test "running out of room moves the anchor, even if the next measurement gives the room back" {
+  var list = thousand_rows()
+  list.scroll_to_row(990, 0)
+  list.measure(990, 5)
+  list.measure(991, 35)
+  expect anchor(list) == "990@15" and offset(list) == 19_985
+}
+
+test "the anchor stays still if one measurement adds the room that the next takes away" {
+  var list = thousand_rows()
+  list.scroll_to_row(990, 0)
+  list.measure(991, 35)
+  list.measure(990, 5)
+  expect anchor(list) == "990@0" and offset(list) == 20_000
 }
 
 test "rows that are uncovered by scrolling up don't push the rows that were in view" {
@@ -315,6 +333,13 @@ test "removing a heading opens the group that would hide its items" {
   expect list.screen() == "11@0 12@10 13@20" and list.frame().total_height == 990
 }
 
+test "removing a collapsed first heading shows its items, with nothing pinned over them" {
+  var list = thousand_rows()
+  list.set_collapsed(0, true)
+  list.remove(0, 1)
+  expect list.frame().total_height == 20_170 and anchor(list) == "0@0" and pinned(list) is none
+}
+
 test "removing a whole group leaves the one above it collapsed" {
   var list = scrolled_to(groups(), 5)
   list.set_collapsed(5, true)
@@ -454,6 +479,19 @@ test "taking hold of the thumb near the top of a long list keeps the reader's pl
   expect list.frame().offset == 34_246
   list.drag_thumb(2)
   expect list.frame().offset == 68_492
+}
+
+test "a thumb with one pixel to travel takes the list to the end that it's dragged to" {
+  var list = thousand_rows()
+  list.scroll_to_row(500, 0)
+  list.resize(17)
+  expect list.frame().thumb == Thumb { top: 0, length: 16 }
+  list.drag_thumb(0)
+  expect offset(list) == 0
+
+  list.scroll_to_row(500, 0)
+  list.drag_thumb(1)
+  expect anchor(list) == "999@-3" and offset(list) == 20_183
 }
 
 // Measures each estimated row in view at 35 pixels, until there's none.

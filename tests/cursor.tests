@@ -326,3 +326,19 @@ test "with no row to page to, the cursor goes to that end" {
   list.move_cursor(:page_up)
   expect cursor(list) == "0@0"
 }
+
+test "a page up starts from the screen, even if that takes an untracked cursor down" {
+  var list = thousand_rows()
+  list.put_cursor(511)
+  list.scroll_by(180)
+  list.move_cursor(:page_up)
+  expect cursor(list) == "512@180" and offset(list) == 10_170
+}
+
+test "a page down starts from the screen, even if that takes an untracked cursor up" {
+  var list = thousand_rows()
+  list.put_cursor(500)
+  list.drag_thumb(0)
+  list.move_cursor(:page_down)
+  expect cursor(list) == "9@30" and offset(list) == 160
+}

@@ -279,3 +279,14 @@ test "a put that opens the last group scrolls from the new end, wherever the cur
   list.put_cursor(row)
   expect cursor(list) == expected and is_following(list) == stays_on
 }
+
+test "a tracked cursor that passes to the last row is followed until it reaches the top" {
+  var list = following_list()
+  list.put_cursor(995)
+  list.remove(995, 1000)
+  expect cursor(list) == "994@180" and offset(list) == 19_900 and is_following(list)
+
+  append(edit list, items(10))
+  expect cursor(list) == "994@0" and offset(list) == 20_080 and pinned(list) == "950@-30"
+  expect not is_following(list)
+}

@@ -2,7 +2,7 @@
 
 import random
 import ../longlist { Frame, NewRow, ScrollList }
-import ./helpers { anchor, items, offset, thousand_rows }
+import ./helpers { anchor, cursor, items, offset, thousand_rows }
 
 // Measures row 519 at `height`, and pages up from row 520 at `y`.
 fn paged_up(height: u32, y: Int) -> ScrollList {
@@ -89,6 +89,44 @@ test "held at the list's end, it grows upward only if no other row has been the 
   list.drag_thumb(184)
   list.measure(519, 100)
   expect anchor(list) == expected
+}
+
+test "the uncovered row still grows upward after calls that change nothing" {
+  var list = paged_up(20, 0)
+  list.insert(519, [])
+  list.remove(519, 519)
+  list.set_collapsed(500, false)
+  list.scroll_by(0)
+  list.clear_cursor()
+  list.set_following(false)
+  expect list.measure(1000, 20) fails :no_such_row(1000)
+  expect anchor(list) == "519@180" and offset(list) == 10_310
+
+  list.measure(519, 100)
+  expect anchor(list) == "519@100" and offset(list) == 10_390
+}
+
+test "the uncovered row holds its top once the cursor is moved onto it" {
+  var list = paged_up(20, 0)
+  list.move_cursor(:down)
+  expect cursor(list) == "519@180"
+  list.measure(519, 10)
+  expect cursor(list) == "519@180" and offset(list) == 10_310
+}
+
+test "the uncovered row grows upward after following, unless a new row was the anchor meanwhile" {
+  (is_appended_to, expected) = each((false, ("519@100", 10_390)), (true, ("519@180", 10_310)))
+  var list = paged_up(20, 0)
+  list.remove(520, 1000)
+  list.set_following(true)
+  if is_appended_to {
+    list.insert(520, items(1))
+    list.remove(520, 521)
+  }
+
+  list.set_following(false)
+  list.measure(519, 100)
+  expect (anchor(list), offset(list)) == expected
 }
 
 fn random_height(edit rng: random.Rng) -> u32 { u32(rng.between(1, 1 << rng.below(8))) }
