@@ -23,7 +23,7 @@ pub fn scroll_then_measure(
 
   spec rows = before.rows.list()
   spec measured = Row { ..rows[index], height, is_measured: true }
-  proof measuring_shifts_rows_below(rows, index, measured, scrolled.place.anchor)
+  proof measuring_shifts_rows_below(rows, index, measured, scrolled.anchor())
   proof measuring_shifts_rows_below(rows, index, measured, min(being_read, rows.size))
   proof_only(
     if before.shows(being_read) and scrolled.shows(being_read) and not before.shows(index) {
@@ -45,7 +45,7 @@ pub fn scroll_up_then_measure(
   height: Height,
   left_behind: Size,
 ) -> ProofOnly<Bool> {
-  require index < list.place.anchor <= left_behind < list.count()
+  require index < list.reader.place.anchor <= left_behind < list.count()
   claim succeeds and result
 
   spec before = list
@@ -55,10 +55,10 @@ pub fn scroll_up_then_measure(
 
   spec rows = scrolled.rows.list()
   spec measured = Row { ..rows[index], height, is_measured: true }
-  proof measuring_shifts_rows_below(rows, index, measured, scrolled.place.anchor)
+  proof measuring_shifts_rows_below(rows, index, measured, scrolled.anchor())
   proof measuring_shifts_rows_below(rows, index, measured, left_behind)
   spec is_long_fling =
-    pixels < -Int(before.viewport) and before.place.is_fling(rows, before.viewport, pixels)
+    pixels < -Int(before.viewport) and before.reader.place.is_fling(rows, before.viewport, pixels)
   spec is_uncovered = scrolled.shows(index) and not before.shows(index)
   proof_only(
     if is_uncovered and not is_long_fling {
@@ -107,7 +107,7 @@ pub fn draw_then_grab(edit list: ScrollList) -> ProofOnly<Bool> {
   spec travel = list.viewport - thumb.length
   proof_only(
     if travel >= 2 {
-      list.place.offset == before.offset
+      list.offset() == before.offset
         and (thumb.top == 0) == list.shows_top()
         and (thumb.top == travel) == list.shows_end()
     } else {
@@ -134,7 +134,7 @@ pub fn drag_then_measure(
 
   spec rows = dragged.rows.list()
   spec measured = Row { ..rows[index], height, is_measured: true }
-  proof measuring_shifts_rows_below(rows, index, measured, dragged.place.anchor)
+  proof measuring_shifts_rows_below(rows, index, measured, dragged.anchor())
   proof measuring_shifts_rows_below(rows, index, measured, rows.size)
   proof_only(
     if dragged.shows_top() and not dragged.shows_end() {
@@ -158,13 +158,13 @@ pub fn fling_then_measure(
   claim succeeds and result
 
   spec rows = list.rows.list()
-  spec is_fling = list.place.is_fling(rows, list.viewport, pixels)
+  spec is_fling = list.reader.place.is_fling(rows, list.viewport, pixels)
   list.scroll_by(pixels)
   spec scrolled = list
   list.measure(index, height)
 
   spec measured = Row { ..rows[index], height, is_measured: true }
-  proof measuring_shifts_rows_below(rows, index, measured, scrolled.place.anchor)
+  proof measuring_shifts_rows_below(rows, index, measured, scrolled.anchor())
   proof measuring_shifts_rows_below(rows, index, measured, rows.size)
   proof_only(
     if is_fling and pixels < 0 {
@@ -180,15 +180,15 @@ pub fn fling_then_measure(
 // **Paging the cursor down skips nothing.** A tracked cursor goes further down, unless it's on the
 // last row already. Each row that it passes over could be read in full before the page.
 pub fn draw_then_page_down(edit list: ScrollList, passed: Size) -> ProofOnly<Bool> {
-  require list.is_tracking
+  require list.reader.is_tracking
   claim result
 
   before = list.frame()
-  spec from = list.place.anchor
+  spec from = list.anchor()
   list.move_cursor(:page_down)
 
   spec rows = list.rows.list()
-  spec to = list.place.anchor
+  spec to = list.anchor()
   proof_only(
     (to > from or (to == from and is_last_shown(rows, to)))
       and if from < passed < to and not is_hidden(rows, passed) {
@@ -201,12 +201,13 @@ pub fn draw_then_page_down(edit list: ScrollList, passed: Size) -> ProofOnly<Boo
 // exception is a cursor on the pinned heading, which can stay on that row while the list scrolls
 // up. The cursor is tracked, or is where last leaves it in a list that's following.
 pub fn draw_then_page_up(edit list: ScrollList, passed: Size) -> ProofOnly<Bool> {
-  proved require list.is_tracking
-    or (list.cursor == list.place.anchor and list.place.is_at_end(list.rows.list(), list.viewport))
+  proved require list.reader.is_tracking
+    or (list.reader.cursor == list.anchor()
+      and list.reader.place.is_at_end(list.rows.list(), list.viewport))
   claim result
 
   before = list.frame()
-  spec from = list.place.anchor
+  spec from = list.anchor()
   spec rows = list.rows.list()
   proof clear_rows_are_drawn_in_full(before, rows, list.viewport, passed)
 
@@ -220,8 +221,8 @@ pub fn draw_then_page_up(edit list: ScrollList, passed: Size) -> ProofOnly<Bool>
 
   list.move_cursor(:page_up)
 
-  spec to = list.place.anchor
-  spec scrolls_from_heading = before.pinned?.index == from and list.place.offset < before.offset
+  spec to = list.anchor()
+  spec scrolls_from_heading = before.pinned?.index == from and list.offset() < before.offset
 
   // So no later row can be paged up to, and the cursor can only if it's that heading.
   prove to <= from
@@ -256,17 +257,17 @@ pub fn press_end_then_watch(
   move: Move,
   changes: [Change],
 ) -> ProofOnly<Bool> {
-  require list.is_following and move is :last | :page_down
+  require list.reader.is_following and move is :last | :page_down
   claim result
 
   list.move_cursor(move)
   for change in changes {
-    invariant list.is_following and not list.is_tracking
+    invariant list.reader.is_following and not list.reader.is_tracking
 
     make_change(edit list, change) catch _ {}  // The reader goes on watching after a refusal.
   }
 
-  proof_only(list.is_following)
+  proof_only(list.reader.is_following)
 }
 
 fn make_change(edit list: ScrollList, change: Change) {
@@ -292,20 +293,24 @@ pub fn go_to_end_then_measure(
   list.set_following(before.is_following)
 
   for (index, height) in measurements {
-    invariant list.place.is_at_end(list.rows.list(), list.viewport) and not list.is_tracking
-    invariant list.cursor == before.cursor and list.is_following == before.is_following
+    invariant list.reader.place.is_at_end(list.rows.list(), list.viewport)
+      and not list.reader.is_tracking
+    invariant list.reader.cursor == before.cursor
+      and list.reader.is_following == before.is_following
 
     if index >= list.count() or list.rows.row(index).is_measured { continue }
 
     spec rows = list.rows.list()
     spec measured = Row { ..rows[index], height, is_measured: true }
-    proof measuring_shifts_rows_below(rows, index, measured, list.place.anchor)
+    proof measuring_shifts_rows_below(rows, index, measured, list.anchor())
     proof measuring_shifts_rows_below(rows, index, measured, rows.size)
     list.measure(index, height)
   }
 
   proof_only(
-    list.shows_end() and list.cursor == before.cursor and list.is_following == before.is_following
+    list.shows_end()
+      and list.reader.cursor == before.cursor
+      and list.reader.is_following == before.is_following
   )
 }
 
@@ -327,8 +332,8 @@ pub fn draw_then_click(edit list: ScrollList, at: Size) -> ProofOnly<Bool> {
 
   list.set_collapsed(heading.index, true)
   proof_only(
-    list.is_following == before.is_following
-      and (list.is_following or list.is_held(heading.index, heading.top))
+    list.reader.is_following == before.is_following
+      and (list.reader.is_following or list.is_held(heading.index, heading.top))
   )
 }
 
@@ -358,5 +363,5 @@ spec fn ScrollList.shows_top(self) -> Bool { @screen_top(0) >= 0 }
 spec fn ScrollList.shows_end(self) -> Bool { @screen_top(@rows.list().size) <= @viewport }
 
 spec fn ScrollList.shows(self, index: Int) -> Bool {
-  is_in_view(@rows.list(), @viewport, @place.offset, index)
+  is_in_view(@rows.list(), @viewport, @offset(), index)
 }

@@ -12,6 +12,7 @@ import ./layout {
   measuring_shifts_rows_below, same_height_from, too_large, top_of,
 }
 import ./place { Edge, Place, within_room }
+import ./reader { Reader }
 import ./scrollbar { Thumb, Track, is_drag, length_of_thumb, thumb_follows_list }
 import ./tree { Tree }
 import ./view {
@@ -73,44 +74,30 @@ Problem is Shown {
 
 // A list of rows, and the reader's place in it. A panic would cost the viewer its list, so each
 // export claims that it has none. The recursion that they allow for is down a balanced tree.
-pub type ScrollList {
-  rows: Tree,
-  viewport: Height,
-  min_thumb: Height,
-  place: Place,
-  // A scroll up brought the anchor into view, and it hasn't been measured since. Any measurement
-  // that it has may be out of date, so it counts as an estimate.
-  is_anchor_stale: Bool = false,
-  cursor: Size? = none,
-  // From a put or a move until the reader scrolls, the cursor is the anchor and is kept in view.
-  // The exception is a last or a page down while the list is following.
-  is_tracking: Bool = false,
-  // The list is at its end, and goes on to the new end after each edit.
-  is_following: Bool = false,
-}
+pub type ScrollList { rows: Tree, viewport: Height, min_thumb: Height, reader: Reader }
   // The list is never scrolled past an end, and its anchor is in view.
-  claim @place.is_valid(@rows.list(), @viewport)
+  claim @reader.place.is_valid(@rows.list(), @viewport)
   // **I see the cursor.** It's never on a hidden row, and while it's tracked it's shown in full.
-  claim if @cursor is some(cursor) {
+  claim if @reader.cursor is some(cursor) {
     cursor < @rows.count() and not is_hidden(@rows.list(), cursor)
   }
-  claim if @is_tracking {
-    @cursor is some(cursor) and tracks(@place, @rows.list(), @viewport, cursor)
+  claim if @reader.is_tracking {
+    @reader.cursor is some(cursor) and tracks(@reader.place, @rows.list(), @viewport, cursor)
   }
   // **I see the end** while the list is following, and following never comes on by itself.
-  claim if @is_following { height_of(@rows.list(), false) <= @place.offset + @viewport }
-  claim every method except [set_following, follow_end] { old @is_following or not @is_following }
+  claim if @reader.is_following { height_of(@rows.list(), false) <= @offset() + @viewport }
+  claim every method except [set_following] { old @reader.is_following or not @reader.is_following }
   claim every method except [measure, insert, remove, set_collapsed, put_cursor] {
     identical(@rows, old @rows)
   }
   // A stale anchor stays so until another row takes over. Each export left out has its own claim.
-  claim every method except [scroll_by, measure, insert, remove, follow_end] {
-    @is_anchor_stale == (old @is_anchor_stale and @place.anchor == old @place.anchor)
+  claim every method except [scroll_by, measure, insert, remove] {
+    @reader.place.is_stale == (old @reader.place.is_stale and @anchor() == (old self).anchor())
   }
   claim every method except [resize] { @viewport == old @viewport }
   claim every method { @min_thumb == old @min_thumb }
   claim every method except [insert, remove, set_collapsed, put_cursor, move_cursor, clear_cursor] {
-    @cursor == old @cursor
+    @reader.cursor == old @reader.cursor
   }
 
   claim every method except [
@@ -122,29 +109,31 @@ pub type ScrollList {
     move_cursor,
     clear_cursor,
     set_following,
-  ] { @is_tracking == old @is_tracking }
+  ] { @reader.is_tracking == old @reader.is_tracking }
 
-spec fn ScrollList.screen_top(self, index: Int) -> Int {
-  top_of(@rows.list(), index) - @place.offset
-}
+spec fn ScrollList.anchor(self) -> Size { @reader.place.anchor }
+
+spec fn ScrollList.offset(self) -> Int { @reader.place.offset }
+
+spec fn ScrollList.screen_top(self, index: Int) -> Int { top_of(@rows.list(), index) - @offset() }
 
 // Row `index` is at `y` on screen unless the list has run out of room: it can be higher only if the
 // list is at its top, and lower only if the list's end is in view.
 spec fn ScrollList.is_held(self, index: Int, y: Int) -> Bool {
-  (@screen_top(index) >= y or @place.offset == 0)
+  (@screen_top(index) >= y or @offset() == 0)
     and (@screen_top(index) <= y or @screen_top(@rows.list().size) <= @viewport)
 }
 
 spec fn ScrollList.is_anchored(self, index: Int, y: Int, edge: Edge) -> Bool {
-  @place.anchor == index and @place.edge == edge and @is_held(index, y)
+  @anchor() == index and @reader.place.edge == edge and @is_held(index, y)
 }
 
 // Row `index` is at `y` on screen, or as near as the list has room for. It's the anchor if that
 // leaves it in view, and otherwise the nearest row in view is.
 spec fn ScrollList.is_placed(self, index: Int, y: Int, edge: Edge) -> Bool {
-  @place.offset == within_room(@rows.list(), @viewport, top_of(@rows.list(), index) - y)
-    and @place.is_nearest_to(@rows.list(), @viewport, index)
-    and @place.faces(index, edge)
+  @offset() == within_room(@rows.list(), @viewport, top_of(@rows.list(), index) - y)
+    and @reader.place.is_nearest_to(@rows.list(), @viewport, index)
+    and @reader.place.faces(index, edge)
 }
 
 // The first row from `start` on that isn't hidden is the anchor, at `y` if the list has room. If
@@ -152,7 +141,7 @@ spec fn ScrollList.is_placed(self, index: Int, y: Int, edge: Edge) -> Bool {
 spec fn ScrollList.is_taken_over(self, start: Int, y: Int) -> Bool {
   rows = @rows.list()
   if every next in start..rows.size { is_hidden(rows, next) } {
-    return @place.is_at_end(rows, @viewport)
+    return @reader.place.is_at_end(rows, @viewport)
   }
 
   every next in start..rows.size {
@@ -162,7 +151,7 @@ spec fn ScrollList.is_taken_over(self, start: Int, y: Int) -> Bool {
 
 // The cursor is tracked, and is as near to `y` on screen as it can be while it's shown in full.
 spec fn ScrollList.is_tracked_near(self, y: Int) -> Bool {
-  @is_tracking and tracks_near(@place, @rows.list(), @viewport, @place.anchor, y)
+  @reader.is_tracking and tracks_near(@reader.place, @rows.list(), @viewport, @anchor(), y)
 }
 
 // The list is at its end, and is anchored as after a drag there. But a tracked cursor goes no
@@ -170,10 +159,12 @@ spec fn ScrollList.is_tracked_near(self, y: Int) -> Bool {
 // enough.
 spec fn ScrollList.has_followed(self) -> Bool {
   rows = @rows.list()
-  if not @is_tracking { return @is_following and @place.is_at_end(rows, @viewport) }
+  if not @reader.is_tracking {
+    return @reader.is_following and @reader.place.is_at_end(rows, @viewport)
+  }
 
-  highest = min(Int(@viewport) - rows[@place.anchor].height, 0)
-  @is_tracked_near(highest) and @is_following == @shows_end()
+  highest = min(Int(@viewport) - rows[@anchor()].height, 0)
+  @is_tracked_near(highest) and @reader.is_following == @shows_end()
 }
 
 // Makes a list that's scrolled to its top, in a viewport that's `viewport` pixels tall.
@@ -184,11 +175,11 @@ export fn ScrollList.new(rows: [NewRow], viewport: Height, min_thumb: Height = 1
 
   claim result.rows.list() == rows.map(estimated)
   claim result.viewport == viewport and result.min_thumb == min_thumb
-  claim result.place == Place { offset: 0, anchor: 0 } and not result.is_anchor_stale
-  claim result.cursor is none and not result.is_following
+  claim result.reader.place == Place { offset: 0, anchor: 0 }
+  claim result.reader.cursor is none and not result.reader.is_following
 
-  place = Place { offset: 0, anchor: 0 }
-  ScrollList { rows: Tree.of(rows.map(estimated)), viewport, min_thumb, place }
+  reader = Reader { place: Place { offset: 0, anchor: 0 } }
+  ScrollList { rows: Tree.of(rows.map(estimated)), viewport, min_thumb, reader }
 }
 
 fn estimated(row: NewRow) -> Row {
@@ -215,7 +206,7 @@ export fn ScrollList.count(self) -> Size {
 // Returns what to draw.
 export fn ScrollList.frame(self) -> Frame {
   spec total = height_of(@rows.list(), false)
-  spec tracked = if @is_tracking { @cursor } else { none }
+  spec tracked = if @reader.is_tracking { @reader.cursor } else { none }
 
   claim terminates
   claim never panics except [too_large, "deep recursion"]
@@ -224,31 +215,31 @@ export fn ScrollList.frame(self) -> Frame {
   claim is_seamless(result.rows, min(@viewport, total))
 
   // **The right rows.**
-  claim is_view_of(result.rows, @rows.list(), @viewport, @place.offset)
-  claim result.offset == @place.offset and result.total_height == total
+  claim is_view_of(result.rows, @rows.list(), @viewport, @offset())
+  claim result.offset == @offset() and result.total_height == total
 
   // **My place is kept.** The anchor is drawn at its `screen_top`, which the edits' claims are
   // about.
   claim match result.anchor {
-    some(anchor) => anchor == @place.anchor
+    some(anchor) => anchor == @anchor()
       and any row in result.rows { row.index == anchor and row.top == @screen_top(anchor) }
     none => @rows.list().is_empty()
   }
 
   // **The right heading.**
-  claim is_pinned_over(result.pinned, result.rows, @rows.list(), @place.offset, tracked)
+  claim is_pinned_over(result.pinned, result.rows, @rows.list(), @offset(), tracked)
 
   // **I see the cursor:** all of it if it fits, and then never under the pinned heading.
-  claim result.cursor == @cursor
-  claim if @is_tracking {
+  claim result.cursor == @reader.cursor
+  claim if @reader.is_tracking {
     any row in result.rows {
-      row.index == @cursor and result.shows_in_full(row, @viewport)
+      row.index == @reader.cursor and result.shows_in_full(row, @viewport)
     }
   }
 
   // **I see the end.**
-  claim result.is_following == @is_following
-  claim if @is_following {
+  claim result.is_following == @reader.is_following
+  claim if @reader.is_following {
     match result.rows.last() {
       some(last) => is_last_shown(@rows.list(), last.index) and last.top + last.height <= @viewport
       none => @rows.list().is_empty()
@@ -257,7 +248,7 @@ export fn ScrollList.frame(self) -> Frame {
 
   // **An honest scrollbar.**
   claim match result.thumb {
-    some(thumb) => total > @viewport and thumb.is_honest(@viewport, total, @place.offset)
+    some(thumb) => total > @viewport and thumb.is_honest(@viewport, total, @offset())
     none => total <= @viewport
   }
 
@@ -265,16 +256,16 @@ export fn ScrollList.frame(self) -> Frame {
     thumb.length == length_of_thumb(@viewport, @min_thumb, total)
   }
 
-  rows = rows_in_view(@rows, @viewport, @place.offset)
-  pinned = pinned_heading(@rows, rows, @place.offset, if @is_tracking { @cursor } else { none })
+  rows = rows_in_view(@rows, @viewport, @reader.place.offset)
+  pinned = pinned_heading(@rows, rows, @reader.place.offset, @reader.tracked_cursor())
   Frame {
     rows,
     pinned,
-    thumb: @track().map(track => track.thumb(@place.offset)),
-    anchor: if @count() == 0 { none } else { @place.anchor },
-    cursor: @cursor,
-    is_following: @is_following,
-    offset: @place.offset,
+    thumb: @track().map(track => track.thumb(@reader.place.offset)),
+    anchor: if @count() == 0 { none } else { @reader.place.anchor },
+    cursor: @reader.cursor,
+    is_following: @reader.is_following,
+    offset: @reader.place.offset,
     total_height: @rows.height(),
   }
 }
@@ -285,36 +276,29 @@ export fn ScrollList.scroll_by(edit self, pixels: Int) {
   claim terminates
   claim never panics except ["deep recursion"]
 
-  claim @place.offset == within_room(@rows.list(), @viewport, old @place.offset + pixels)
-  claim not @is_tracking
-  claim @is_following == (old @is_following and @shows_end())
+  claim @offset() == within_room(@rows.list(), @viewport, (old self).offset() + pixels)
+  claim not @reader.is_tracking
+  claim @reader.is_following == (old @reader.is_following and @shows_end())
 
   // **My place is kept.** The new anchor is below the rows that are about to be measured, unless
   // the reader has flung the list to an end.
-  claim if @place.offset == old @place.offset {
-    @place == old @place
-  } else if (old @place).is_fling(@rows.list(), @viewport, pixels) {
-    @place.follows_jump(@rows.list(), @viewport)
+  claim if @offset() == (old self).offset() {
+    @reader.place == old @reader.place
+  } else if (old @reader.place).is_fling(@rows.list(), @viewport, pixels) {
+    @reader.place.follows_jump(@rows.list(), @viewport)
   } else {
-    @place.follows_scroll(@rows.list(), @viewport, old @place)
+    @reader.place.follows_scroll(@rows.list(), @viewport, old @reader.place)
   }
 
   // **Paging skips nothing.** The anchor is stale if a scroll up has just uncovered it.
-  claim @is_anchor_stale
-    == if @place.anchor == old @place.anchor {
-      old @is_anchor_stale
+  claim @reader.place.is_stale
+    == if @anchor() == (old self).anchor() {
+      old @reader.place.is_stale
     } else {
-      pixels < 0 and not (old self).shows(@place.anchor)
+      pixels < 0 and not (old self).shows(@anchor())
     }
 
-  from = @place
-  @is_tracking = false
-  @place = from.scrolled(@rows, @viewport, pixels)
-  if @place.anchor != from.anchor {
-    @is_anchor_stale = @place.anchor < @rows.row_at(from.offset).index
-  }
-
-  @is_following = @is_following and @place.reaches_end(@rows, @viewport)
+  @reader.scroll_to(@rows, @viewport, @reader.place.scrolled(@rows, @viewport, pixels))
 }
 
 // Scrolls so that the top of the scrollbar's thumb is at `top`, or as near as its track allows.
@@ -328,35 +312,35 @@ export fn ScrollList.drag_thumb(edit self, top: Int) {
   claim terminates
   claim never panics except ["deep recursion"]
 
-  claim not @is_tracking
-  claim @is_following == (old @is_following and @shows_end())
+  claim not @reader.is_tracking
+  claim @reader.is_following == (old @reader.is_following and @shows_end())
 
   // **An honest scrollbar.**
-  claim if room > 0 {
-    is_drag(top, travel, before.place.offset, @place.offset, room)
-  }
+  claim if room > 0 { is_drag(top, travel, before.offset(), @offset(), room) }
 
   // **My place is kept.**
-  claim if room > 0 and @place.offset == room {
-    @place.is_at_end(rows, @viewport)
-  } else if room > 0 and (@place.offset == 0 or @place.offset != before.place.offset) {
-    @place.is_at_first_start(rows, @viewport)
+  claim if room > 0 and @offset() == room {
+    @reader.place.is_at_end(rows, @viewport)
+  } else if room > 0 and (@offset() == 0 or @offset() != before.offset()) {
+    @reader.place.is_at_first_start(rows, @viewport)
   } else {
-    @place == before.place
+    @reader.place == before.reader.place
   }
 
-  @is_tracking = false
-  track = @track() else return
-  offset = track.dragged(@place.offset, top)
+  @reader.scroll_to(@rows, @viewport, @dragged_to(top))
+}
+
+// Returns the place after the thumb is dragged to `top`.
+fn ScrollList.dragged_to(self, top: Int) -> Place {
+  track = @track() else return @reader.place
+  offset = track.dragged(@reader.place.offset, top)
 
   // A drag to an end anchors the row at that end, even if the list was already there.
-  if offset != @place.offset or offset == 0 or offset == max_offset(@rows, @viewport) {
-    held = @place.anchor
-    @place = Place.jumped(@rows, @viewport, offset)
-    if @place.anchor != held { @is_anchor_stale = false }
+  if offset == @reader.place.offset and 0 < offset < max_offset(@rows, @viewport) {
+    return @reader.place
   }
 
-  @is_following = @is_following and @place.reaches_end(@rows, @viewport)
+  Place.jumped(@rows, @viewport, offset)
 }
 
 fn ScrollList.track(self) -> Track? { Track.of(@viewport, @min_thumb, @rows.height()) }
@@ -368,13 +352,13 @@ fn ScrollList.track(self) -> Track? { Track.of(@viewport, @min_thumb, @rows.heig
 export fn ScrollList.measure(edit self, index: Size, height: Height) fails Problem {
   spec before = old self
   spec rows = before.rows.list()
-  spec anchor = before.place.anchor
-  spec edge = before.place.edge
+  spec anchor = before.anchor()
+  spec edge = before.reader.place.edge
   spec holds_bottom = index == anchor < rows.size
     and edge is :bottom
-    and (before.is_anchor_stale or not rows[index].is_measured)
-  spec is_tracked = index == anchor and before.is_tracking
-  spec is_plain = not is_tracked and not before.is_following
+    and (before.reader.place.is_stale or not rows[index].is_measured)
+  spec is_tracked = index == anchor and before.reader.is_tracking
+  spec is_plain = not is_tracked and not before.reader.is_following
   spec shrinks_off_top =
     index == anchor and not holds_bottom and before.screen_top(anchor) + height <= 0
 
@@ -412,48 +396,49 @@ export fn ScrollList.measure(edit self, index: Size, height: Height) fails Probl
   claim if succeeds and is_plain and shrinks_off_top { @is_taken_over(anchor + 1, 0) }
 
   // **I see the cursor.**
-  claim if succeeds and is_tracked and not before.is_following {
+  claim if succeeds and is_tracked and not before.reader.is_following {
     @is_tracked_near(before.screen_top(anchor))
   }
 
   // **I see the end.**
-  claim if succeeds and before.is_following { @has_followed() }
+  claim if succeeds and before.reader.is_following { @has_followed() }
 
   // **Nothing is skipped.** No part of a row after the anchor is pushed off the top of the screen,
   // except by following a change below it.
-  claim if index <= anchor or before.is_tracking or not before.is_following {
+  claim if index <= anchor or before.reader.is_tracking or not before.reader.is_following {
     every later in anchor + 1..rows.size { @screen_top(later) >= 0 }
   }
 
   claim if succeeds {
-    @is_anchor_stale == (before.is_anchor_stale and index != anchor and @place.anchor == anchor)
+    @reader.place.is_stale
+      == (before.reader.place.is_stale and index != anchor and @anchor() == anchor)
   }
 
   if index >= @count() { fail :no_such_row(index) }
 
   row = @rows.row(index)
-  held = @place.anchor
-  grows_upward =
-    index == held and @place.edge is :bottom and (@is_anchor_stale or not row.is_measured)
+  is_anchor = index == @reader.place.anchor
+  grows_upward = is_anchor and @reader.place.grows_upward(row)
   y = if grows_upward { @anchor_y() + row.height - height } else { @anchor_y() }
   @rows.put(index, Row { ..row, height, is_measured: true })
-  @place = if @is_tracking and index == @place.anchor {
+  @reader.note_measurement(index)
+
+  kept = if is_anchor and @reader.is_tracking {
     showing(@rows, @viewport, index, y)
-  } else if index == @place.anchor and y + height <= 0 {
+  } else if is_anchor and y + height <= 0 {
     Place.holding(@rows, @viewport, index + 1, 0)
   } else {
-    Place.holding(@rows, @viewport, @place.anchor, y, @place.edge)
+    @reader.place.held_at(@rows, @viewport, y)
   }
 
   // The rows after the anchor were all in view at the end, and still fit if they haven't changed.
   proof measuring_shifts_rows_below(rows, index, @rows.list()[index], anchor + 1)
   proof measuring_shifts_rows_below(rows, index, @rows.list()[index], rows.size)
-  prove if before.is_following and index <= anchor {
+  prove if before.reader.is_following and index <= anchor {
     height_of(@rows.list(), false) - top_of(@rows.list(), anchor + 1) < @viewport
   }
 
-  if replace(edit @is_following, false) { @follow_end() }
-  if index == held or @place.anchor != held { @is_anchor_stale = false }
+  @reader.settle(@rows, @viewport, kept)
 }
 
 // Inserts rows before row `index`, or at the end if that's the count. Items join the group above
@@ -461,7 +446,7 @@ export fn ScrollList.measure(edit self, index: Size, height: Height) fails Probl
 export fn ScrollList.insert(edit self, index: Size, rows: [NewRow]) fails Problem {
   spec before = old self
   spec old_rows = before.rows.list()
-  spec old_anchor = before.place.anchor
+  spec old_anchor = before.anchor()
 
   claim terminates
   claim never panics except [too_large, "deep recursion"]
@@ -474,11 +459,11 @@ export fn ScrollList.insert(edit self, index: Size, rows: [NewRow]) fails Proble
   }
 
   // **My place is kept.**
-  claim if succeeds and not old_rows.is_empty() and not before.is_following {
+  claim if succeeds and not old_rows.is_empty() and not before.reader.is_following {
     @is_anchored(
       old_anchor + if index <= old_anchor { rows.size } else { 0 },
       before.screen_top(old_anchor),
-      before.place.edge,
+      before.reader.place.edge,
     )
   }
 
@@ -486,41 +471,39 @@ export fn ScrollList.insert(edit self, index: Size, rows: [NewRow]) fails Proble
     @is_held(old_anchor + rows.size, before.screen_top(old_anchor))
   }
 
-  claim if old_rows.is_empty() and not before.is_following {
-    @place == Place { offset: 0, anchor: 0 }
+  claim if old_rows.is_empty() and not before.reader.is_following {
+    @reader.place == Place { offset: 0, anchor: 0 }
   }
 
   // **I see the end.**
-  claim if succeeds and before.is_following { @has_followed() }
+  claim if succeeds and before.reader.is_following { @has_followed() }
 
   // The cursor keeps to its row.
-  claim match before.cursor {
-    some(cursor) => @cursor == cursor + if succeeds and index <= cursor { rows.size } else { 0 }
-    none => @cursor is none
+  claim match before.reader.cursor {
+    some(cursor) => @reader.cursor
+      == cursor + if succeeds and index <= cursor { rows.size } else { 0 }
+    none => @reader.cursor is none
   }
 
   claim if succeeds {
     spec shift = if index <= old_anchor < old_rows.size { rows.size } else { 0 }
-    @is_anchor_stale == (before.is_anchor_stale and @place.anchor == old_anchor + shift)
+    @reader.place.is_stale == (before.reader.place.is_stale and @anchor() == old_anchor + shift)
   }
 
   if index > @count() { fail :no_such_row(index) }
 
   y = @anchor_y()
-  is_above = index <= @place.anchor and @count() > 0
-  anchor = if is_above { @place.anchor + rows.size } else { @place.anchor }
+  was_empty = @count() == 0
   @rows.splice(index, index, rows.map(estimated))
-  @place = Place.holding(@rows, @viewport, anchor, y, @place.edge)
-  if @cursor is some(cursor) and index <= cursor { @cursor = cursor + rows.size }
-  if replace(edit @is_following, false) { @follow_end() }
-  if @place.anchor != anchor { @is_anchor_stale = false }
+  if not was_empty { @reader.note_insertion(index, rows.size) }
+  @reader.settle(@rows, @viewport, @reader.place.held_at(@rows, @viewport, y))
 }
 
 // Removes the rows in `start..end`. If the anchor is one of them, the next row takes its place.
 // Items that lose their heading join the group above them, which opens if it would hide them.
 export fn ScrollList.remove(edit self, start: Size, end: Size) fails Problem {
   spec before = old self
-  spec anchor = before.place.anchor
+  spec anchor = before.anchor()
   spec y_before = before.screen_top(anchor)
 
   claim terminates
@@ -534,20 +517,23 @@ export fn ScrollList.remove(edit self, start: Size, end: Size) fails Problem {
   }
 
   // **My place is kept.**
-  claim if succeeds and not before.is_following and anchor < min(start, before.rows.list().size) {
-    @is_anchored(anchor, y_before, before.place.edge)
+  claim if succeeds
+      and not before.reader.is_following
+      and anchor < min(start, before.rows.list().size) {
+    @is_anchored(anchor, y_before, before.reader.place.edge)
   }
 
   claim if succeeds and end <= anchor < before.rows.list().size {
     @is_held(anchor - (end - start), y_before)
-      and (before.is_following or @is_anchored(anchor - (end - start), y_before, before.place.edge))
+      and (before.reader.is_following
+        or @is_anchored(anchor - (end - start), y_before, before.reader.place.edge))
   }
 
   // **The next row takes over.**
-  claim if succeeds and not before.is_following and start <= anchor < end {
-    if not @is_tracking {
+  claim if succeeds and not before.reader.is_following and start <= anchor < end {
+    if not @reader.is_tracking {
       @is_taken_over(start, max(y_before, 0))
-    } else if @place.anchor >= start {
+    } else if @anchor() >= start {
       @is_tracked_near(max(y_before, 0))
     } else {
       @shows_end()
@@ -555,52 +541,42 @@ export fn ScrollList.remove(edit self, start: Size, end: Size) fails Problem {
   }
 
   // **I see the end.**
-  claim if succeeds and before.is_following { @has_followed() }
+  claim if succeeds and before.reader.is_following { @has_followed() }
 
   // The cursor keeps to its row, or passes to the next.
   claim if succeeds {
-    match before.cursor {
-      some(cursor) if cursor < start => @cursor == cursor
-      some(cursor) if cursor >= end => @cursor == cursor - (end - start)
-      some(_) if @count() > 0 => @cursor is some(next) and is_shown_from(@rows.list(), start, next)
-      else => @cursor is none
+    match before.reader.cursor {
+      some(cursor) if cursor < start => @reader.cursor == cursor
+      some(cursor) if cursor >= end => @reader.cursor == cursor - (end - start)
+      some(_) if @count() > 0 =>
+        @reader.cursor is some(next) and is_shown_from(@rows.list(), start, next)
+      else => @reader.cursor is none
     }
   }
 
-  claim @is_tracking == (before.is_tracking and @count() > 0)
+  claim @reader.is_tracking == (before.reader.is_tracking and @count() > 0)
   claim if succeeds {
     spec shift = if end <= anchor { end - start } else { 0 }
-    @is_anchor_stale
-      == (before.is_anchor_stale and not start <= anchor < end and @place.anchor == anchor - shift)
+    @reader.place.is_stale
+      == (before.reader.place.is_stale
+        and not start <= anchor < end
+        and @anchor() == anchor - shift)
   }
 
   if not start <= end <= @count() { fail :bad_range(start, end) }
 
-  y = @anchor_y()
+  // If a removed anchor was cut off at the top, a shorter row in its place could be out of view.
+  y = if start <= @reader.place.anchor < end { max(@anchor_y(), 0) } else { @anchor_y() }
   remove_without_hiding(edit @rows, start, end)
-  held = if @place.anchor >= end { @place.anchor - (end - start) } else { @place.anchor }
-  proof same_height_from(before.rows.list(), anchor, @rows.list(), held)
-  if start <= @place.anchor < end {
-    // If the anchor was cut off at the top, a shorter row in its place could be out of view.
-    @place = Place.holding(@rows, @viewport, start, max(y, 0))
-    @is_anchor_stale = false
-  } else {
-    @place = Place.holding(@rows, @viewport, held, y, @place.edge)
+  @reader.note_removal(@rows, start, end)
+  proof same_height_from(before.rows.list(), anchor, @rows.list(), @reader.place.anchor)
+
+  var kept = @reader.place.held_at(@rows, @viewport, y)
+  if @reader.is_tracking {
+    kept = showing(@rows, @viewport, kept.anchor, @rows.top(kept.anchor) - kept.offset)
   }
 
-  if @rows.count() == 0 {
-    @cursor = none
-    @is_tracking = false
-  } else if @cursor is some(cursor) and cursor >= start {
-    @cursor = if cursor >= end { cursor - (end - start) } else { shown_from(@rows, start) }
-  }
-
-  if @is_tracking {
-    @place = showing(@rows, @viewport, @place.anchor, @rows.top(@place.anchor) - @place.offset)
-  }
-
-  if replace(edit @is_following, false) { @follow_end() }
-  if @place.anchor != held { @is_anchor_stale = false }
+  @reader.settle(@rows, @viewport, kept)
 }
 
 // `after` has the rows of `before` that are outside `start..end`. They're unchanged, except that
@@ -641,7 +617,7 @@ fn remove_without_hiding(edit rows: Tree, start: Size, end: Size) {
 export fn ScrollList.set_collapsed(edit self, index: Size, is_collapsed: Bool) fails Problem {
   spec before = old self
   spec rows = before.rows.list()
-  spec anchor = before.place.anchor
+  spec anchor = before.anchor()
   spec new_kind = if is_collapsed { Kind.collapsed_heading } else { Kind.open_heading }
 
   claim terminates
@@ -655,11 +631,11 @@ export fn ScrollList.set_collapsed(edit self, index: Size, is_collapsed: Bool) f
   }
 
   // **My place is kept.**
-  claim if succeeds and not before.is_following {
+  claim if succeeds and not before.reader.is_following {
     if is_hidden(@rows.list(), anchor) {
       @is_anchored(index, max(before.screen_top(index), 0), :top)
     } else {
-      @is_anchored(anchor, before.screen_top(anchor), before.place.edge)
+      @is_anchored(anchor, before.screen_top(anchor), before.reader.place.edge)
     }
   }
 
@@ -668,19 +644,18 @@ export fn ScrollList.set_collapsed(edit self, index: Size, is_collapsed: Bool) f
   }
 
   // **I see the end.**
-  claim if succeeds and before.is_following { @has_followed() }
+  claim if succeeds and before.reader.is_following { @has_followed() }
 
   // The cursor keeps to its row, or passes to its heading.
-  claim match before.cursor {
-    some(cursor) => @cursor == if is_hidden(@rows.list(), cursor) { index } else { cursor }
-    none => @cursor is none
+  claim match before.reader.cursor {
+    some(cursor) => @reader.cursor == if is_hidden(@rows.list(), cursor) { index } else { cursor }
+    none => @reader.cursor is none
   }
 
   if index >= @count() { fail :no_such_row(index) }
   heading = @rows.row(index)
   if heading.kind is :item { fail :not_a_heading(index) }
 
-  held = @place.anchor
   y = @anchor_y()
   kind: Kind = if is_collapsed { :collapsed_heading } else { :open_heading }
   @rows.put(index, Row { ..heading, kind })
@@ -691,15 +666,17 @@ export fn ScrollList.set_collapsed(edit self, index: Size, is_collapsed: Bool) f
     index < anchor and top_of(@rows.list(), index) + heading.height <= top_of(rows, anchor)
   }
 
-  @place = if @rows.hidden_by(@place.anchor) is none {
-    Place.holding(@rows, @viewport, @place.anchor, y, @place.edge)
+  kept = if @rows.hidden_by(@reader.place.anchor) is none {
+    @reader.place.held_at(@rows, @viewport, y)
   } else {
-    Place.holding(@rows, @viewport, index, max(@rows.top(index) - @place.offset, 0))
+    Place.holding(@rows, @viewport, index, max(@rows.top(index) - @reader.place.offset, 0))
   }
 
-  if @cursor is some(cursor) and @rows.hidden_by(cursor) is not none { @cursor = index }
-  if replace(edit @is_following, false) { @follow_end() }
-  if @place.anchor != held { @is_anchor_stale = false }
+  if @reader.cursor is some(cursor) and @rows.hidden_by(cursor) is not none {
+    @reader.cursor = index
+  }
+
+  @reader.settle(@rows, @viewport, kept)
 }
 
 // Puts the top of row `index` at `y` on screen, or as near as the list has room for, and makes it
@@ -711,7 +688,12 @@ export fn ScrollList.scroll_to_row(edit self, index: Size, y: Int) fails Problem
   claim never panics except [too_large, "deep recursion"]
 
   claim fails == (index >= rows.size)
-  claim if fails { identical(self, old self) } else { not @is_tracking and not @is_following }
+  claim if fails {
+    identical(self, old self)
+  } else {
+    not @reader.is_tracking and not @reader.is_following
+  }
+
   claim if succeeds and not is_hidden(rows, index) and 0 <= y < @viewport {
     @is_anchored(index, y, :top)
   }
@@ -723,11 +705,9 @@ export fn ScrollList.scroll_to_row(edit self, index: Size, y: Int) fails Problem
 
   if index >= @count() { fail :no_such_row(index) }
 
-  held = @place.anchor
-  @is_tracking = false
-  @is_following = false
-  @place = Place.holding(@rows, @viewport, @rows.hidden_by(index) else index, y)
-  if @place.anchor != held { @is_anchor_stale = false }
+  place = Place.holding(@rows, @viewport, @rows.hidden_by(index) else index, y)
+  @reader.is_following = false
+  @reader.scroll_to(@rows, @viewport, place)
 }
 
 // Changes the viewport's height, and keeps its top edge where it is in the list, unless it has to
@@ -737,30 +717,28 @@ export fn ScrollList.resize(edit self, viewport: Height) {
   claim never panics except [too_large, "deep recursion"]
 
   claim @viewport == viewport
-  claim if old @is_following {
+  claim if old @reader.is_following {
     @has_followed()
-  } else if @is_tracking {
-    @is_tracked_near((old self).screen_top(@place.anchor))
+  } else if @reader.is_tracking {
+    @is_tracked_near((old self).screen_top(@anchor()))
   } else {
-    @place.offset == within_room(@rows.list(), viewport, old @place.offset)
+    @offset() == within_room(@rows.list(), viewport, (old self).offset())
   }
 
   // **My place is kept.** The anchor changes only if it's left out of view, or by following.
-  claim if @is_tracking or not old @is_following {
-    @place.is_nearest_to(@rows.list(), viewport, old @place.anchor)
-      and @place.faces(old @place.anchor, old @place.edge)
+  claim if @reader.is_tracking or not old @reader.is_following {
+    @reader.place.is_nearest_to(@rows.list(), viewport, (old self).anchor())
+      and @reader.place.faces((old self).anchor(), old @reader.place.edge)
   }
 
-  held = @place.anchor
-  @place = if @is_tracking {
-    showing(@rows, viewport, @place.anchor, @anchor_y())
+  kept = if @reader.is_tracking {
+    showing(@rows, viewport, @reader.place.anchor, @anchor_y())
   } else {
-    Place.holding(@rows, viewport, @place.anchor, @anchor_y(), @place.edge)
+    @reader.place.held_at(@rows, viewport, @anchor_y())
   }
 
   @viewport = viewport
-  if replace(edit @is_following, false) { @follow_end() }
-  if @place.anchor != held { @is_anchor_stale = false }
+  @reader.settle(@rows, viewport, kept)
 }
 
 // Turns following on or off. Turning it on is a scroll to the list's end, and the list then goes on
@@ -771,36 +749,17 @@ export fn ScrollList.set_following(edit self, is_following: Bool) {
   claim terminates
   claim never panics except [too_large, "deep recursion"]
 
-  claim @is_following == is_following
+  claim @reader.is_following == is_following
   claim if is_following {
-    not @is_tracking and @place.is_at_end(@rows.list(), @viewport)
+    not @reader.is_tracking and @reader.place.is_at_end(@rows.list(), @viewport)
   } else {
-    @is_tracking == old @is_tracking and @place == old @place
+    @reader.is_tracking == old @reader.is_tracking and @reader.place == old @reader.place
   }
 
+  @reader.is_following = is_following
   if is_following {
-    held = @place.anchor
-    @is_tracking = false
-    @follow_end()
-    if @place.anchor != held { @is_anchor_stale = false }
-  } else {
-    @is_following = false
+    @reader.scroll_to(@rows, @viewport, Place.holding(@rows, @viewport, @rows.count(), 0))
   }
-}
-
-// Scrolls toward the end as far as a tracked cursor allows, and follows if that reaches it. An edit
-// turns following off before it calls this, since a list that's passed to a method mustn't be
-// following while it's short of its end.
-fn ScrollList.follow_end(edit self) {
-  claim @has_followed()
-
-  @place = if @is_tracking {
-    showing(@rows, @viewport, @place.anchor, Int.min_value())
-  } else {
-    Place.holding(@rows, @viewport, @count(), 0)
-  }
-
-  @is_following = @place.reaches_end(@rows, @viewport)
 }
 
 // Puts the cursor on row `index`, and scrolls the least that shows that row below its pinned
@@ -809,22 +768,27 @@ fn ScrollList.follow_end(edit self) {
 export fn ScrollList.put_cursor(edit self, index: Size) fails Problem {
   spec before = old self
   spec rows = before.rows.list()
-  spec anchor = before.place.anchor
+  spec anchor = before.anchor()
 
   claim terminates
   claim never panics except [too_large, "deep recursion"]
 
   claim fails == (index >= rows.size)
-  claim if fails { identical(self, before) } else { @cursor == index and @is_tracking }
-  claim @is_following == (old @is_following and @shows_end())
+  claim if fails {
+    identical(self, before)
+  } else {
+    @reader.cursor == index and @reader.is_tracking
+  }
+
+  claim @reader.is_following == (old @reader.is_following and @shows_end())
   claim if succeeds and not is_hidden(rows, index) {
-    @rows.list() == rows and is_revealed(@place, rows, @viewport, before.place.offset)
+    @rows.list() == rows and is_revealed(@reader.place, rows, @viewport, before.offset())
   }
 
   // The group opens with the old anchor held still, or the end followed, and the scroll is from
   // there.
   claim if succeeds and is_hidden(rows, index) {
-    spec held = if before.is_following {
+    spec opened_offset = if before.reader.is_following {
       height_of(@rows.list(), false)
     } else {
       top_of(@rows.list(), anchor) - before.screen_top(anchor)
@@ -832,19 +796,20 @@ export fn ScrollList.put_cursor(edit self, index: Size) fails Problem {
 
     last_heading_in(rows[..index]) is some(heading)
       and @rows.list() == rows.with_item_at(heading, Row { ..rows[heading], kind: :open_heading })
-      and is_revealed(@place, @rows.list(), @viewport, within_room(@rows.list(), @viewport, held))
+      and is_revealed(
+        @reader.place,
+        @rows.list(),
+        @viewport,
+        within_room(@rows.list(), @viewport, opened_offset),
+      )
   }
 
   if index >= @count() { fail :no_such_row(index) }
 
   // The cursor's old row mustn't hold back a list that follows the opening.
-  @is_tracking = false
+  @reader.is_tracking = false
   if @rows.hidden_by(index) is some(heading) { @set_collapsed(heading, false) }
-  if @place.anchor != index { @is_anchor_stale = false }
-  @place = revealing(@rows, @viewport, @place.offset, index)
-  @cursor = index
-  @is_tracking = true
-  @is_following = @is_following and @place.reaches_end(@rows, @viewport)
+  @reader.track_cursor(@rows, @viewport, revealing(@rows, @viewport, @reader.place.offset, index))
 }
 
 // Moves the cursor past any hidden rows, scrolls to show it, and tracks it as `put_cursor` does.
@@ -853,69 +818,72 @@ export fn ScrollList.put_cursor(edit self, index: Size) fails Problem {
 export fn ScrollList.move_cursor(edit self, move: Move) {
   spec before = old self
   spec rows = before.rows.list()
-  spec offset = before.place.offset
-  spec asks_to_follow = before.is_following and move is :last | :page_down
+  spec offset = before.offset()
+  spec asks_to_follow = before.reader.is_following and move is :last | :page_down
 
   claim terminates
   claim never panics except [too_large, "deep recursion"]
 
-  claim if rows.is_empty() { identical(self, before) } else { @is_tracking != asks_to_follow }
-  claim @is_following == (old @is_following and @shows_end())
+  claim if rows.is_empty() {
+    identical(self, before)
+  } else {
+    @reader.is_tracking != asks_to_follow
+  }
+
+  claim @reader.is_following == (old @reader.is_following and @shows_end())
   claim if not rows.is_empty() and asks_to_follow {
-    @is_following and @place.is_at_end(rows, @viewport) and @cursor == @place.anchor
+    @reader.is_following
+      and @reader.place.is_at_end(rows, @viewport)
+      and @reader.cursor == @anchor()
   }
 
   claim if not rows.is_empty() and not asks_to_follow {
     match move {
-      :down | :up => is_revealed(@place, rows, @viewport, offset)
-      :page_down => is_page_down(@place, rows, @viewport, offset)
-      :page_up => is_page_up(@place, rows, @viewport, offset, before.frame().pinned_bottom())
-      :first => is_at_first(@place, rows, @viewport)
-      :last => is_at_last(@place, rows, @viewport)
+      :down | :up => is_revealed(@reader.place, rows, @viewport, offset)
+      :page_down => is_page_down(@reader.place, rows, @viewport, offset)
+      :page_up => is_page_up(@reader.place, rows, @viewport, offset, before.frame().pinned_bottom())
+      :first => is_at_first(@reader.place, rows, @viewport)
+      :last => is_at_last(@reader.place, rows, @viewport)
     }
   }
 
-  claim if move is :page_up { @place.offset < offset or @place.offset == 0 }
+  claim if move is :page_up { @offset() < offset or @offset() == 0 }
   claim if not rows.is_empty() and move is :down | :up {
-    match before.cursor {
-      some(cursor) if move is :down => is_shown_from(rows, cursor + 1, @place.anchor)
-      some(cursor) => is_shown_before(rows, cursor, @place.anchor)
-      none => @cursor == before.place.anchor
+    match before.reader.cursor {
+      some(cursor) if move is :down => is_shown_from(rows, cursor + 1, @anchor())
+      some(cursor) => is_shown_before(rows, cursor, @anchor())
+      none => @reader.cursor == before.anchor()
     }
   }
 
   if @count() == 0 { return }
 
   // A list that's following is at its end, where a page down always does as last.
-  if @is_following and move is :last | :page_down {
+  if @reader.is_following and move is :last | :page_down {
     @set_following(true)
-    @cursor = @place.anchor
+    @reader.cursor = @reader.place.anchor
     return
   }
 
-  held = @place.anchor
-  @place = match move {
-    :down => @stepped_to(@cursor.map(cursor => shown_from(@rows, cursor + 1)))
-    :up => @stepped_to(@cursor.map(cursor => shown_before(@rows, cursor)))
-    :page_down => paged_down(@rows, @viewport, @place.offset)
-    :page_up => paged_up(@rows, @viewport, @place.offset, @frame().pinned_bottom())
+  place = match move {
+    :down => @stepped_to(@reader.cursor.map(cursor => shown_from(@rows, cursor + 1)))
+    :up => @stepped_to(@reader.cursor.map(cursor => shown_before(@rows, cursor)))
+    :page_down => paged_down(@rows, @viewport, @reader.place.offset)
+    :page_up => paged_up(@rows, @viewport, @reader.place.offset, @frame().pinned_bottom())
     :first => at_first(@rows, @viewport)
     :last => at_last(@rows, @viewport)
   }
 
-  if @place.anchor != held { @is_anchor_stale = false }
-  @cursor = @place.anchor
-  @is_tracking = true
-  @is_following = @is_following and @place.reaches_end(@rows, @viewport)
+  @reader.track_cursor(@rows, @viewport, place)
 }
 
 // Returns the place after a step to row `index`, or to the anchor if there was no cursor to step
 // from.
 fn ScrollList.stepped_to(self, index: Size?) -> Place {
-  proved require (index else @place.anchor) < @rows.count()
-  proved require not is_hidden(@rows.list(), index else @place.anchor)
+  proved require (index else @reader.place.anchor) < @rows.count()
+  proved require not is_hidden(@rows.list(), index else @reader.place.anchor)
 
-  revealing(@rows, @viewport, @place.offset, index else @place.anchor)
+  revealing(@rows, @viewport, @reader.place.offset, index else @reader.place.anchor)
 }
 
 // Takes the cursor away, and doesn't scroll.
@@ -923,11 +891,13 @@ export fn ScrollList.clear_cursor(edit self) {
   claim terminates
   claim never panics
 
-  claim @cursor is none and @place == old @place and @is_following == old @is_following
+  claim @reader.cursor is none
+    and @reader.place == old @reader.place
+    and @reader.is_following == old @reader.is_following
 
-  @cursor = none
-  @is_tracking = false
+  @reader.cursor = none
+  @reader.is_tracking = false
 }
 
 // Returns where the top of the anchor is on screen.
-fn ScrollList.anchor_y(self) -> Int { @rows.top(@place.anchor) - @place.offset }
+fn ScrollList.anchor_y(self) -> Int { @rows.top(@reader.place.anchor) - @reader.place.offset }

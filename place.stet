@@ -12,6 +12,19 @@ pub data Place {
   anchor: Size,
   // The anchor's edge that stays still when a measurement replaces an estimate or a stale height.
   edge: Edge = :top,
+  // A scroll up brought the anchor into view, and it hasn't been measured since, so any measurement
+  // that it has may be out of date. This lasts while it's the anchor, even if `edge` changes.
+  is_stale: Bool = false,
+}
+
+// Returns whether the next measurement of the anchor, which is `row`, holds its bottom still.
+pub fn Place.grows_upward(self, row: Row) -> Bool {
+  @edge is :bottom and (@is_stale or not row.is_measured)
+}
+
+// Returns `next` as the successor of this place. An anchor that they share is as stale as it was.
+pub fn Place.moved_to(self, next: Place) -> Place {
+  if next.anchor == @anchor { Place { ..next, is_stale: @is_stale } } else { next }
 }
 
 // Returns the edge to hold when row `anchor` takes over from row `index`, which held `edge`. It
@@ -112,7 +125,7 @@ pub fn Place.holding(
   spec top_of_row = top_of(rows.list(), index)
 
   proved require index <= rows.count()
-  claim result.is_valid(rows.list(), viewport)
+  claim result.is_valid(rows.list(), viewport) and not result.is_stale
   claim result.offset == within_room(rows.list(), viewport, top_of_row - y)
   claim if rows.count() > 0 { result.faces(index, edge) }
   claim every row in 0..rows.count() {
@@ -141,6 +154,13 @@ pub fn Place.holding(
   Place { offset, anchor, edge: edge_facing(index, edge, anchor) }
 }
 
+// Returns the place that holds the same edge of the same anchor, with its top at `y` on screen.
+pub fn Place.held_at(self, rows: Tree, viewport: Height, y: Int) -> Place {
+  proved require @anchor <= rows.count()
+
+  Place.holding(rows, viewport, @anchor, y, @edge)
+}
+
 // Returns the place after a scroll of `pixels`, which stops at the end of the list.
 pub fn Place.scrolled(self, rows: Tree, viewport: Height, pixels: Int) -> Place {
   proved require @is_valid(rows.list(), viewport)
@@ -154,12 +174,18 @@ pub fn Place.scrolled(self, rows: Tree, viewport: Height, pixels: Int) -> Place 
     result.follows_scroll(rows.list(), viewport, self)
   }
 
+  claim if result.anchor != @anchor {
+    result.is_stale
+      == (pixels < 0 and not is_in_view(rows.list(), viewport, @offset, result.anchor))
+  }
+
   moved = pixels.clamp(-@offset, max_offset(rows, viewport) - @offset)
   if moved == 0 { return self }
 
   offset = @offset + moved
   if moved != pixels and not shares_a_row(rows, viewport, @offset, offset) {
-    return Place.jumped(rows, viewport, offset)
+    jumped = Place.jumped(rows, viewport, offset)
+    return Place { ..jumped, is_stale: @is_above_view(rows, jumped.anchor) }
   }
 
   view = rows_in_view(rows, viewport, offset)
@@ -188,7 +214,15 @@ pub fn Place.scrolled(self, rows: Tree, viewport: Height, pixels: Int) -> Place 
   }
 
   anchor = view[chosen].index
-  Place { offset, anchor, edge: edge_facing(@anchor, @edge, anchor) }
+  edge = edge_facing(@anchor, @edge, anchor)
+  Place { offset, anchor, edge, is_stale: @is_above_view(rows, anchor) }
+}
+
+// Returns whether row `index` is wholly above the viewport. The first test often saves a lookup.
+fn Place.is_above_view(self, rows: Tree, index: Size) -> Bool {
+  proved require 0 <= @offset < rows.height()
+
+  index < @anchor and index < rows.row_at(@offset).index
 }
 
 // Returns whether the list can't scroll down from here.
@@ -215,7 +249,7 @@ fn shares_a_row(rows: Tree, viewport: Height, offset: Int, other: Int) -> Bool {
 pub fn Place.jumped(rows: Tree, viewport: Height, offset: Int) -> Place {
   proved require 0 <= offset <= max_offset(rows, viewport) and rows.height() > viewport
   claim result.is_valid(rows.list(), viewport) and result.offset == offset
-  claim result.follows_jump(rows.list(), viewport)
+  claim result.follows_jump(rows.list(), viewport) and not result.is_stale
 
   view = rows_in_view(rows, viewport, offset)
   if offset == max_offset(rows, viewport) {
