@@ -90,9 +90,10 @@ pub type ScrollList { rows: Tree, viewport: Height, min_thumb: Height, reader: R
   claim every method except [measure, insert, remove, set_collapsed, put_cursor] {
     identical(@rows, old @rows)
   }
-  // A stale anchor stays so until another row takes over. Each export left out has its own claim.
+  // **Paging skips nothing,** since a stale anchor stays so until another row takes over. Each call
+  // that's left out has its own claim.
   claim every method except [scroll_by, measure, insert, remove] {
-    @reader.place.is_stale == (old @reader.place.is_stale and @anchor() == (old self).anchor())
+    @keeps_staleness(old self, (old self).anchor())
   }
   claim every method except [resize] { @viewport == old @viewport }
   claim every method { @min_thumb == old @min_thumb }
@@ -134,6 +135,27 @@ spec fn ScrollList.is_placed(self, index: Int, y: Int, edge: Edge) -> Bool {
   @offset() == within_room(@rows.list(), @viewport, top_of(@rows.list(), index) - y)
     and @reader.place.is_nearest_to(@rows.list(), @viewport, index)
     and @reader.place.faces(index, edge)
+}
+
+// An edit has left the old anchor, which is now row `index`, anchored where it was on screen. A
+// list that was following has gone on to its end, so it only keeps that row still if
+// `is_edit_above` it.
+spec fn ScrollList.keeps_place(self, before: ScrollList, index: Int, is_edit_above: Bool) -> Bool {
+  y = before.screen_top(before.anchor())
+  if not before.reader.is_following { return @is_anchored(index, y, before.reader.place.edge) }
+
+  if is_edit_above { @is_held(index, y) }
+}
+
+// The anchor is stale just if the old one was, and is the same row, which is now row `index`.
+spec fn ScrollList.keeps_staleness(self, before: ScrollList, index: Int) -> Bool {
+  @reader.place.is_stale == (before.reader.place.is_stale and @anchor() == index)
+}
+
+// The reader came to the anchor from below, and its height is an estimate or is stale.
+spec fn ScrollList.holds_bottom(self) -> Bool {
+  @reader.place.edge is :bottom
+    and (@reader.place.is_stale or not @rows.list()[@anchor()].is_measured)
 }
 
 // The first row from `start` on that isn't hidden is the anchor, at `y` if the list has room. If
@@ -353,14 +375,7 @@ export fn ScrollList.measure(edit self, index: Size, height: Height) fails Probl
   spec before = old self
   spec rows = before.rows.list()
   spec anchor = before.anchor()
-  spec edge = before.reader.place.edge
-  spec holds_bottom = index == anchor < rows.size
-    and edge is :bottom
-    and (before.reader.place.is_stale or not rows[index].is_measured)
-  spec is_tracked = index == anchor and before.reader.is_tracking
-  spec is_plain = not is_tracked and not before.reader.is_following
-  spec shrinks_off_top =
-    index == anchor and not holds_bottom and before.screen_top(anchor) + height <= 0
+  spec y_before = before.screen_top(anchor)
 
   claim terminates
   claim never panics except [too_large, "deep recursion"]
@@ -372,32 +387,20 @@ export fn ScrollList.measure(edit self, index: Size, height: Height) fails Probl
     @rows.list() == rows.with_item_at(index, Row { ..rows[index], height, is_measured: true })
   }
 
-  // **My place is kept,** unless the anchor itself shrinks out of view. Its top stays still, except
-  // when an estimate or a stale height that's held by its bottom is replaced.
-  claim if succeeds and is_plain and not holds_bottom and not shrinks_off_top {
-    @is_anchored(anchor, before.screen_top(anchor), edge)
-  }
+  // **My place is kept** when any other row is measured.
+  claim if succeeds and index != anchor { @keeps_place(before, anchor, index < anchor) }
 
-  // Even below the screen, that edge stays where it was, and the nearest row in view takes over.
-  claim if succeeds and is_plain and not shrinks_off_top {
-    top = if holds_bottom {
-      before.screen_top(anchor + 1) - height
+  claim if succeeds and index == anchor and not before.reader.is_following {
+    if before.reader.is_tracking {
+      @is_tracked_near(y_before)  // **I see the cursor.**
+    } else if before.holds_bottom() {
+      // Its bottom stays still, even if that leaves all of it below the screen.
+      @is_placed(anchor, before.screen_top(anchor + 1) - height, :bottom)
+    } else if y_before + height > 0 {
+      @is_anchored(anchor, y_before, before.reader.place.edge)  // Its top stays still.
     } else {
-      before.screen_top(anchor)
+      @is_taken_over(anchor + 1, 0)  // **The next row takes over.**
     }
-
-    @is_placed(anchor, top, edge)
-  }
-
-  // A change above it doesn't move it in a list that's following, either.
-  claim if index < anchor { @is_held(anchor, before.screen_top(anchor)) }
-
-  // **The next row takes over.**
-  claim if succeeds and is_plain and shrinks_off_top { @is_taken_over(anchor + 1, 0) }
-
-  // **I see the cursor.**
-  claim if succeeds and is_tracked and not before.reader.is_following {
-    @is_tracked_near(before.screen_top(anchor))
   }
 
   // **I see the end.**
@@ -409,10 +412,8 @@ export fn ScrollList.measure(edit self, index: Size, height: Height) fails Probl
     every later in anchor + 1..rows.size { @screen_top(later) >= 0 }
   }
 
-  claim if succeeds {
-    @reader.place.is_stale
-      == (before.reader.place.is_stale and index != anchor and @anchor() == anchor)
-  }
+  // **Paging skips nothing.** A stale anchor stays so until it's measured itself.
+  claim if index == anchor { not @reader.place.is_stale } else { @keeps_staleness(before, anchor) }
 
   if index >= @count() { fail :no_such_row(index) }
 
@@ -446,7 +447,8 @@ export fn ScrollList.measure(edit self, index: Size, height: Height) fails Probl
 export fn ScrollList.insert(edit self, index: Size, rows: [NewRow]) fails Problem {
   spec before = old self
   spec old_rows = before.rows.list()
-  spec old_anchor = before.anchor()
+  spec is_above = index <= before.anchor() < old_rows.size
+  spec renumbered = before.anchor() + if is_above { rows.size } else { 0 }
 
   claim terminates
   claim never panics except [too_large, "deep recursion"]
@@ -459,18 +461,7 @@ export fn ScrollList.insert(edit self, index: Size, rows: [NewRow]) fails Proble
   }
 
   // **My place is kept.**
-  claim if succeeds and not old_rows.is_empty() and not before.reader.is_following {
-    @is_anchored(
-      old_anchor + if index <= old_anchor { rows.size } else { 0 },
-      before.screen_top(old_anchor),
-      before.reader.place.edge,
-    )
-  }
-
-  claim if succeeds and index <= old_anchor < old_rows.size {
-    @is_held(old_anchor + rows.size, before.screen_top(old_anchor))
-  }
-
+  claim if succeeds and not old_rows.is_empty() { @keeps_place(before, renumbered, is_above) }
   claim if old_rows.is_empty() and not before.reader.is_following {
     @reader.place == Place { offset: 0, anchor: 0 }
   }
@@ -485,10 +476,8 @@ export fn ScrollList.insert(edit self, index: Size, rows: [NewRow]) fails Proble
     none => @reader.cursor is none
   }
 
-  claim if succeeds {
-    spec shift = if index <= old_anchor < old_rows.size { rows.size } else { 0 }
-    @reader.place.is_stale == (before.reader.place.is_stale and @anchor() == old_anchor + shift)
-  }
+  // **Paging skips nothing.** A stale anchor stays so when it's renumbered.
+  claim if succeeds { @keeps_staleness(before, renumbered) }
 
   if index > @count() { fail :no_such_row(index) }
 
@@ -496,6 +485,12 @@ export fn ScrollList.insert(edit self, index: Size, rows: [NewRow]) fails Proble
   was_empty = @count() == 0
   @rows.splice(index, index, rows.map(estimated))
   if not was_empty { @reader.note_insertion(index, rows.size) }
+
+  // A new heading is open, so the anchor is still shown, with as much below it as there was.
+  prove was_empty or not is_hidden(@rows.list(), renumbered)
+  prove if is_above { @rows.list()[renumbered..] == old_rows[before.anchor()..] }
+  proof same_height_from(old_rows, before.anchor(), @rows.list(), @reader.place.anchor)
+
   @reader.settle(@rows, @viewport, @reader.place.held_at(@rows, @viewport, y))
 }
 
@@ -504,7 +499,9 @@ export fn ScrollList.insert(edit self, index: Size, rows: [NewRow]) fails Proble
 export fn ScrollList.remove(edit self, start: Size, end: Size) fails Problem {
   spec before = old self
   spec anchor = before.anchor()
-  spec y_before = before.screen_top(anchor)
+  spec is_anchor_removed = start <= anchor < end
+  spec is_above = end <= anchor
+  spec renumbered = anchor - if is_above { end - start } else { 0 }
 
   claim terminates
   claim never panics except [too_large, "deep recursion"]
@@ -517,24 +514,17 @@ export fn ScrollList.remove(edit self, start: Size, end: Size) fails Problem {
   }
 
   // **My place is kept.**
-  claim if succeeds
-      and not before.reader.is_following
-      and anchor < min(start, before.rows.list().size) {
-    @is_anchored(anchor, y_before, before.reader.place.edge)
-  }
-
-  claim if succeeds and end <= anchor < before.rows.list().size {
-    @is_held(anchor - (end - start), y_before)
-      and (before.reader.is_following
-        or @is_anchored(anchor - (end - start), y_before, before.reader.place.edge))
+  claim if succeeds and before.count() > 0 and not is_anchor_removed {
+    @keeps_place(before, renumbered, is_above)
   }
 
   // **The next row takes over.**
-  claim if succeeds and not before.reader.is_following and start <= anchor < end {
+  claim if succeeds and is_anchor_removed and not before.reader.is_following {
+    spec y_wanted = max(before.screen_top(anchor), 0)
     if not @reader.is_tracking {
-      @is_taken_over(start, max(y_before, 0))
+      @is_taken_over(start, y_wanted)
     } else if @anchor() >= start {
-      @is_tracked_near(max(y_before, 0))
+      @is_tracked_near(y_wanted)
     } else {
       @shows_end()
     }
@@ -555,12 +545,14 @@ export fn ScrollList.remove(edit self, start: Size, end: Size) fails Problem {
   }
 
   claim @reader.is_tracking == (before.reader.is_tracking and @count() > 0)
+
+  // **Paging skips nothing.** A stale anchor stays so, unless it's removed.
   claim if succeeds {
-    spec shift = if end <= anchor { end - start } else { 0 }
-    @reader.place.is_stale
-      == (before.reader.place.is_stale
-        and not start <= anchor < end
-        and @anchor() == anchor - shift)
+    if is_anchor_removed {
+      not @reader.place.is_stale
+    } else {
+      @keeps_staleness(before, renumbered)
+    }
   }
 
   if not start <= end <= @count() { fail :bad_range(start, end) }
@@ -631,16 +623,13 @@ export fn ScrollList.set_collapsed(edit self, index: Size, is_collapsed: Bool) f
   }
 
   // **My place is kept.**
-  claim if succeeds and not before.reader.is_following {
-    if is_hidden(@rows.list(), anchor) {
-      @is_anchored(index, max(before.screen_top(index), 0), :top)
-    } else {
-      @is_anchored(anchor, before.screen_top(anchor), before.reader.place.edge)
-    }
+  claim if succeeds and not is_hidden(@rows.list(), anchor) {
+    @keeps_place(before, anchor, index < anchor)
   }
 
-  claim if index < anchor and not is_hidden(@rows.list(), anchor) {
-    @is_held(anchor, before.screen_top(anchor))
+  // The heading takes over from an anchor that it hides.
+  claim if succeeds and is_hidden(@rows.list(), anchor) and not before.reader.is_following {
+    @is_anchored(index, max(before.screen_top(index), 0), :top)
   }
 
   // **I see the end.**
@@ -692,10 +681,6 @@ export fn ScrollList.scroll_to_row(edit self, index: Size, y: Int) fails Problem
     identical(self, old self)
   } else {
     not @reader.is_tracking and not @reader.is_following
-  }
-
-  claim if succeeds and not is_hidden(rows, index) and 0 <= y < @viewport {
-    @is_anchored(index, y, :top)
   }
 
   claim if succeeds and not is_hidden(rows, index) { @is_placed(index, y, :top) }

@@ -61,7 +61,6 @@ pub fn Track.of(viewport: Height, min_thumb: Height, total_height: Int) -> Track
 pub fn Track.thumb(self, offset: Int) -> Thumb {
   require 0 <= offset <= @max_offset()
   claim result.is_honest(@viewport, @total_height, offset)
-  claim result.length >= min(@min_thumb, @viewport)
   claim result.length == length_of_thumb(@viewport, @min_thumb, @total_height)
 
   travel = @travel()
