@@ -1,7 +1,8 @@
 // Where the cursor goes, and how the list scrolls to show it.
 
 import ./layout {
-  Height, Row, ends_of_list, height_of, is_first_shown, is_hidden, last_heading_in, top_of,
+  Height, Row, ends_of_list, height_of, is_first_shown, is_hidden, is_last_shown, last_heading_in,
+  top_of,
 }
 import ./place { Place, within_room }
 import ./tree { Tree }
@@ -38,10 +39,6 @@ pub spec fn tracks_near(place: Place, rows: [Row], viewport: Int, index: Int, y:
   place.offset == within_room(rows, viewport, top_of(rows, index) - nearest)
 }
 
-pub spec fn is_last_shown(rows: [Row], index: Int) -> Bool {
-  not is_hidden(rows, index) and every later in index + 1..rows.size { is_hidden(rows, later) }
-}
-
 // Row `index` is the first from `start` on that isn't hidden, or else the last such row.
 pub spec fn is_shown_from(rows: [Row], start: Int, index: Int) -> Bool {
   0 <= index < rows.size
@@ -56,30 +53,30 @@ pub spec fn is_shown_before(rows: [Row], end: Int, index: Int) -> Bool {
     and every skipped in index + 1..end { is_hidden(rows, skipped) }
 }
 
-// A row's room is its heading's height, or 0 if it's a heading or in no group.
-pub spec fn room_of(rows: [Row], index: Int) -> Int {
+// A row's clearance is its heading's height, or 0 if it's a heading or in no group.
+pub spec fn clearance_of(rows: [Row], index: Int) -> Int {
   if rows[index].kind is not :item { return 0 }
 
   heading = last_heading_in(rows[..index]) else return 0
   Int(rows[heading].height)
 }
 
-// The list has scrolled from `offset` by the least that shows the whole anchor below its room. If
-// the room doesn't fit, the anchor ends at the viewport's bottom, and if it doesn't itself, it
+// The list has scrolled from `offset` by the least that shows the whole anchor below its clearance.
+// If that doesn't fit, the anchor ends at the viewport's bottom, and if it doesn't itself, it
 // fills the viewport.
 pub spec fn is_revealed(place: Place, rows: [Row], viewport: Int, offset: Int) -> Bool {
   if not tracks(place, rows, viewport, place.anchor) { return false }
 
   before = top_of(rows, place.anchor) - offset
   at_bottom = viewport - rows[place.anchor].height
-  room = room_of(rows, place.anchor)
+  clearance = clearance_of(rows, place.anchor)
   top_of(rows, place.anchor) - place.offset
     == if at_bottom < 0 {
       max(min(before, 0), at_bottom)
-    } else if at_bottom < room {
+    } else if at_bottom < clearance {
       at_bottom
     } else {
-      max(min(before, at_bottom), room)
+      max(min(before, at_bottom), clearance)
     }
 }
 
@@ -108,7 +105,7 @@ pub spec fn is_page_down(place: Place, rows: [Row], viewport: Int, offset: Int) 
   place.anchor < rows.size
     and (every row in 0..place.anchor { not lies_below(rows, row, offset, offset + viewport) })
     and if lies_below(rows, place.anchor, offset, offset + viewport) {
-      tracks_near(place, rows, viewport, place.anchor, room_of(rows, place.anchor))
+      tracks_near(place, rows, viewport, place.anchor, clearance_of(rows, place.anchor))
     } else {
       is_at_last(place, rows, viewport)
     }
@@ -145,8 +142,8 @@ pub fn showing(rows: Tree, viewport: Height, index: Size, y: Int) -> Place {
   Place.holding(rows, viewport, index, y.clamp(min(spare, 0), max(spare, 0)))
 }
 
-// Returns the place that's nearest to `offset` and shows row `index`, with its room above it if
-// that fits.
+// Returns the place that's nearest to `offset` and shows row `index`, with its clearance above it
+// if that fits.
 pub fn revealing(rows: Tree, viewport: Height, offset: Int, index: Size) -> Place {
   proved require index < rows.count() and not is_hidden(rows.list(), index)
   proved require 0 <= offset <= max_offset(rows, viewport)
@@ -155,7 +152,7 @@ pub fn revealing(rows: Tree, viewport: Height, offset: Int, index: Size) -> Plac
 
   y = rows.top(index) - offset
   fits = rows.row(index).height <= viewport
-  showing(rows, viewport, index, if fits { max(y, room_for(rows, index)) } else { y })
+  showing(rows, viewport, index, if fits { max(y, clearance_for(rows, index)) } else { y })
 }
 
 // Returns the place that ends the row covering `pixel` at the viewport's bottom.
@@ -195,7 +192,7 @@ pub fn paged_down(rows: Tree, viewport: Height, offset: Int) -> Place {
   if pixel == rows.height() { return at_last(rows, viewport) }
 
   index = rows.row_at(pixel).index
-  showing(rows, viewport, index, room_for(rows, index))
+  showing(rows, viewport, index, clearance_for(rows, index))
 }
 
 // Goes to the last row that starts above `covered`, which is the pinned heading's bottom on screen,
@@ -220,9 +217,9 @@ pub fn paged_up(rows: Tree, viewport: Height, offset: Int, covered: Int) -> Plac
 }
 
 // Returns the space that row `index` needs above it to be clear of its pinned heading.
-fn room_for(rows: Tree, index: Size) -> Int {
+fn clearance_for(rows: Tree, index: Size) -> Int {
   proved require index < rows.count()
-  claim result == room_of(rows.list(), index) and result <= top_of(rows.list(), index)
+  claim result == clearance_of(rows.list(), index) and result <= top_of(rows.list(), index)
 
   heading = rows.above(index + 1).last_heading else return 0
   if heading.index == index { 0 } else { Int(rows.row(heading.index).height) }

@@ -83,7 +83,7 @@ pub fn drag_then_draw(edit list: ScrollList, top: Int) -> ProofOnly<Bool> {
   thumb = after.thumb else return proof_only(false)
   spec travel = list.viewport - thumb.length
   spec room = after.total_height - list.viewport
-  proof thumb_follows_list(held.top, thumb.top, travel, before.offset, after.offset, room)
+  proof thumb_keeps_direction(held.top, thumb.top, travel, before.offset, after.offset, room)
   prove thumb.top == max(min(top, travel), 0)
   proof_only(
     thumb.length == held.length
@@ -203,7 +203,7 @@ pub fn draw_then_page_down(edit list: ScrollList, passed: Size) -> ProofOnly<Boo
 pub fn draw_then_page_up(edit list: ScrollList, passed: Size) -> ProofOnly<Bool> {
   proved require list.reader.is_tracking
     or (list.reader.cursor == list.anchor()
-      and list.reader.place.is_at_end(list.rows.list(), list.viewport))
+      and list.reader.place.is_anchored_at_end(list.rows.list(), list.viewport))
   claim result
 
   before = list.frame()
@@ -293,7 +293,7 @@ pub fn go_to_end_then_measure(
   list.set_following(before.is_following)
 
   for (index, height) in measurements {
-    invariant list.reader.place.is_at_end(list.rows.list(), list.viewport)
+    invariant list.reader.place.is_anchored_at_end(list.rows.list(), list.viewport)
       and not list.reader.is_tracking
     invariant list.reader.cursor == before.cursor
       and list.reader.is_following == before.is_following
@@ -356,12 +356,4 @@ proof fn clear_rows_are_drawn_in_full(frame: Frame, rows: [Row], viewport: Int, 
 // Row `index` has been measured before, and no row after it is shown.
 spec fn is_last_again(rows: [Row], index: Int) -> Bool {
   rows[index].is_measured and every later in index + 1..rows.size { is_hidden(rows, later) }
-}
-
-spec fn ScrollList.shows_top(self) -> Bool { @screen_top(0) >= 0 }
-
-spec fn ScrollList.shows_end(self) -> Bool { @screen_top(@rows.list().size) <= @viewport }
-
-spec fn ScrollList.shows(self, index: Int) -> Bool {
-  is_in_view(@rows.list(), @viewport, @offset(), index)
 }

@@ -46,6 +46,10 @@ pub spec fn is_first_shown(rows: [Row], start: Int, index: Int) -> Bool {
   not is_hidden(rows, index) and every skipped in start..index { is_hidden(rows, skipped) }
 }
 
+pub spec fn is_last_shown(rows: [Row], index: Int) -> Bool {
+  not is_hidden(rows, index) and every later in index + 1..rows.size { is_hidden(rows, later) }
+}
+
 pub data Heading { index: Size, is_collapsed: Bool }
 
 // What the rest of the list needs to know about a run of rows. The items before the run's first

@@ -3,17 +3,17 @@
 part laws
 
 import ./cursor {
-  Move, at_first, at_last, is_at_first, is_at_last, is_in_full, is_last_shown, is_page_down,
-  is_page_up, is_revealed, is_shown_before, is_shown_from, paged_down, paged_up, revealing, showing,
+  Move, at_first, at_last, is_at_first, is_at_last, is_in_full, is_page_down, is_page_up,
+  is_revealed, is_shown_before, is_shown_from, paged_down, paged_up, revealing, showing,
   shown_before, shown_from, tracks, tracks_near,
 }
 import ./layout {
-  Height, Kind, Row, ends_of_list, height_of, is_first_shown, is_hidden, last_heading_in,
-  measuring_shifts_rows_below, same_height_from, too_large, top_of,
+  Height, Kind, Row, ends_of_list, height_of, is_first_shown, is_hidden, is_last_shown,
+  last_heading_in, measuring_shifts_rows_below, same_height_from, too_large, top_of,
 }
 import ./place { Edge, Place, within_room }
 import ./reader { Reader }
-import ./scrollbar { Thumb, Track, is_drag, length_of_thumb, thumb_follows_list }
+import ./scrollbar { Thumb, Track, is_drag, length_of_thumb, thumb_keeps_direction }
 import ./tree { Tree }
 import ./view {
   PlacedRow, is_in_view, is_pinned_over, is_seamless, is_view_of, max_offset, pinned_heading,
@@ -118,11 +118,18 @@ spec fn ScrollList.offset(self) -> Int { @reader.place.offset }
 
 spec fn ScrollList.screen_top(self, index: Int) -> Int { top_of(@rows.list(), index) - @offset() }
 
+spec fn ScrollList.shows(self, index: Int) -> Bool {
+  is_in_view(@rows.list(), @viewport, @offset(), index)
+}
+
+spec fn ScrollList.shows_top(self) -> Bool { @screen_top(0) >= 0 }
+
+spec fn ScrollList.shows_end(self) -> Bool { @screen_top(@rows.list().size) <= @viewport }
+
 // Row `index` is at `y` on screen unless the list has run out of room: it can be higher only if the
 // list is at its top, and lower only if the list's end is in view.
 spec fn ScrollList.is_held(self, index: Int, y: Int) -> Bool {
-  (@screen_top(index) >= y or @offset() == 0)
-    and (@screen_top(index) <= y or @screen_top(@rows.list().size) <= @viewport)
+  (@screen_top(index) >= y or @offset() == 0) and (@screen_top(index) <= y or @shows_end())
 }
 
 spec fn ScrollList.is_anchored(self, index: Int, y: Int, edge: Edge) -> Bool {
@@ -163,7 +170,7 @@ spec fn ScrollList.holds_bottom(self) -> Bool {
 spec fn ScrollList.is_taken_over(self, start: Int, y: Int) -> Bool {
   rows = @rows.list()
   if every next in start..rows.size { is_hidden(rows, next) } {
-    return @reader.place.is_at_end(rows, @viewport)
+    return @reader.place.is_anchored_at_end(rows, @viewport)
   }
 
   every next in start..rows.size {
@@ -182,7 +189,7 @@ spec fn ScrollList.is_tracked_near(self, y: Int) -> Bool {
 spec fn ScrollList.has_followed(self) -> Bool {
   rows = @rows.list()
   if not @reader.is_tracking {
-    return @reader.is_following and @reader.place.is_at_end(rows, @viewport)
+    return @reader.is_following and @reader.place.is_anchored_at_end(rows, @viewport)
   }
 
   highest = min(Int(@viewport) - rows[@anchor()].height, 0)
@@ -307,9 +314,9 @@ export fn ScrollList.scroll_by(edit self, pixels: Int) {
   claim if @offset() == (old self).offset() {
     @reader.place == old @reader.place
   } else if (old @reader.place).is_fling(@rows.list(), @viewport, pixels) {
-    @reader.place.follows_jump(@rows.list(), @viewport)
+    @reader.place.is_anchored_after_jump(@rows.list(), @viewport)
   } else {
-    @reader.place.follows_scroll(@rows.list(), @viewport, old @reader.place)
+    @reader.place.is_anchored_after_scroll(@rows.list(), @viewport, old @reader.place)
   }
 
   // **Paging skips nothing.** The anchor is stale if a scroll up has just uncovered it.
@@ -342,9 +349,9 @@ export fn ScrollList.drag_thumb(edit self, top: Int) {
 
   // **My place is kept.**
   claim if room > 0 and @offset() == room {
-    @reader.place.is_at_end(rows, @viewport)
+    @reader.place.is_anchored_at_end(rows, @viewport)
   } else if room > 0 and (@offset() == 0 or @offset() != before.offset()) {
-    @reader.place.is_at_first_start(rows, @viewport)
+    @reader.place.is_anchored_at_first_start(rows, @viewport)
   } else {
     @reader.place == before.reader.place
   }
@@ -736,7 +743,7 @@ export fn ScrollList.set_following(edit self, is_following: Bool) {
 
   claim @reader.is_following == is_following
   claim if is_following {
-    not @reader.is_tracking and @reader.place.is_at_end(@rows.list(), @viewport)
+    not @reader.is_tracking and @reader.place.is_anchored_at_end(@rows.list(), @viewport)
   } else {
     @reader.is_tracking == old @reader.is_tracking and @reader.place == old @reader.place
   }
@@ -818,7 +825,7 @@ export fn ScrollList.move_cursor(edit self, move: Move) {
   claim @reader.is_following == (old @reader.is_following and @shows_end())
   claim if not rows.is_empty() and asks_to_follow {
     @reader.is_following
-      and @reader.place.is_at_end(rows, @viewport)
+      and @reader.place.is_anchored_at_end(rows, @viewport)
       and @reader.cursor == @anchor()
   }
 

@@ -60,7 +60,7 @@ pub spec fn Place.is_nearest_to(self, rows: [Row], viewport: Int, index: Int) ->
 }
 
 // The list is scrolled to its end, and is held by the bottom of the last row that isn't hidden.
-pub spec fn Place.is_at_end(self, rows: [Row], viewport: Int) -> Bool {
+pub spec fn Place.is_anchored_at_end(self, rows: [Row], viewport: Int) -> Bool {
   @offset == max(height_of(rows, false) - viewport, 0)
     and (rows.is_empty() or @edge is :bottom)
     and every row in @anchor + 1..rows.size { is_hidden(rows, row) }
@@ -86,7 +86,12 @@ spec fn Place.is_clear(self, rows: [Row], viewport: Int, before: Place, index: I
 }
 
 // The anchor is the first row that starts in view and is clear, or else it fills the viewport.
-pub spec fn Place.follows_scroll(self, rows: [Row], viewport: Int, before: Place) -> Bool {
+pub spec fn Place.is_anchored_after_scroll(
+  self,
+  rows: [Row],
+  viewport: Int,
+  before: Place,
+) -> Bool {
   @is_clear(rows, viewport, before, @anchor)
     and @faces(before.anchor, before.edge)
     and (top_of(rows, @anchor) >= @offset or top_of(rows, @anchor + 1) >= @offset + viewport)
@@ -98,7 +103,7 @@ pub spec fn Place.follows_scroll(self, rows: [Row], viewport: Int, before: Place
 }
 
 // The anchor is the first row that starts in view, or else it fills the viewport.
-pub spec fn Place.is_at_first_start(self, rows: [Row], viewport: Int) -> Bool {
+pub spec fn Place.is_anchored_at_first_start(self, rows: [Row], viewport: Int) -> Bool {
   (top_of(rows, @anchor) >= @offset or top_of(rows, @anchor + 1) >= @offset + viewport)
     and @edge is :top
     and every row in 0..@anchor { is_hidden(rows, row) or top_of(rows, row) < @offset }
@@ -106,10 +111,10 @@ pub spec fn Place.is_at_first_start(self, rows: [Row], viewport: Int) -> Bool {
 
 // The list is held by its last row if it's at its end, and otherwise by the first that starts in
 // view.
-pub spec fn Place.follows_jump(self, rows: [Row], viewport: Int) -> Bool {
-  if @offset == height_of(rows, false) - viewport { return @is_at_end(rows, viewport) }
+pub spec fn Place.is_anchored_after_jump(self, rows: [Row], viewport: Int) -> Bool {
+  if @offset == height_of(rows, false) - viewport { return @is_anchored_at_end(rows, viewport) }
 
-  @is_at_first_start(rows, viewport)
+  @is_anchored_at_first_start(rows, viewport)
 }
 
 // Returns the place that puts the top of row `index` at `y` on screen, or as near as the list has
@@ -141,7 +146,7 @@ pub fn Place.holding(
   }
 
   claim if top_of_row == height_of(rows.list(), false) and y < viewport {
-    result.is_at_end(rows.list(), viewport)
+    result.is_anchored_at_end(rows.list(), viewport)
   }
 
   proof ends_of_list(rows.list())
@@ -169,9 +174,9 @@ pub fn Place.scrolled(self, rows: Tree, viewport: Height, pixels: Int) -> Place 
   claim if result.offset == @offset {
     result == self
   } else if @is_fling(rows.list(), viewport, pixels) {
-    result.follows_jump(rows.list(), viewport)
+    result.is_anchored_after_jump(rows.list(), viewport)
   } else {
-    result.follows_scroll(rows.list(), viewport, self)
+    result.is_anchored_after_scroll(rows.list(), viewport, self)
   }
 
   claim if result.anchor != @anchor {
@@ -225,9 +230,8 @@ fn Place.is_above_view(self, rows: Tree, index: Size) -> Bool {
   index < @anchor and index < rows.row_at(@offset).index
 }
 
-// Returns whether the list can't scroll down from here.
-pub fn Place.reaches_end(self, rows: Tree, viewport: Height) -> Bool {
-  @offset == max_offset(rows, viewport)
+pub fn Place.can_scroll_down(self, rows: Tree, viewport: Height) -> Bool {
+  @offset < max_offset(rows, viewport)
 }
 
 // Returns whether some row is in view at both offsets.
@@ -249,7 +253,7 @@ fn shares_a_row(rows: Tree, viewport: Height, offset: Int, other: Int) -> Bool {
 pub fn Place.jumped(rows: Tree, viewport: Height, offset: Int) -> Place {
   proved require 0 <= offset <= max_offset(rows, viewport) and rows.height() > viewport
   claim result.is_valid(rows.list(), viewport) and result.offset == offset
-  claim result.follows_jump(rows.list(), viewport) and not result.is_stale
+  claim result.is_anchored_after_jump(rows.list(), viewport) and not result.is_stale
 
   view = rows_in_view(rows, viewport, offset)
   if offset == max_offset(rows, viewport) {

@@ -88,5 +88,5 @@ pub fn Reader.settle(edit self, rows: Tree, viewport: Height, kept: Place) {
 // taken over from a stale one.
 fn Reader.arrive(edit self, rows: Tree, viewport: Height, place: Place) {
   @place = @place.moved_to(place)
-  @is_following = @is_following and place.reaches_end(rows, viewport)
+  if place.can_scroll_down(rows, viewport) { @is_following = false }
 }

@@ -111,7 +111,7 @@ fn Track.thumb_length(self) -> Int {
 }
 
 // The thumb never goes up as the list goes down.
-pub proof fn thumb_follows_list(
+pub proof fn thumb_keeps_direction(
   top: Int,
   other_top: Int,
   travel: Int,

@@ -29,14 +29,14 @@ test "a put scrolls the least that shows the row below its heading" {
   expect cursor(list) == "50@0"
 }
 
-test "a row in no group needs no room" {
+test "a row in no group needs no clearance" {
   var list = ScrollList.new(items(100), 200)
   list.scroll_by(1000)
   list.put_cursor(7)
   expect cursor(list) == "7@0"
 }
 
-test "a row whose room doesn't fit ends at the viewport's bottom" {
+test "a row whose clearance doesn't fit ends at the viewport's bottom" {
   var list = thousand_rows()
   list.measure(20, 190)
   list.scroll_to_row(20, each(-500, 0, 30, 500))
@@ -205,7 +205,7 @@ test "the cursor stays in view as it steps down, is measured and has the viewpor
   expect list.frame() == before
 }
 
-test "a heading that grows over the cursor is pushed up, and the next step makes room for it" {
+test "a heading that grows over the cursor is pushed up, and the next step clears it" {
   var list = thousand_rows()
   list.scroll_to_row(100, 0)
   list.put_cursor(100)

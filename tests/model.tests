@@ -207,20 +207,20 @@ fn Model.slot_at(self, index: Int) -> Slot {
   @slot(@entries[index].id) else panic("row {index} is hidden")
 }
 
-fn Model.room(self, slot: Slot) -> Int {
+fn Model.clearance(self, slot: Slot) -> Int {
   if slot.heading is some(heading) and heading != slot.index { @entries[heading].height } else { 0 }
 }
 
-// Tries each `y` at which a row is wholly in view below `room`, or fills the viewport, and returns
-// the nearest to `wanted`.
-fn Model.nearest_y(self, slot: Slot, wanted: Int, room: Int = 0) -> Int {
+// Tries each `y` at which a row is wholly in view below `clearance`, or fills the viewport, and
+// returns the nearest to `wanted`.
+fn Model.nearest_y(self, slot: Slot, wanted: Int, clearance: Int = 0) -> Int {
   positions = List<Int>.filled_by(slot.height() + @viewport, at => at - slot.height())
   choices = positions.filter(y => {
     bottom = y + slot.height()
     if slot.height() > @viewport {
       y <= 0 and bottom >= @viewport
     } else {
-      y >= room and bottom <= @viewport
+      y >= clearance and bottom <= @viewport
     }
   })
 
@@ -234,7 +234,7 @@ fn Model.set_cursor(edit self, slot: Slot, y: Int) {
 }
 
 fn Model.show_cursor(edit self, slot: Slot) {
-  @set_cursor(slot, @nearest_y(slot, slot.top - @offset, @room(slot)))
+  @set_cursor(slot, @nearest_y(slot, slot.top - @offset, @clearance(slot)))
 }
 
 fn Model.move_cursor(edit self, move: Move) {
@@ -254,7 +254,7 @@ fn Model.move_cursor(edit self, move: Move) {
     :page_down => {
       next = slots.first_where(slot => slot.top > @offset and slot.bottom > @offset + @viewport)
       slot = next else return @move_cursor(:last)
-      @set_cursor(slot, @nearest_y(slot, @room(slot)))
+      @set_cursor(slot, @nearest_y(slot, @clearance(slot)))
     }
     :page_up => {
       next = slots.last_where(slot => {
@@ -288,7 +288,7 @@ fn Model.keep_cursor(edit self, before: Model) {
 
 // Scrolls the least that keeps a tracked cursor in view after an edit. The model does that after
 // every edit, which also tests that it's only needed after those that NOTES.md names.
-fn Model.follow_cursor(edit self, before: Model) {
+fn Model.keep_cursor_in_view(edit self, before: Model) {
   if @cursor is none { @is_tracked = false }
   if not @is_tracked { return }
 
@@ -298,7 +298,7 @@ fn Model.follow_cursor(edit self, before: Model) {
   @hold(slot, @nearest_y(slot, y))
 }
 
-fn Model.is_at_end(self) -> Bool { @offset + @viewport >= @total() }
+fn Model.shows_end(self) -> Bool { @offset + @viewport >= @total() }
 
 // Scrolls toward the end. A tracked cursor goes up a pixel at a time, while it's still in view.
 fn Model.follow_end(edit self) {
@@ -473,7 +473,7 @@ fn Model.take_step(edit self, edit list: ScrollList, step: Step) {
   if is_edit {
     @keep_place(before)
     @keep_cursor(before)
-    @follow_cursor(before)
+    @keep_cursor_in_view(before)
 
     held = @offset
     if @is_following { @follow_end() }
@@ -484,7 +484,7 @@ fn Model.take_step(edit self, edit list: ScrollList, step: Step) {
     if @offset == held or measures_anchor { @expect_nothing_skipped(before, list.frame()) }
   }
 
-  if not @is_at_end() { @is_following = false }
+  if not @shows_end() { @is_following = false }
   if @uncovered != @anchor.map(anchor => @entries[anchor].id) { @uncovered = none }
 
   expect list.count() == @entries.size
