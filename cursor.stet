@@ -142,6 +142,14 @@ pub fn showing(rows: Tree, viewport: Height, index: Size, y: Int) -> Place {
   Place.holding(rows, viewport, index, y.clamp(min(spare, 0), max(spare, 0)))
 }
 
+// Returns the place that's scrolled as far down as it can be while row `index` is shown in full.
+pub fn showing_highest(rows: Tree, viewport: Height, index: Size) -> Place {
+  proved require index < rows.count() and not is_hidden(rows.list(), index)
+
+  // This `y` is above any at which a row can be shown, so the nearest to it is the highest.
+  showing(rows, viewport, index, Int.min_value())
+}
+
 // Returns the place that's nearest to `offset` and shows row `index`, with its clearance above it
 // if that fits.
 pub fn revealing(rows: Tree, viewport: Height, offset: Int, index: Size) -> Place {

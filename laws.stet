@@ -353,7 +353,7 @@ proof fn clear_rows_are_drawn_in_full(frame: Frame, rows: [Row], viewport: Int, 
   }
 }
 
-// Row `index` has been measured before, and no row after it is shown.
+// Measuring row `index` would be a later change to the last row that's shown.
 spec fn is_last_again(rows: [Row], index: Int) -> Bool {
-  rows[index].is_measured and every later in index + 1..rows.size { is_hidden(rows, later) }
+  rows[index].is_measured and is_last_shown(rows, index)
 }

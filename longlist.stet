@@ -750,7 +750,7 @@ export fn ScrollList.set_following(edit self, is_following: Bool) {
 
   @reader.is_following = is_following
   if is_following {
-    @reader.scroll_to(@rows, @viewport, Place.holding(@rows, @viewport, @rows.count(), 0))
+    @reader.scroll_to(@rows, @viewport, Place.at_end(@rows, @viewport))
   }
 }
 

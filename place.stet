@@ -1,6 +1,6 @@
 // The reader's place in a list, and how it's kept through scrolling and changes.
 
-import ./layout { Height, Row, ends_of_list, height_of, is_hidden, top_of }
+import ./layout { Height, Row, ends_of_list, height_of, is_hidden, is_last_shown, top_of }
 import ./tree { Tree }
 import ./view { PlacedRow, is_in_view, max_offset, rows_in_view }
 
@@ -62,8 +62,7 @@ pub spec fn Place.is_nearest_to(self, rows: [Row], viewport: Int, index: Int) ->
 // The list is scrolled to its end, and is held by the bottom of the last row that isn't hidden.
 pub spec fn Place.is_anchored_at_end(self, rows: [Row], viewport: Int) -> Bool {
   @offset == max(height_of(rows, false) - viewport, 0)
-    and (rows.is_empty() or @edge is :bottom)
-    and every row in @anchor + 1..rows.size { is_hidden(rows, row) }
+    and (rows.is_empty() or (@edge is :bottom and is_last_shown(rows, @anchor)))
 }
 
 // A scroll of `pixels` is a fling if an end of the list cuts it short, and no row stays in view.
@@ -157,6 +156,15 @@ pub fn Place.holding(
   last_pixel = min(offset + viewport, rows.height()) - 1
   anchor = rows.row_at(top.clamp(offset, last_pixel)).index
   Place { offset, anchor, edge: edge_facing(index, edge, anchor) }
+}
+
+// Returns the place that's scrolled to the end, and holds the last row that isn't hidden.
+pub fn Place.at_end(rows: Tree, viewport: Height) -> Place {
+  claim result.is_valid(rows.list(), viewport) and result.is_anchored_at_end(rows.list(), viewport)
+
+  // The row after the last starts where the list ends. Asking for it at the top of the screen
+  // scrolls as far as there's room for, and the row above it takes over, held by its bottom.
+  Place.holding(rows, viewport, rows.count(), 0)
 }
 
 // Returns the place that holds the same edge of the same anchor, with its top at `y` on screen.

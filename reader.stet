@@ -1,7 +1,7 @@
 // The reader's place, cursor and following, and what keeps them in step. A call that can move the
 // list works out a new place, and ends with `scroll_to`, `track_cursor` or `settle`.
 
-import ./cursor { showing, shown_from }
+import ./cursor { showing_highest, shown_from }
 import ./layout { Height, is_hidden }
 import ./place { Place }
 import ./tree { Tree }
@@ -76,9 +76,9 @@ pub fn Reader.settle(edit self, rows: Tree, viewport: Height, kept: Place) {
   place = if not @is_following {
     kept
   } else if @is_tracking {
-    showing(rows, viewport, kept.anchor, Int.min_value())
+    showing_highest(rows, viewport, kept.anchor)
   } else {
-    Place.holding(rows, viewport, rows.count(), 0)
+    Place.at_end(rows, viewport)
   }
 
   @arrive(rows, viewport, place)
