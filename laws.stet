@@ -21,10 +21,7 @@ pub fn scroll_then_measure(
   spec scrolled = list
   list.measure(index, height)
 
-  spec rows = before.rows.list()
-  spec measured = Row { ..rows[index], height, is_measured: true }
-  proof measuring_shifts_rows_below(rows, index, measured, scrolled.anchor())
-  proof measuring_shifts_rows_below(rows, index, measured, min(being_read, rows.size))
+  proof shifts_around_anchor(scrolled, index, height, min(being_read, scrolled.count()))
   proof_only(
     if before.shows(being_read) and scrolled.shows(being_read) and not before.shows(index) {
       list.is_held(being_read, scrolled.screen_top(being_read))
@@ -53,13 +50,18 @@ pub fn scroll_up_then_measure(
   spec scrolled = list
   list.measure(index, height)
 
+  proof shifts_around_anchor(scrolled, index, height, left_behind)
   spec rows = scrolled.rows.list()
-  spec measured = Row { ..rows[index], height, is_measured: true }
-  proof measuring_shifts_rows_below(rows, index, measured, scrolled.anchor())
-  proof measuring_shifts_rows_below(rows, index, measured, left_behind)
   spec is_long_fling =
     pixels < -Int(before.viewport) and before.reader.place.is_fling(rows, before.viewport, pixels)
   spec is_uncovered = scrolled.shows(index) and not before.shows(index)
+
+  // The uncovered row is above the new anchor, or is that anchor and grows upward.
+  prove if is_uncovered and not is_long_fling {
+    index <= scrolled.anchor() <= before.anchor()
+      and if index == scrolled.anchor() { scrolled.holds_bottom() }
+  }
+
   proof_only(
     if is_uncovered and not is_long_fling {
       list.is_held(left_behind, scrolled.screen_top(left_behind))
@@ -132,10 +134,8 @@ pub fn drag_then_measure(
   spec dragged = list
   list.measure(index, height)
 
+  proof shifts_around_anchor(dragged, index, height, dragged.count())
   spec rows = dragged.rows.list()
-  spec measured = Row { ..rows[index], height, is_measured: true }
-  proof measuring_shifts_rows_below(rows, index, measured, dragged.anchor())
-  proof measuring_shifts_rows_below(rows, index, measured, rows.size)
   proof_only(
     if dragged.shows_top() and not dragged.shows_end() {
       list.shows_top()
@@ -147,7 +147,7 @@ pub fn drag_then_measure(
   )
 }
 
-// **So does a fling,** with the same exception.
+// **A fling stays at its end,** with the same exception as a drag.
 pub fn fling_then_measure(
   edit list: ScrollList,
   pixels: Int,
@@ -163,9 +163,7 @@ pub fn fling_then_measure(
   spec scrolled = list
   list.measure(index, height)
 
-  spec measured = Row { ..rows[index], height, is_measured: true }
-  proof measuring_shifts_rows_below(rows, index, measured, scrolled.anchor())
-  proof measuring_shifts_rows_below(rows, index, measured, rows.size)
+  proof shifts_around_anchor(scrolled, index, height, scrolled.count())
   proof_only(
     if is_fling and pixels < 0 {
       list.shows_top()
@@ -197,9 +195,9 @@ pub fn draw_then_page_down(edit list: ScrollList, passed: Size) -> ProofOnly<Boo
   )
 }
 
-// **Nor does paging it up.** It goes further up, unless it's on the first row already. The
-// exception is a cursor on the pinned heading, which can stay on that row while the list scrolls
-// up. The cursor is tracked, or is where last leaves it in a list that's following.
+// **Paging the cursor up skips nothing.** It goes further up, unless it's on the first row already.
+// The exception is a cursor on the pinned heading, which can stay on that row while the list
+// scrolls up. The cursor is tracked, or is where last leaves it in a list that's following.
 pub fn draw_then_page_up(edit list: ScrollList, passed: Size) -> ProofOnly<Bool> {
   proved require list.reader.is_tracking
     or (list.reader.cursor == list.anchor()
@@ -300,10 +298,7 @@ pub fn go_to_end_then_measure(
 
     if index >= list.count() or list.rows.row(index).is_measured { continue }
 
-    spec rows = list.rows.list()
-    spec measured = Row { ..rows[index], height, is_measured: true }
-    proof measuring_shifts_rows_below(rows, index, measured, list.anchor())
-    proof measuring_shifts_rows_below(rows, index, measured, rows.size)
+    proof shifts_around_anchor(list, index, height, list.count())
     list.measure(index, height)
   }
 
@@ -335,6 +330,21 @@ pub fn draw_then_click(edit list: ScrollList, at: Size) -> ProofOnly<Bool> {
     list.reader.is_following == before.is_following
       and (list.reader.is_following or list.is_held(heading.index, heading.top))
   )
+}
+
+// `measure` claims where it leaves the anchor, and the laws ask about row `other`, or about the
+// list's end if that's the count. This links the two, by saying how far each moves within the list.
+proof fn shifts_around_anchor(list: ScrollList, index: Size, height: Height, other: Size) {
+  spec rows = list.rows.list()
+  spec measured = Row { ..rows[index], height, is_measured: true }
+
+  require index < list.count() and other <= list.count()
+
+  claim is_shifted(rows, index, measured, list.anchor())
+    and is_shifted(rows, index, measured, other)
+
+  measuring_shifts_rows_below(rows, index, measured, list.anchor())
+  measuring_shifts_rows_below(rows, index, measured, other)
 }
 
 spec fn Frame.has_in_full(self, index: Int, viewport: Int) -> Bool {

@@ -187,15 +187,21 @@ pub proof fn same_height_from(rows: [Row], index: Size, others: [Row], other: Si
   }
 }
 
+// Replacing row `index` with `measured` leaves row `other` in its group. It moves that row by the
+// change in height if it's further down, and otherwise not at all.
+pub spec fn is_shifted(rows: [Row], index: Int, measured: Row, other: Int) -> Bool {
+  after = rows.with_item_at(index, measured)
+  growth = if is_hidden(rows, index) { 0 } else { Int(measured.height) - rows[index].height }
+  last_heading_in(after[..other]) == last_heading_in(rows[..other])
+    and top_of(after, other) == top_of(rows, other) + if other > index { growth } else { 0 }
+}
+
 // A change to one row's height moves all the rows below it together, and no other row.
 pub proof fn measuring_shifts_rows_below(rows: [Row], index: Int, measured: Row, other: Int) {
   require 0 <= index < rows.size and 0 <= other <= rows.size and measured.kind == rows[index].kind
   decreases other
 
-  spec after = rows.with_item_at(index, measured)
-  spec growth = if is_hidden(rows, index) { 0 } else { Int(measured.height) - rows[index].height }
-  claim last_heading_in(after[..other]) == last_heading_in(rows[..other])
-  claim top_of(after, other) == top_of(rows, other) + if other > index { growth } else { 0 }
+  claim is_shifted(rows, index, measured, other)
 
   if other > 0 {
     measuring_shifts_rows_below(rows, index, measured, other - 1)

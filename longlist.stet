@@ -8,7 +8,7 @@ import ./cursor {
   shown_before, shown_from, tracks, tracks_near,
 }
 import ./layout {
-  Height, Kind, Row, ends_of_list, height_of, is_first_shown, is_hidden, is_last_shown,
+  Height, Kind, Row, ends_of_list, height_of, is_first_shown, is_hidden, is_last_shown, is_shifted,
   last_heading_in, measuring_shifts_rows_below, same_height_from, too_large, top_of,
 }
 import ./place { Edge, Place, within_room }
