@@ -1,6 +1,8 @@
-// The list that the examples start from, and short ways to read its frame.
+// Lists for the tests to start from, and short ways to read their frames.
 
-import ../longlist { NewRow, ScrollList }
+import random
+import ../longlist { Frame, NewRow, ScrollList }
+import ../view { PlacedRow }
 
 // Rows 0, 50, 100 and so on are headings of 30, and the rest are items of 20.
 pub fn thousand_rows() -> ScrollList {
@@ -13,6 +15,17 @@ pub fn thousand_rows() -> ScrollList {
 
 pub fn items(count: Size) -> List<NewRow> {
   List.filled(count, NewRow { estimate: 20, is_heading: false })
+}
+
+pub type Pixels = u32 where 1 <= it <= 60
+
+// Returns each row's estimate, and whether it's a heading.
+pub fn random_rows(edit rng: random.Rng, count: Size) -> List<(Pixels, Bool)> {
+  List<(Pixels, Bool)>.filled_by(count, _ => (u32(rng.between(1, 60)), rng.chance(0.1)))
+}
+
+pub fn new_rows(rows: [(Pixels, Bool)]) -> List<NewRow> {
+  rows.map(((estimate, is_heading)) => NewRow { estimate, is_heading })
 }
 
 // Writes a row as "index@top", or just its index if it's out of view.
@@ -29,3 +42,20 @@ pub fn anchor(list: ScrollList) -> Text { position(list, list.frame().anchor) }
 pub fn pinned(list: ScrollList) -> Text? { list.frame().pinned.map(row => "{row.index}@{row.top}") }
 
 pub fn offset(list: ScrollList) -> Int { list.frame().offset }
+
+// The pinned heading is drawn over some of `row`.
+fn is_covered(frame: Frame, row: PlacedRow) -> Bool {
+  pinned = frame.pinned else return false
+  pinned.index != row.index and pinned.top + pinned.height > row.top
+}
+
+// All of the row can be read, or else it's too tall for that, and fills the viewport.
+pub fn is_seen(frame: Frame, row: PlacedRow, viewport: Int) -> Bool {
+  if row.height > viewport { return row.top <= 0 and row.top + row.height >= viewport }
+
+  row.top >= 0 and row.top + row.height <= viewport and not is_covered(frame, row)
+}
+
+pub fn expect_cursor_seen(frame: Frame, viewport: Int) {
+  expect frame.rows.any(row => row.index == frame.cursor and is_seen(frame, row, viewport))
+}

@@ -4,9 +4,7 @@
 import random
 import ../cursor { Move }
 import ../longlist { Frame, NewRow, ScrollList }
-import ../view { PlacedRow }
-
-type Pixels = u32 where 1 <= it <= 60
+import ./helpers { Pixels, expect_cursor_seen, new_rows, random_rows }
 
 // A position is taken modulo the list's length.
 type Step =
@@ -362,7 +360,7 @@ fn Model.take_step(edit self, edit list: ScrollList, step: Step) {
   match step {
     :insert(at, rows) => {
       index = Int(at) % (count + 1)
-      list.insert(index, rows.map(((estimate, is_heading)) => NewRow { estimate, is_heading }))
+      list.insert(index, new_rows(rows))
       for i, (height, is_heading) in rows {
         @entries.insert(index + i, Entry { id: @next_id + i, height, is_heading })
       }
@@ -517,23 +515,6 @@ fn Model.expect_nothing_skipped(self, before: Model, frame: Frame) {
   expect next.top >= frame.offset
 }
 
-// The pinned heading is drawn over some of `row`.
-fn is_covered(frame: Frame, row: PlacedRow) -> Bool {
-  pinned = frame.pinned else return false
-  pinned.index != row.index and pinned.top + pinned.height > row.top
-}
-
-// All of the row can be read, or else it's too tall for that, and fills the viewport.
-fn is_seen(frame: Frame, row: PlacedRow, viewport: Int) -> Bool {
-  if row.height > viewport { return row.top <= 0 and row.top + row.height >= viewport }
-
-  row.top >= 0 and row.top + row.height <= viewport and not is_covered(frame, row)
-}
-
-fn expect_cursor_seen(frame: Frame, viewport: Int) {
-  expect frame.rows.any(row => row.index == frame.cursor and is_seen(frame, row, viewport))
-}
-
 fn Model.expect_rows(self, frame: Frame) {
   expect frame.offset == @offset and frame.total_height == @total()
 
@@ -625,10 +606,6 @@ fn random_mistake(edit rng: random.Rng, at: u16, y: i8) -> Mistake {
   }
 }
 
-fn random_rows(edit rng: random.Rng, count: Size) -> List<(Pixels, Bool)> {
-  List<(Pixels, Bool)>.filled_by(count, _ => (u32(rng.between(1, 60)), rng.chance(0.1)))
-}
-
 test "a list of many leaves agrees with the model through a long session" {
   var rng = random.new(each(1, 2, 3, 4))
   var list = ScrollList.new([], 100, min_thumb), model = Model { viewport: 100 }
@@ -687,144 +664,4 @@ test "so does a list that follows its end" {
       model.take_step(edit list, step)
     }
   }
-}
-
-// Measures the rows in view as a viewer would, until a frame has no estimates.
-fn measured_frame(edit list: ScrollList, heights: [Pixels]) -> Frame {
-  loop {
-    frame = list.frame()
-    row = frame.rows.first_where(row => not row.is_measured) else return frame
-    list.measure(row.index, heights[row.index])
-  }
-}
-
-// Returns how far down the list a frame is, by the rows' true heights.
-fn true_offset(frame: Frame, heights: [Pixels]) -> Int {
-  heights[..frame.rows[0].index].sum(height => Int(height)) - frame.rows[0].top
-}
-
-// This knows nothing of anchors or estimates. It only asks where the true heights put the screen.
-test "a scroll of up to a screen moves by the distance asked, however wrong the estimates are" {
-  var rng = random.new(each(0..200))
-  viewport = u32(rng.between(1, 30))
-  rows =
-    random_rows(edit rng, 1000).map(((estimate, is_heading)) => NewRow { estimate, is_heading })
-  heights = List<Pixels>.filled_by(rows.size, _ => u32(rng.between(1, 1 + rng.below(60))))
-
-  var list = ScrollList.new(rows, viewport)
-  list.scroll_to_row(500, 0)
-  var before = measured_frame(edit list, heights)
-  for _ in 0..15 {
-    distance = if rng.chance(0.5) { Int(viewport) } else { rng.between(0, viewport) }
-    pixels = if rng.chance(0.7) { -distance } else { distance }
-    list.scroll_by(pixels)
-    after = measured_frame(edit list, heights)
-    expect true_offset(after, heights) == true_offset(before, heights) + pixels
-    before = after
-  }
-}
-
-// Near an end, the room is what the estimates say. They're all too short here, so that measuring
-// never takes any of it away.
-test "near an end, it moves by the distance asked or by all the room that there is" {
-  var rng = random.new(each(0..200))
-  viewport = u32(rng.between(1, 100))
-  heights = random_rows(edit rng, 12).map(row => row.0)
-  rows = heights.map(height => NewRow { estimate: u32(rng.between(1, height)), is_heading: false })
-
-  var list = ScrollList.new(rows, viewport)
-  list.scroll_to_row(rng.below(rows.size), 0)
-  var before = measured_frame(edit list, heights)
-  for _ in 0..15 {
-    distance = if rng.chance(0.5) { Int(viewport) } else { rng.between(0, viewport) }
-    pixels = if rng.chance(0.5) { -distance } else { distance }
-    room_below = max(before.total_height - viewport - before.offset, 0)
-    moved = pixels.clamp(-before.offset, room_below)
-    list.scroll_by(pixels)
-    after = measured_frame(edit list, heights)
-    expect true_offset(after, heights) == true_offset(before, heights) + moved
-    before = after
-  }
-}
-
-test "a fling arrives at the true top or end, however wrong the estimates are" {
-  var rng = random.new(each(0..200))
-  viewport = u32(rng.between(1, 100))
-  rows = random_rows(edit rng, 500).map(((estimate, is_heading)) => NewRow { estimate, is_heading })
-  heights = List<Pixels>.filled_by(rows.size, _ => u32(rng.between(1, 1 + rng.below(60))))
-
-  // The rows in view here can't also be in view at an end.
-  var list = ScrollList.new(rows, viewport)
-  list.scroll_to_row(rng.between(200, 300), 0)
-  before = measured_frame(edit list, heights)
-
-  is_upward = each(true, false)
-  excess = 1 << rng.below(20)
-  room_below = before.total_height - viewport - before.offset
-  list.scroll_by(if is_upward { -before.offset - excess } else { room_below + excess })
-
-  true_end = heights.sum(height => Int(height)) - viewport
-  after = measured_frame(edit list, heights)
-  expect true_offset(after, heights) == if is_upward { 0 } else { true_end }
-}
-
-// Measures the pinned heading too, and takes the rows in any order.
-fn fully_measured_frame(edit list: ScrollList, heights: [Pixels], edit rng: random.Rng) -> Frame {
-  loop {
-    frame = list.frame()
-    var drawn = copy frame.rows
-    if frame.pinned is some(heading) { drawn.push(heading) }
-    estimated = drawn.filter(row => not row.is_measured)
-    row = rng.choice(estimated) else return frame
-    list.measure(row.index, heights[row.index])
-  }
-}
-
-// This knows nothing of where a page lands. Rows and headings are often taller than the viewport.
-test "paging the cursor from one end shows every row that isn't hidden, and reaches the other" {
-  var rng = random.new(each(0..200))
-  viewport = u32(rng.between(1, 1 << rng.between(1, 8)))
-  rows = random_rows(edit rng, rng.between(1, 80))
-    .map(((estimate, is_heading)) => NewRow { estimate, is_heading })
-  heights = List<Pixels>.filled_by(rows.size, _ => u32(rng.between(1, 1 + rng.below(60))))
-
-  var list = ScrollList.new(rows, viewport), shown = List<Int>(), is_collapsed = false
-  for index, row in rows {
-    if row.is_heading {
-      is_collapsed = rng.chance(0.3)
-      list.set_collapsed(index, is_collapsed)
-    }
-
-    if row.is_heading or not is_collapsed { shown.push(index) }
-  }
-
-  is_upward = each(true, false)
-  goal = if is_upward { 0 } else { shown[shown.size - 1] }
-  list.set_following(each(false, true))
-  list.move_cursor(if is_upward { :last } else { :first })
-  var seen = Set<Int>(), pages = 0
-  loop {
-    frame = fully_measured_frame(edit list, heights, edit rng)
-    for row in frame.rows {
-      if is_seen(frame, row, viewport) { seen.add(row.index) }
-    }
-
-    // Last and page down don't track the cursor while following, so the heading may cover its row.
-    asked_for_end = if is_upward { pages == 0 } else { pages > 0 }
-    if asked_for_end and frame.is_following {
-      expect_cursor_seen(Frame { ..frame, pinned: none }, viewport)
-      if is_upward { seen.add(shown[shown.size - 1]) }
-    } else {
-      expect_cursor_seen(frame, viewport)
-    }
-
-    if frame.cursor == goal { break }
-
-    // A page up from the pinned heading can stay on that row, but only once.
-    pages += 1
-    expect pages <= 2 * shown.size
-    list.move_cursor(if is_upward { :page_up } else { :page_down })
-  }
-
-  expect seen.keys().sorted() == shown
 }

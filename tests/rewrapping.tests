@@ -1,7 +1,6 @@
 // Paging through rows whose measurements are out of date, as after a change of the window's width.
 
-import random
-import ../longlist { Frame, NewRow, ScrollList }
+import ../longlist { ScrollList }
 import ./helpers { anchor, cursor, items, offset, thousand_rows }
 
 // Measures row 519 at `height`, and pages up from row 520 at `y`.
@@ -127,59 +126,4 @@ test "the uncovered row grows upward after following, unless a new row was the a
   list.set_following(false)
   list.measure(519, 100)
   expect (anchor(list), offset(list)) == expected
-}
-
-fn random_height(edit rng: random.Rng) -> u32 { u32(rng.between(1, 1 << rng.below(8))) }
-
-// Measures each row that's drawn, whether or not it was measured before, and in any order.
-fn remeasured_frame(edit list: ScrollList, heights: [u32], edit rng: random.Rng) -> Frame {
-  var done = Set<Int>()
-  loop {
-    frame = list.frame()
-    var drawn = frame.rows.map(row => row.index)
-    if frame.pinned is some(heading) { drawn.push(heading.index) }
-    waiting = drawn.filter(index => not done.has(index))
-    index = rng.choice(waiting) else return frame
-    list.measure(index, heights[index])
-    done.add(index)
-  }
-}
-
-// This knows nothing of anchors. It only counts the lines of pixels that have been in view.
-test "paging by a screen shows all of the text, though every measurement is out of date" {
-  var rng = random.new(each(0..200))
-  viewport = random_height(edit rng)
-  rows = List<NewRow>.filled_by(rng.between(1, 40), _ => {
-    NewRow { estimate: random_height(edit rng), is_heading: rng.chance(0.1) }
-  })
-
-  var list = ScrollList.new(rows, viewport)
-  share_measured = each(0.5, 1.0)
-  for index, row in rows {
-    if rng.chance(share_measured) { list.measure(index, random_height(edit rng)) }
-    if row.is_heading { list.set_collapsed(index, rng.chance(0.3)) }
-  }
-
-  is_upward = each(true, false)
-  list.set_following(is_upward)
-  if not is_upward { list.scroll_to_row(0, 0) }
-
-  heights = rows.map(_ => random_height(edit rng))
-  var seen = Set<(Int, Int)>()
-  loop {
-    frame = remeasured_frame(edit list, heights, edit rng)
-    seen_before = seen.size
-    for row in frame.rows {
-      for y in max(row.top, 0)..min(row.top + row.height, viewport) {
-        seen.add((row.index, y - row.top))
-      }
-    }
-
-    expect seen.size > seen_before
-    room = if is_upward { frame.offset } else { frame.total_height - viewport - frame.offset }
-    if room <= 0 { break }
-    list.scroll_by(if is_upward { -Int(viewport) } else { viewport })
-  }
-
-  expect seen.size == list.frame().total_height
 }
