@@ -58,6 +58,8 @@ data Model {
   cursor: Int? = none,
   is_tracked: Bool = false,
   is_following: Bool = false,
+  // How far following scrolled the list after the latest edit or resize.
+  pixels_followed: Int = 0,
 }
 
 const min_thumb = 4
@@ -144,9 +146,17 @@ fn Model.anchor_below(edit self, limit: Int) {
 
 fn Model.scroll_by(edit self, pixels: Int) {
   before = copy self
+  @is_tracked = false
   @scroll_to(@offset + pixels)
   if @offset == before.offset { return }
 
+  @anchor_after_scroll(before, pixels)
+  if pixels < 0 and @anchor is some(anchor) and not before.is_in_view(@slot_at(anchor)) {
+    @uncovered = @entries[anchor].id
+  }
+}
+
+fn Model.anchor_after_scroll(edit self, before: Model, pixels: Int) {
   view = @view()
   if @offset != before.offset + pixels and not view.any(slot => before.is_in_view(slot)) {
     @anchor = if pixels < 0 { 0 } else { @slots().last()?.index }
@@ -164,6 +174,13 @@ fn Model.scroll_by(edit self, pixels: Int) {
   if @anchor is some(anchor) and anchor != old_anchor { @is_from_below = anchor < old_anchor }
 }
 
+fn Model.scroll_to_row(edit self, index: Int, y: Int) {
+  @is_tracked = false
+  @is_following = false
+  slot = @slots().last_where(slot => slot.index <= index) else panic("row 0 is always shown")
+  @hold(slot, y)
+}
+
 // Returns the thumb's length, and how far it can move.
 fn Model.track(self) -> (Int, Int) {
   length = min(max(@viewport * @viewport / @total(), min_thumb), @viewport)
@@ -178,6 +195,7 @@ fn Model.thumb_top(self) -> Int {
 
 // Tries each offset from the top, until its share of the way is where the thumb was dragged.
 fn Model.drag_thumb(edit self, top: Int) {
+  @is_tracked = false
   room = @total() - @viewport
   if room <= 0 { return }
 
@@ -233,6 +251,23 @@ fn Model.set_cursor(edit self, slot: Slot, y: Int) {
 
 fn Model.show_cursor(edit self, slot: Slot) {
   @set_cursor(slot, @nearest_y(slot, slot.top - @offset, @clearance(slot)))
+}
+
+fn Model.put_cursor(edit self, index: Int) {
+  before = copy self
+  if @heading_of(index) is some(heading) and heading != index {
+    @entries[heading].is_collapsed = false
+    @keep_place(before)
+    @is_tracked = false
+    if @is_following and before.entries[heading].is_collapsed { @follow_end() }
+  }
+
+  @show_cursor(@slot_at(index))
+}
+
+fn Model.clear_cursor(edit self) {
+  @cursor = none
+  @is_tracked = false
 }
 
 fn Model.move_cursor(edit self, move: Move) {
@@ -351,148 +386,192 @@ fn Model.expect_refusal(self, edit list: ScrollList, mistake: Mistake) {
   }
 }
 
-// Takes a step in both the model and the list, and expects them to agree.
-fn Model.take_step(edit self, edit list: ScrollList, step: Step) {
+// Finds the reader's place and the cursor after an edit or a resize, and follows the end.
+fn Model.settle(edit self, before: Model) {
+  @keep_place(before)
+  @keep_cursor(before)
+  @keep_cursor_in_view(before)
+
+  kept = @offset
+  if @is_following { @follow_end() }
+  @pixels_followed = @offset - kept
+}
+
+fn Model.insert(edit self, index: Int, rows: [(Pixels, Bool)]) {
   before = copy self
-  count = @entries.size
-  var is_edit = true
+  for i, (height, is_heading) in rows {
+    @entries.insert(index + i, Entry { id: @next_id + i, height, is_heading })
+  }
 
-  match step {
-    :insert(at, rows) => {
-      index = Int(at) % (count + 1)
-      list.insert(index, new_rows(rows))
-      for i, (height, is_heading) in rows {
-        @entries.insert(index + i, Entry { id: @next_id + i, height, is_heading })
-      }
+  @next_id += rows.size
+  @settle(before)
+}
 
-      @next_id += rows.size
-    }
-    :remove(at, length) => {
-      start = Int(at) % (count + 1)
-      end = min(start + length, count)
-      list.remove(start, end)
-      shown = Set.of(@slots().map(slot => slot.id))
-      @entries.remove_range(start, end)
-      for index in 0..@entries.size {
-        if not @entries[index].is_heading and shown.has(@entries[index].id) {
-          if @heading_of(index) is some(heading) { @entries[heading].is_collapsed = false }
-        }
-      }
-    }
-    :measure(at, height) => {
-      if count == 0 { return }
-      index = Int(at) % count
-      list.measure(index, height)
-      @entries[index] = Entry { ..@entries[index], height, is_measured: true }
-      if @uncovered == @entries[index].id { @uncovered = none }
-    }
-    :measure_view(height) => {
-      for slot in @view() { @take_step(edit list, :measure(u16(slot.index), height)) }
-      return
-    }
-    :toggle(at) => {
-      if count == 0 { return }
-      index = @heading_of(Int(at) % count) else return
-      @entries[index].is_collapsed = not @entries[index].is_collapsed
-      list.set_collapsed(index, @entries[index].is_collapsed)
-    }
-    :resize(third) => {
-      list.resize(3 * third)
-      @viewport = 3 * third
-    }
-    :scroll_by(pixels) => {
-      is_edit = false
-      @is_tracked = false
-      list.scroll_by(pixels)
-      @scroll_by(pixels)
-      if pixels < 0 and @anchor is some(anchor) and not before.is_in_view(@slot_at(anchor)) {
-        @uncovered = @entries[anchor].id
-      }
-    }
-    :scroll_to_row(at, y) => {
-      if count == 0 { return }
-      is_edit = false
-      @is_tracked = false
-      @is_following = false
-      index = Int(at) % count
-      list.scroll_to_row(index, y)
-      slot = @slots().last_where(slot => slot.index <= index) else panic("row 0 is always shown")
-      @hold(slot, y)
-    }
-    :drag_thumb(top) => {
-      is_edit = false
-      @is_tracked = false
-      list.drag_thumb(top)
-      @drag_thumb(top)
-      if list.frame().thumb is some(thumb) {
-        expect thumb.top == Int(top).clamp(0, @viewport - thumb.length)
-      }
-    }
-    :put_cursor(at) => {
-      if count == 0 { return }
-      is_edit = false
-      index = Int(at) % count
-      list.put_cursor(index)
-      if @heading_of(index) is some(heading) and heading != index {
-        @entries[heading].is_collapsed = false
-        @keep_place(before)
-        @is_tracked = false
-        if @is_following and before.entries[heading].is_collapsed { @follow_end() }
-      }
-
-      @show_cursor(@slot_at(index))
-    }
-    :move_cursor(move) => {
-      is_edit = false
-      list.move_cursor(move)
-      @move_cursor(move)
-    }
-    :clear_cursor => {
-      is_edit = false
-      list.clear_cursor()
-      @cursor = none
-      @is_tracked = false
-    }
-    :set_following(is_following) => {
-      is_edit = false
-      list.set_following(is_following)
-      @is_following = is_following
-      if is_following {
-        @is_tracked = false
-        @follow_end()
-      }
-    }
-    :mistake(mistake) => {
-      is_edit = false
-      @expect_refusal(edit list, mistake)
+fn Model.remove(edit self, start: Int, end: Int) {
+  before = copy self
+  shown = Set.of(@slots().map(slot => slot.id))
+  @entries.remove_range(start, end)
+  for index in 0..@entries.size {
+    if not @entries[index].is_heading and shown.has(@entries[index].id) {
+      if @heading_of(index) is some(heading) { @entries[heading].is_collapsed = false }
     }
   }
 
-  if is_edit {
-    @keep_place(before)
-    @keep_cursor(before)
-    @keep_cursor_in_view(before)
+  @settle(before)
+}
 
-    held = @offset
-    if @is_following { @follow_end() }
-    if @is_changed_only_above_anchor(before) { expect @offset == held }
+fn Model.measure(edit self, index: Int, height: Int) {
+  before = copy self
+  @entries[index] = Entry { ..@entries[index], height, is_measured: true }
+  if @uncovered == @entries[index].id { @uncovered = none }
+  @settle(before)
+}
 
-    // Following may leave rows behind, but never because the anchor was measured.
-    measures_anchor = step is :measure(at, _) and Int(at) % count == before.anchor
-    if @offset == held or measures_anchor { @expect_nothing_skipped(before, list.frame()) }
+fn Model.set_collapsed(edit self, index: Int, is_collapsed: Bool) {
+  before = copy self
+  @entries[index].is_collapsed = is_collapsed
+  @settle(before)
+}
+
+fn Model.resize(edit self, viewport: Int) {
+  before = copy self
+  @viewport = viewport
+  @settle(before)
+}
+
+fn Model.set_following(edit self, is_following: Bool) {
+  @is_following = is_following
+  if is_following {
+    @is_tracked = false
+    @follow_end()
   }
+}
 
+// Applies the two rules that go by where a call leaves the list, whichever call it was.
+fn Model.end_call(edit self) {
   if not @shows_end() { @is_following = false }
   if @uncovered != @anchor.map(anchor => @entries[anchor].id) { @uncovered = none }
+}
 
+// A list and its model, which are given the same calls.
+data Session { list: ScrollList, model: Model }
+
+fn Session.new(viewport: u32) -> Session {
+  Session { list: ScrollList.new([], viewport, min_thumb), model: Model { viewport } }
+}
+
+// Takes a step in both the list and the model, and expects them to agree.
+fn Session.take_step(edit self, step: Step) {
+  count = @model.entries.size
+  match step {
+    :insert(at, rows) => @insert(Int(at) % (count + 1), rows)
+    :remove(at, length) => @remove(Int(at) % (count + 1), length)
+    :measure(_, _) | :toggle(_) | :scroll_to_row(_, _) | :put_cursor(_) if count == 0 => {}
+    :measure(at, height) => @measure(Int(at) % count, height)
+    :measure_view(height) => {
+      for slot in @model.view() { @take_step(:measure(u16(slot.index), height)) }
+    }
+    :toggle(at) => @toggle_group_of(Int(at) % count)
+    :resize(third) => @resize(3 * third)
+    :scroll_by(pixels) => {
+      @list.scroll_by(pixels)
+      @model.scroll_by(pixels)
+    }
+    :scroll_to_row(at, y) => {
+      @list.scroll_to_row(Int(at) % count, y)
+      @model.scroll_to_row(Int(at) % count, y)
+    }
+    :drag_thumb(top) => @drag_thumb(top)
+    :put_cursor(at) => {
+      @list.put_cursor(Int(at) % count)
+      @model.put_cursor(Int(at) % count)
+    }
+    :move_cursor(move) => {
+      @list.move_cursor(move)
+      @model.move_cursor(move)
+    }
+    :clear_cursor => {
+      @list.clear_cursor()
+      @model.clear_cursor()
+    }
+    :set_following(is_following) => {
+      @list.set_following(is_following)
+      @model.set_following(is_following)
+    }
+    :mistake(mistake) => @model.expect_refusal(edit @list, mistake)
+  }
+
+  @model.end_call()
+  @model.expect_agreement(@list)
+}
+
+fn Session.insert(edit self, index: Size, rows: [(Pixels, Bool)]) {
+  before = copy @model
+  @list.insert(index, new_rows(rows))
+  @model.insert(index, rows)
+  @model.expect_place_kept(before, @list)
+}
+
+fn Session.remove(edit self, start: Size, length: Size) {
+  before = copy @model
+  end = min(start + length, before.entries.size)
+  @list.remove(start, end)
+  @model.remove(start, end)
+  @model.expect_place_kept(before, @list)
+}
+
+fn Session.measure(edit self, index: Size, height: Pixels) {
+  before = copy @model
+  @list.measure(index, height)
+  @model.measure(index, height)
+  @model.expect_place_kept(before, @list)
+
+  // Following may leave rows behind, but never because the anchor was measured.
+  if index == before.anchor { @model.expect_nothing_skipped(before, @list) }
+}
+
+fn Session.toggle_group_of(edit self, index: Size) {
+  before = copy @model
+  heading = before.heading_of(index) else return
+  is_collapsed = not before.entries[heading].is_collapsed
+  @list.set_collapsed(heading, is_collapsed)
+  @model.set_collapsed(heading, is_collapsed)
+  @model.expect_place_kept(before, @list)
+}
+
+fn Session.resize(edit self, viewport: u32) {
+  before = copy @model
+  @list.resize(viewport)
+  @model.resize(viewport)
+  @model.expect_place_kept(before, @list)
+}
+
+fn Session.drag_thumb(edit self, top: Int) {
+  @list.drag_thumb(top)
+  @model.drag_thumb(top)
+  if @list.frame().thumb is some(thumb) {
+    expect thumb.top == top.clamp(0, @model.viewport - thumb.length)
+  }
+}
+
+// Expects the list to show just what the model does.
+fn Model.expect_agreement(self, list: ScrollList) {
+  frame = list.frame()
   expect list.count() == @entries.size
-  @expect_rows(list.frame())
-  @expect_pinned(list.frame())
-  @expect_thumb(list.frame())
-  if @is_tracked { expect_cursor_seen(list.frame(), @viewport) }
+  @expect_rows(frame)
+  @expect_pinned(frame)
+  @expect_thumb(frame)
+  if @is_tracked { expect_cursor_seen(frame, @viewport) }
 
-  expect list.frame().is_following == @is_following
-  if @is_following { @expect_end_seen(list.frame()) }
+  expect frame.is_following == @is_following
+  if @is_following { @expect_end_seen(frame) }
+}
+
+// After an edit or a resize, only following may have left rows behind, and it doesn't scroll for a
+// change above the anchor.
+fn Model.expect_place_kept(self, before: Model, list: ScrollList) {
+  if @is_changed_only_above_anchor(before) { expect @pixels_followed == 0 }
+  if @pixels_followed == 0 { @expect_nothing_skipped(before, list) }
 }
 
 fn Model.is_changed_only_above_anchor(self, before: Model) -> Bool {
@@ -508,11 +587,11 @@ fn Model.expect_end_seen(self, frame: Frame) {
 }
 
 // Whatever the edit was, the rows that came after the anchor are all still ahead of the reader.
-fn Model.expect_nothing_skipped(self, before: Model, frame: Frame) {
+fn Model.expect_nothing_skipped(self, before: Model, list: ScrollList) {
   anchor = before.anchor else return
   unread = Set.of(before.entries[anchor + 1..].map(entry => entry.id))
   next = @slots().first_where(slot => unread.has(slot.id)) else return
-  expect next.top >= frame.offset
+  expect next.top >= list.frame().offset
 }
 
 fn Model.expect_rows(self, frame: Frame) {
@@ -565,8 +644,8 @@ fn Model.expect_thumb(self, frame: Frame) {
 }
 
 test "a short list agrees with the model" (viewport: Pixels, steps: List<Step>) {
-  var list = ScrollList.new([], viewport, min_thumb), model = Model { viewport }
-  for step in steps { model.take_step(edit list, step) }
+  var session = Session.new(viewport)
+  for step in steps { session.take_step(step) }
 }
 
 // Half of the steps land near the anchor, where a mistake would show.
@@ -606,15 +685,6 @@ fn random_mistake(edit rng: random.Rng, at: u16, y: i8) -> Mistake {
   }
 }
 
-test "a list of many leaves agrees with the model through a long session" {
-  var rng = random.new(each(1, 2, 3, 4))
-  var list = ScrollList.new([], 100, min_thumb), model = Model { viewport: 100 }
-  model.take_step(edit list, :insert(0, random_rows(edit rng, 300)))
-  for _ in 0..2000 {
-    model.take_step(edit list, random_step(edit rng, list.frame().anchor else 0))
-  }
-}
-
 fn random_cursor_step(edit rng: random.Rng, cursor: Int) -> Step {
   match rng.below(10) {
     0 => :clear_cursor
@@ -624,44 +694,59 @@ fn random_cursor_step(edit rng: random.Rng, cursor: Int) -> Step {
   }
 }
 
-// The shorter lists are often at an end, and are sometimes emptied.
-test "so does a list with a cursor" {
-  var rng = random.new(each(1, 2, 3))
-  var list = ScrollList.new([], 100, min_thumb), model = Model { viewport: 100 }
-  for _ in 0..10 {
-    model.take_step(edit list, :remove(0, 255))
-    model.take_step(edit list, :insert(0, random_rows(edit rng, 1 << rng.below(8))))
-    for _ in 0..200 {
-      near = model.cursor else model.anchor else 0
-      step = if rng.chance(0.4) {
-        random_cursor_step(edit rng, near)
-      } else {
-        random_step(edit rng, near)
-      }
+// Replaces up to 255 rows at the top with `count` random ones, and takes `length` steps that
+// `choose` picks.
+fn Session.run(
+  edit self,
+  edit rng: random.Rng,
+  count: Size,
+  length: Size,
+  choose: fn(edit random.Rng, Model) -> Step,
+) {
+  @take_step(:remove(0, 255))
+  @take_step(:insert(0, random_rows(edit rng, count)))
+  for _ in 0..length { @take_step(choose(edit rng, @model)) }
+}
 
-      model.take_step(edit list, step)
-    }
+fn step_near_anchor(edit rng: random.Rng, model: Model) -> Step {
+  random_step(edit rng, model.anchor else 0)
+}
+
+test "a list of many leaves agrees with the model through a long session" {
+  var rng = random.new(each(1, 2, 3, 4)), session = Session.new(100)
+  session.run(edit rng, 300, 2000, step_near_anchor)
+}
+
+fn step_with_cursor(edit rng: random.Rng, model: Model) -> Step {
+  near = model.cursor else model.anchor else 0
+  if rng.chance(0.4) { random_cursor_step(edit rng, near) } else { random_step(edit rng, near) }
+}
+
+// The shorter lists are often at an end, and are sometimes emptied.
+test "a list with a cursor agrees with the model through a long session" {
+  var rng = random.new(each(1, 2, 3)), session = Session.new(100)
+  for _ in 0..10 {
+    count = 1 << rng.below(8)
+    session.run(edit rng, count, 200, step_with_cursor)
   }
 }
 
 // Following is turned on often, since most scrolls and moves stop it. The steps land near the end.
-test "so does a list that follows its end" {
-  var rng = random.new(each(1, 2, 3))
-  var list = ScrollList.new([], 100, min_thumb), model = Model { viewport: 100 }
-  for _ in 0..10 {
-    model.take_step(edit list, :remove(0, 255))
-    model.take_step(edit list, :insert(0, random_rows(edit rng, 1 << rng.below(6))))
-    for _ in 0..300 {
-      last = max(list.count() - 1, 0)
-      step: Step = match rng.below(10) {
-        _ if not model.is_following and rng.chance(0.5) => :set_following(true)
-        0 => :set_following(rng.chance(0.5))
-        1 | 2 => :insert(u16(list.count()), random_rows(edit rng, rng.below(4)))
-        3 | 4 => random_cursor_step(edit rng, last)
-        else => random_step(edit rng, last)
-      }
+fn step_while_following(edit rng: random.Rng, model: Model) -> Step {
+  last = max(model.entries.size - 1, 0)
+  match rng.below(10) {
+    _ if not model.is_following and rng.chance(0.5) => :set_following(true)
+    0 => :set_following(rng.chance(0.5))
+    1 | 2 => :insert(u16(model.entries.size), random_rows(edit rng, rng.below(4)))
+    3 | 4 => random_cursor_step(edit rng, last)
+    else => random_step(edit rng, last)
+  }
+}
 
-      model.take_step(edit list, step)
-    }
+test "a list that follows its end agrees with the model through a long session" {
+  var rng = random.new(each(1, 2, 3)), session = Session.new(100)
+  for _ in 0..10 {
+    count = 1 << rng.below(6)
+    session.run(edit rng, count, 300, step_while_following)
   }
 }
