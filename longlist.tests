@@ -1,19 +1,15 @@
-import ./tests/helpers { anchor, offset, pinned, thousand_rows }
+import ./tests/helpers { anchor, items, measure_frame, offset, pinned, thousand_rows, top_row }
 
 // Makes rows from a sketch such as "H..H.", where H is a heading. Each is estimated at 10 pixels.
 fn sketch(text: Str) -> List<NewRow> {
   text.bytes.map(letter => NewRow { estimate: 10, is_heading: letter == 'H' })
 }
 
-fn items(count: Size, estimate: Height = 10) -> List<NewRow> {
-  List.filled(count, NewRow { estimate, is_heading: false })
-}
-
 // Writes each row in view as "index@top".
 fn ScrollList.screen(self) -> Text { @frame().rows.map(row => "{row.index}@{row.top}").join(" ") }
 
 test "a frame has each row that's at least partly in view" {
-  var list = ScrollList.new(items(100), 30)
+  var list = ScrollList.new(items(100, 10), 30)
   expect list.screen() == "0@0 1@10 2@20"
 
   list.scroll_by(15)
@@ -22,7 +18,7 @@ test "a frame has each row that's at least partly in view" {
 }
 
 test "scrolling stops at the ends" {
-  var list = ScrollList.new(items(100), 25)
+  var list = ScrollList.new(items(100, 10), 25)
   list.scroll_by(1)
   list.scroll_by(Int.max_value())
   expect list.screen() == "97@-5 98@5 99@15"
@@ -32,7 +28,7 @@ test "scrolling stops at the ends" {
 }
 
 test "a list that fits in the viewport doesn't scroll" {
-  var list = ScrollList.new(items(2), 25)
+  var list = ScrollList.new(items(2, 10), 25)
   list.scroll_by(5)
   expect list.screen() == "0@0 1@10"
 }
@@ -43,16 +39,16 @@ test "an empty list has an empty frame" {
   expect list.screen() == "" and list.count() == 0
 }
 
-// Makes a list in a viewport of 30 pixels, with row `anchor` at the top of it.
-fn scrolled_to(rows: [NewRow], anchor: Size) -> ScrollList {
+// Makes a list in a viewport of 30 pixels, anchored by row `index` at the top of it.
+fn scrolled_to(rows: [NewRow], index: Size) -> ScrollList {
   var list = ScrollList.new(rows, 30)
-  list.scroll_by(anchor * 10)
-  expect list.frame().anchor == anchor
+  list.scroll_by(index * 10)
+  expect list.frame().anchor == index
   list
 }
 
 test "the anchor is the first row that starts in view, or else the one that fills it" {
-  var list = ScrollList.new(items(100), 30)
+  var list = ScrollList.new(items(100, 10), 30)
   list.scroll_by(15)
   expect list.frame().anchor == 2
 
@@ -62,7 +58,7 @@ test "the anchor is the first row that starts in view, or else the one that fill
 }
 
 test "measuring a row above the anchor moves only what's above" {
-  var list = ScrollList.new(items(100), 30)
+  var list = ScrollList.new(items(100, 10), 30)
   list.scroll_by(55)
   list.measure(0, 1000)
   list.measure(5, 2)
@@ -70,14 +66,14 @@ test "measuring a row above the anchor moves only what's above" {
 }
 
 test "measuring the anchor or a row below it moves only what's below" {
-  var list = scrolled_to(items(100), 5)
+  var list = scrolled_to(items(100, 10), 5)
   list.measure(5, 4)
   list.measure(6, 20)
   expect list.screen() == "5@0 6@4 7@24"
 }
 
 test "the anchor moves when the list runs out of room above or below" {
-  var list = ScrollList.new(items(4), 30)
+  var list = ScrollList.new(items(4, 10), 30)
   list.scroll_by(5)
   list.measure(0, 2)
   expect list.screen() == "0@0 1@2 2@12 3@22"
@@ -105,7 +101,7 @@ test "the anchor stays still if one measurement adds the room that the next take
 }
 
 test "rows that are uncovered by scrolling up don't push the rows that were in view" {
-  var list = scrolled_to(items(100), 50)
+  var list = scrolled_to(items(100, 10), 50)
   list.scroll_by(-10)
   list.scroll_by(-10)
   list.measure(48, 33)
@@ -118,7 +114,7 @@ test "rows that are uncovered by scrolling up don't push the rows that were in v
 }
 
 test "nor does one whose old measurement is out of date" {
-  var list = scrolled_to(items(100), 50)
+  var list = scrolled_to(items(100, 10), 50)
   list.measure(49, 10)
   list.scroll_by(-10)
   list.measure(49, 15)
@@ -126,7 +122,7 @@ test "nor does one whose old measurement is out of date" {
 }
 
 test "nor do they if the reader turns back before they're measured" {
-  var list = scrolled_to(items(100), 50)
+  var list = scrolled_to(items(100, 10), 50)
   list.scroll_by(-21)
   list.scroll_by(1)
   list.measure(48, 33)
@@ -135,13 +131,13 @@ test "nor do they if the reader turns back before they're measured" {
 }
 
 test "a scroll up of more than a screen anchors the last row in view" {
-  var list = scrolled_to(items(100), 50)
+  var list = scrolled_to(items(100, 10), 50)
   list.scroll_by(-100)
   expect list.screen() == "40@0 41@10 42@20" and list.frame().anchor == 42
 }
 
 test "a page up shows the end of the row above, though it's taller than its estimate" {
-  var list = scrolled_to(items(100), 50)
+  var list = scrolled_to(items(100, 10), 50)
   list.scroll_by(-30)
   list.measure(49, 25)
   expect list.screen() == "48@-5 49@5"
@@ -151,7 +147,7 @@ test "a page up shows the end of the row above, though it's taller than its esti
 }
 
 test "a page up goes up, though the row above is far shorter than its estimate" {
-  var list = scrolled_to(items(100), 50)
+  var list = scrolled_to(items(100, 10), 50)
   list.insert(50, [NewRow { estimate: 100, is_heading: false }])
   list.scroll_by(-30)
   list.measure(50, 10)
@@ -159,7 +155,7 @@ test "a page up goes up, though the row above is far shorter than its estimate" 
 }
 
 test "an unmeasured row that's last in view doesn't keep the anchor from the top" {
-  var list = ScrollList.new(items(100), 30)
+  var list = ScrollList.new(items(100, 10), 30)
   list.scroll_to_row(52, 25)
   list.measure(49, 10)
   list.measure(50, 10)
@@ -168,7 +164,7 @@ test "an unmeasured row that's last in view doesn't keep the anchor from the top
 }
 
 test "an anchor that shrinks out of view is replaced by the next row" {
-  var list = ScrollList.new(items(100), 30)
+  var list = ScrollList.new(items(100, 10), 30)
   list.measure(0, 500)
   list.scroll_by(100)
   list.measure(0, each(15, 100))
@@ -209,7 +205,7 @@ test "the list shows its end if no row comes after it" {
 }
 
 test "resizing keeps the top edge, unless the list runs out" {
-  var list = ScrollList.new(items(5), 30)
+  var list = ScrollList.new(items(5, 10), 30)
   list.scroll_by(15)
   list.resize(3)
   expect list.screen() == "1@-5" and list.frame().anchor == 1
@@ -219,40 +215,40 @@ test "resizing keeps the top edge, unless the list runs out" {
 }
 
 test "a row that isn't there can't be measured" {
-  var list = ScrollList.new(items(3), 30)
+  var list = ScrollList.new(items(3, 10), 30)
   expect list.measure(3, 10) fails :no_such_row(3)
 }
 
 test "inserting above the anchor renumbers it and doesn't move it" {
-  var list = scrolled_to(items(100), 5)
-  list.insert(each(0, 5), items(1000))
+  var list = scrolled_to(items(100, 10), 5)
+  list.insert(each(0, 5), items(1000, 10))
   expect list.screen() == "1005@0 1006@10 1007@20" and list.frame().anchor == 1005
 }
 
 test "inserting below the anchor pushes down only what's below" {
-  var list = scrolled_to(items(100), 5)
+  var list = scrolled_to(items(100, 10), 5)
   list.insert(6, [NewRow { estimate: 3, is_heading: false }])
   expect list.screen() == "5@0 6@10 7@13 8@23" and list.frame().anchor == 5
 }
 
 test "a list that was empty is shown from its top" {
-  var list = scrolled_to(items(100), 5)
+  var list = scrolled_to(items(100, 10), 5)
   list.remove(0, 100)
   expect list.screen() == "" and list.frame().anchor is none
 
-  list.insert(0, items(100))
+  list.insert(0, items(100, 10))
   expect list.screen() == "0@0 1@10 2@20" and list.frame().anchor == 0
 }
 
 test "removing above the anchor renumbers it and doesn't move it" {
-  var list = ScrollList.new(items(100), 30)
+  var list = ScrollList.new(items(100, 10), 30)
   list.scroll_by(505)
   list.remove(10, 51)
   expect list.screen() == "9@-5 10@5 11@15 12@25" and list.frame().anchor == 10
 }
 
 test "the next surviving row takes a removed anchor's place" {
-  var list = ScrollList.new(items(100), 30)
+  var list = ScrollList.new(items(100, 10), 30)
   list.measure(90, 7)
   list.scroll_by(505)
   list.remove(40, 90)
@@ -260,7 +256,7 @@ test "the next surviving row takes a removed anchor's place" {
 }
 
 test "it starts at the top if the anchor was cut off" {
-  var list = ScrollList.new(items(100), 30)
+  var list = ScrollList.new(items(100, 10), 30)
   list.measure(0, 500)
   list.scroll_by(100)
   list.remove(0, 1)
@@ -268,7 +264,7 @@ test "it starts at the top if the anchor was cut off" {
 }
 
 test "the last row takes over if none survives below the anchor" {
-  var list = scrolled_to(items(100), 50)
+  var list = scrolled_to(items(100, 10), 50)
   list.remove(20, 100)
   expect list.screen() == "17@0 18@10 19@20" and list.frame().anchor == 19
 
@@ -277,8 +273,8 @@ test "the last row takes over if none survives below the anchor" {
 }
 
 test "a position outside the list is refused" {
-  var list = ScrollList.new(items(3), 30)
-  expect list.insert(4, items(1)) fails :no_such_row(4)
+  var list = ScrollList.new(items(3, 10), 30)
+  expect list.insert(4, items(1, 10)) fails :no_such_row(4)
   expect list.remove(2, 4) fails :bad_range(2, 4)
   expect list.remove(2, 1) fails :bad_range(2, 1)
   expect list.count() == 3
@@ -319,7 +315,7 @@ test "a heading that hides the anchor takes over, at the top or where it was in 
 test "items that are inserted in a collapsed group are hidden, until a heading splits it" {
   var list = ScrollList.new(groups(), 40)
   list.set_collapsed(0, true)
-  list.insert(1, items(2))
+  list.insert(1, items(2, 10))
   expect list.screen() == "0@0 7@10 8@20 9@30"
 
   list.insert(6, sketch("H"))
@@ -379,25 +375,23 @@ test "only a heading can be collapsed" {
   expect list.scroll_to_row(100, 0) fails :no_such_row(100)
 }
 
-fn ScrollList.pin(self) -> Text? { @frame().pinned.map(row => "{row.index}@{row.top}") }
-
 test "the top row's heading is pinned, until the next one pushes it out" {
   var list = scrolled_to(groups(), 7)
-  expect list.pin() == "5@0"
+  expect pinned(list) == "5@0"
 
   list.scroll_by(20)
-  expect list.pin() == "5@0"
+  expect pinned(list) == "5@0"
   list.scroll_by(9)
-  expect list.pin() == "5@-9"
+  expect pinned(list) == "5@-9"
   list.scroll_by(1)
-  expect list.pin() == "10@0"
+  expect pinned(list) == "10@0"
 }
 
 test "a collapsed heading scrolls away like any other row" {
   var list = ScrollList.new(groups(), 30)
   list.set_collapsed(0, true)
   list.scroll_by(4)
-  expect list.screen() == "0@-4 5@6 6@16 7@26" and list.pin() == "0@-4"
+  expect list.screen() == "0@-4 5@6 6@16 7@26" and pinned(list) == "0@-4"
 }
 
 test "so does one that's taller than the viewport" {
@@ -405,25 +399,25 @@ test "so does one that's taller than the viewport" {
   list.measure(0, 100)
   list.set_collapsed(0, true)
   list.scroll_by(70)
-  expect list.screen() == "0@-70" and list.pin() == "0@-70"
+  expect list.screen() == "0@-70" and pinned(list) == "0@-70"
 
   list.scroll_by(1)
-  expect list.screen() == "0@-71 5@29" and list.pin() == "0@-71"
+  expect list.screen() == "0@-71 5@29" and pinned(list) == "0@-71"
 }
 
 test "nothing is pinned above the first heading" {
-  expect ScrollList.new(sketch(each("", "...", ".H.")), 30).pin() is none
+  expect pinned(ScrollList.new(sketch(each("", "...", ".H.")), 30)) is none
 }
 
 test "dragging the thumb scrolls the list" {
-  var list = ScrollList.new(items(100), 30, min_thumb: 10)
+  var list = ScrollList.new(items(100, 10), 30, min_thumb: 10)
   list.drag_thumb(10)
   expect list.screen() == "48@-5 49@5 50@15 51@25" and list.frame().anchor == 49
   expect list.frame().thumb == Thumb { top: 10, length: 10 }
 }
 
 test "a drag to either end stays there while the other rows in view are measured" {
-  var list = ScrollList.new(items(100), 30)
+  var list = ScrollList.new(items(100, 10), 30)
   list.drag_thumb(1000)
   list.measure(97, 50)
   list.measure(98, 50)
@@ -435,7 +429,7 @@ test "a drag to either end stays there while the other rows in view are measured
 }
 
 test "a drag to the end anchors the last row, even if the list was already there" {
-  var list = ScrollList.new(items(100), 30)
+  var list = ScrollList.new(items(100, 10), 30)
   list.scroll_by(each(970, 10_000))
   list.drag_thumb(1000)
   list.measure(97, 50)
@@ -444,14 +438,14 @@ test "a drag to the end anchors the last row, even if the list was already there
 }
 
 test "a drag to the end shows all of a last row that's taller than its estimate" {
-  var list = ScrollList.new(items(100), 30)
+  var list = ScrollList.new(items(100, 10), 30)
   list.drag_thumb(1000)
   list.measure(99, 25)
   expect list.screen() == "98@-5 99@5"
 }
 
 test "a drag to the top anchors the first row, even if the list was already there" {
-  var list = scrolled_to(items(100), 50)
+  var list = scrolled_to(items(100, 10), 50)
   list.scroll_by(each(-500, -10_000))
   list.drag_thumb(0)
   list.measure(0, 25)
@@ -459,7 +453,7 @@ test "a drag to the top anchors the first row, even if the list was already ther
 }
 
 test "taking hold of the thumb keeps the anchor" {
-  var list = ScrollList.new(items(100), 30, min_thumb: 10)
+  var list = ScrollList.new(items(100, 10), 30, min_thumb: 10)
   list.scroll_to_row(51, 20)
   list.drag_thumb(10)
   expect list.screen() == "49@0 50@10 51@20" and list.frame().anchor == 51
@@ -494,42 +488,27 @@ test "a thumb with one pixel to travel takes the list to the end that it's dragg
   expect anchor(list) == "999@-3" and offset(list) == 20_183
 }
 
-// Measures each estimated row in view at 35 pixels, until there's none.
-fn ScrollList.measure_screen(edit self) {
-  loop {
-    row = @frame().rows.first_where(row => not row.is_measured) else return
-    @measure(row.index, 35)
-  }
-}
-
-// Writes the top row and the anchor, each as "index@top".
-fn ScrollList.top_and_anchor(self) -> (Text, Text) {
-  frame = @frame()
-  anchor = frame.rows.first_where(row => row.index == frame.anchor) else panic("it's out of view")
-  ("{frame.rows[0].index}@{frame.rows[0].top}", "{anchor.index}@{anchor.top}")
-}
-
 test "a fling to the top stays there once the screen is measured" {
   var list = ScrollList.new(items(1000, 20), 600)
   list.scroll_to_row(500, 0)
   list.scroll_by(each(-1_000_000, -10_001, Int.min_value()))
-  list.measure_screen()
-  expect list.top_and_anchor() == ("0@0", "0@0")
+  _ = measure_frame(edit list, _ => 35)
+  expect top_row(list) == "0@0" and anchor(list) == "0@0"
 }
 
 test "so does a fling to the end" {
   var list = ScrollList.new(items(1000, 20), 600)
   list.scroll_by(each(1_000_000, 19_401, Int.max_value()))
-  list.measure_screen()
-  expect list.top_and_anchor() == ("982@-30", "999@565")
+  _ = measure_frame(edit list, _ => 35)
+  expect top_row(list) == "982@-30" and anchor(list) == "999@565"
 }
 
 test "a fling needs to move only a screen, if that leaves no row in view" {
   var list = ScrollList.new(items(1000, 20), 600)
   list.scroll_to_row(30, 0)
   list.scroll_by(-601)
-  list.measure_screen()
-  expect list.top_and_anchor() == ("0@0", "0@0")
+  _ = measure_frame(edit list, _ => 35)
+  expect top_row(list) == "0@0" and anchor(list) == "0@0"
 }
 
 test "a scroll that lands exactly on the top isn't held there" {
@@ -537,15 +516,15 @@ test "a scroll that lands exactly on the top isn't held there" {
   var list = ScrollList.new(items(1000, 20), 600)
   list.scroll_to_row(from, 0)
   list.scroll_by(-20 * from)
-  list.measure_screen()
-  expect list.top_and_anchor() == ("12@-30", "29@565")
+  _ = measure_frame(edit list, _ => 35)
+  expect top_row(list) == "12@-30" and anchor(list) == "29@565"
 }
 
 test "nor is one that lands exactly on the end" {
   var list = ScrollList.new(items(1000, 20), 600)
   list.scroll_by(19_400)
-  list.measure_screen()
-  expect list.top_and_anchor() == ("970@0", "970@0")
+  _ = measure_frame(edit list, _ => 35)
+  expect top_row(list) == "970@0" and anchor(list) == "970@0"
 }
 
 test "nor is one that's cut short with rows still in view" {
@@ -554,16 +533,16 @@ test "nor is one that's cut short with rows still in view" {
   for index in 10..40 { list.measure(index, 20) }
 
   list.scroll_by(-1_000_000)
-  list.measure_screen()
-  expect list.top_and_anchor() == ("4@-10", "10@200")
+  _ = measure_frame(edit list, _ => 35)
+  expect top_row(list) == "4@-10" and anchor(list) == "10@200"
 }
 
 test "even if that's one tall row, of which a different part is in view" {
   var list = ScrollList.new(items(1, 20) + items(1, 1000) + items(2, 20), 100)
   list.scroll_to_row(1, -400)
   list.scroll_by(-1_000_000)
-  expect list.top_and_anchor() == ("0@0", "1@20")
+  expect top_row(list) == "0@0" and anchor(list) == "1@20"
 
   list.scroll_by(1_000_000)
-  expect list.top_and_anchor() == ("1@-940", "2@60")
+  expect top_row(list) == "1@-940" and anchor(list) == "2@60"
 }

@@ -2,18 +2,7 @@
 
 import ../cursor as moves { Move }
 import ../longlist { NewRow, ScrollList }
-import ./helpers { anchor, cursor, items, offset, pinned, thousand_rows }
-
-// Measures each estimated row of the frame at 35 pixels, the pinned heading too, until there's
-// none.
-fn measure_screen(edit list: ScrollList) {
-  loop {
-    frame = list.frame()
-    estimated_heading = if frame.pinned?.is_measured == false { frame.pinned } else { none }
-    row = frame.rows.first_where(row => not row.is_measured) else estimated_heading else return
-    list.measure(row.index, 35)
-  }
-}
+import ./helpers { anchor, cursor, items, measure_frame, offset, pinned, thousand_rows }
 
 test "a put scrolls the least that shows the row below its heading" {
   var list = thousand_rows()
@@ -235,7 +224,7 @@ test "last stays at the end as the screen is measured, and first goes back to th
   var list = thousand_rows()
   list.move_cursor(:last)
   expect cursor(list) == "999@180" and offset(list) == 20_000
-  measure_screen(edit list)
+  _ = measure_frame(edit list, _ => 35)
   expect cursor(list) == "999@165" and offset(list) == 20_155
 
   before = list.frame()
@@ -293,7 +282,7 @@ test "a page down starts below the heading, and a page up ends with the row that
   var list = thousand_rows()
   list.move_cursor(:page_down)
   expect cursor(list) == "9@30" and offset(list) == 160
-  measure_screen(edit list)
+  _ = measure_frame(edit list, _ => 35)
   expect cursor(list) == "9@30" and offset(list) == 195 and pinned(list) == "0@-5"
   list.move_cursor(:page_down)
   expect cursor(list) == "13@35" and offset(list) == 330

@@ -3,20 +3,19 @@
 
 import random
 import ../longlist { Frame, NewRow, ScrollList }
-import ./helpers { Pixels, expect_cursor_seen, is_seen, new_rows, random_rows }
-
-// Measures the rows in view as a viewer would, until a frame has no estimates.
-fn measured_frame(edit list: ScrollList, heights: [Pixels]) -> Frame {
-  loop {
-    frame = list.frame()
-    row = frame.rows.first_where(row => not row.is_measured) else return frame
-    list.measure(row.index, heights[row.index])
-  }
+import ../view { PlacedRow }
+import ./helpers {
+  Pixels, drawn_rows, expect_cursor_seen, is_seen, measure_frame, new_rows, random_rows,
 }
 
 // Returns how far down the list a frame is, by the rows' true heights.
 fn true_offset(frame: Frame, heights: [Pixels]) -> Int {
   heights[..frame.rows[0].index].sum(height => Int(height)) - frame.rows[0].top
+}
+
+// This leaves out the pinned heading, so that a scroll up can uncover a heading that's an estimate.
+fn first_estimate_in_view(frame: Frame) -> PlacedRow? {
+  frame.rows.first_where(row => not row.is_measured)
 }
 
 // This knows nothing of anchors or estimates. It only asks where the true heights put the screen.
@@ -28,12 +27,12 @@ test "a scroll of up to a screen moves by the distance asked, however wrong the 
 
   var list = ScrollList.new(rows, viewport)
   list.scroll_to_row(500, 0)
-  var before = measured_frame(edit list, heights)
+  var before = measure_frame(edit list, index => heights[index], first_estimate_in_view)
   for _ in 0..15 {
     distance = if rng.chance(0.5) { Int(viewport) } else { rng.between(0, viewport) }
     pixels = if rng.chance(0.7) { -distance } else { distance }
     list.scroll_by(pixels)
-    after = measured_frame(edit list, heights)
+    after = measure_frame(edit list, index => heights[index], first_estimate_in_view)
     expect true_offset(after, heights) == true_offset(before, heights) + pixels
     before = after
   }
@@ -49,14 +48,14 @@ test "near an end, it moves by the distance asked or by all the room that there 
 
   var list = ScrollList.new(rows, viewport)
   list.scroll_to_row(rng.below(rows.size), 0)
-  var before = measured_frame(edit list, heights)
+  var before = measure_frame(edit list, index => heights[index])
   for _ in 0..15 {
     distance = if rng.chance(0.5) { Int(viewport) } else { rng.between(0, viewport) }
     pixels = if rng.chance(0.5) { -distance } else { distance }
     room_below = max(before.total_height - viewport - before.offset, 0)
     moved = pixels.clamp(-before.offset, room_below)
     list.scroll_by(pixels)
-    after = measured_frame(edit list, heights)
+    after = measure_frame(edit list, index => heights[index])
     expect true_offset(after, heights) == true_offset(before, heights) + moved
     before = after
   }
@@ -71,7 +70,7 @@ test "a fling arrives at the true top or end, however wrong the estimates are" {
   // The rows in view here can't also be in view at an end.
   var list = ScrollList.new(rows, viewport)
   list.scroll_to_row(rng.between(200, 300), 0)
-  before = measured_frame(edit list, heights)
+  before = measure_frame(edit list, index => heights[index])
 
   is_upward = each(true, false)
   excess = 1 << rng.below(20)
@@ -79,20 +78,19 @@ test "a fling arrives at the true top or end, however wrong the estimates are" {
   list.scroll_by(if is_upward { -before.offset - excess } else { room_below + excess })
 
   true_end = heights.sum(height => Int(height)) - viewport
-  after = measured_frame(edit list, heights)
+  after = measure_frame(edit list, index => heights[index])
   expect true_offset(after, heights) == if is_upward { 0 } else { true_end }
 }
 
-// Measures the pinned heading too, and takes the rows in any order.
-fn fully_measured_frame(edit list: ScrollList, heights: [Pixels], edit rng: random.Rng) -> Frame {
-  loop {
-    frame = list.frame()
-    var drawn = copy frame.rows
-    if frame.pinned is some(heading) { drawn.push(heading) }
-    estimated = drawn.filter(row => not row.is_measured)
-    row = rng.choice(estimated) else return frame
-    list.measure(row.index, heights[row.index])
-  }
+// Measures the frame's estimated rows in a random order.
+fn measure_in_any_order(edit list: ScrollList, heights: [u32], edit rng: random.Rng) -> Frame {
+  measure_frame(
+    edit list,
+    index => heights[index],
+    frame => {
+      rng.choice(drawn_rows(frame).filter(row => not row.is_measured))
+    },
+  )
 }
 
 // This knows nothing of where a page lands. Rows and headings are often taller than the viewport.
@@ -118,7 +116,7 @@ test "paging the cursor from one end shows every row that isn't hidden, and reac
   list.move_cursor(if is_upward { :last } else { :first })
   var seen = Set<Int>(), pages = 0
   loop {
-    frame = fully_measured_frame(edit list, heights, edit rng)
+    frame = measure_in_any_order(edit list, heights, edit rng)
     for row in frame.rows {
       if is_seen(frame, row, viewport) { seen.add(row.index) }
     }
@@ -145,18 +143,18 @@ test "paging the cursor from one end shows every row that isn't hidden, and reac
 
 fn random_height(edit rng: random.Rng) -> u32 { u32(rng.between(1, 1 << rng.below(8))) }
 
-// Measures each row that's drawn, whether or not it was measured before, and in any order.
-fn remeasured_frame(edit list: ScrollList, heights: [u32], edit rng: random.Rng) -> Frame {
+// Measures each row that's drawn once, in a random order, even if it was measured before.
+fn measure_all_again(edit list: ScrollList, heights: [u32], edit rng: random.Rng) -> Frame {
   var done = Set<Int>()
-  loop {
-    frame = list.frame()
-    var drawn = frame.rows.map(row => row.index)
-    if frame.pinned is some(heading) { drawn.push(heading.index) }
-    waiting = drawn.filter(index => not done.has(index))
-    index = rng.choice(waiting) else return frame
-    list.measure(index, heights[index])
-    done.add(index)
-  }
+  measure_frame(
+    edit list,
+    index => heights[index],
+    frame => {
+      row = try rng.choice(drawn_rows(frame).filter(row => not done.has(row.index)))
+      done.add(row.index)
+      row
+    },
+  )
 }
 
 // This knows nothing of anchors. It only counts the lines of pixels that have been in view.
@@ -181,7 +179,7 @@ test "paging by a screen shows all of the text, though every measurement is out 
   heights = rows.map(_ => random_height(edit rng))
   var seen = Set<(Int, Int)>()
   loop {
-    frame = remeasured_frame(edit list, heights, edit rng)
+    frame = measure_all_again(edit list, heights, edit rng)
     seen_before = seen.size
     for row in frame.rows {
       for y in max(row.top, 0)..min(row.top + row.height, viewport) {

@@ -13,8 +13,8 @@ pub fn thousand_rows() -> ScrollList {
   ScrollList.new(rows, 200, 16)
 }
 
-pub fn items(count: Size) -> List<NewRow> {
-  List.filled(count, NewRow { estimate: 20, is_heading: false })
+pub fn items(count: Size, estimate: u32 = 20) -> List<NewRow> {
+  List.filled(count, NewRow { estimate, is_heading: false })
 }
 
 pub type Pixels = u32 where 1 <= it <= 60
@@ -28,6 +28,29 @@ pub fn new_rows(rows: [(Pixels, Bool)]) -> List<NewRow> {
   rows.map(((estimate, is_heading)) => NewRow { estimate, is_heading })
 }
 
+// Returns the rows in view, and then the pinned heading.
+pub fn drawn_rows(frame: Frame) -> List<PlacedRow> {
+  if frame.pinned is some(heading) { frame.rows + [heading] } else { frame.rows }
+}
+
+pub fn first_estimate(frame: Frame) -> PlacedRow? {
+  drawn_rows(frame).first_where(row => not row.is_measured)
+}
+
+// Measures a row of each new frame until `pick` finds none, and returns that frame. By default it
+// does as a viewer would, and goes on until nothing that's drawn is an estimate.
+pub fn measure_frame(
+  edit list: ScrollList,
+  true_height: fn(Size) -> u32,
+  pick: fn(Frame) -> PlacedRow? = first_estimate,
+) -> Frame {
+  loop {
+    frame = list.frame()
+    row = pick(frame) else return frame
+    list.measure(row.index, true_height(row.index))
+  }
+}
+
 // Writes a row as "index@top", or just its index if it's out of view.
 fn position(list: ScrollList, row: Size?) -> Text {
   index = row else return "none"
@@ -38,6 +61,8 @@ fn position(list: ScrollList, row: Size?) -> Text {
 pub fn cursor(list: ScrollList) -> Text { position(list, list.frame().cursor) }
 
 pub fn anchor(list: ScrollList) -> Text { position(list, list.frame().anchor) }
+
+pub fn top_row(list: ScrollList) -> Text { position(list, list.frame().rows.first()?.index) }
 
 pub fn pinned(list: ScrollList) -> Text? { list.frame().pinned.map(row => "{row.index}@{row.top}") }
 
