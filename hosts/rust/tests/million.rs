@@ -1,4 +1,7 @@
 //! Checks the rules on a million rows, from what the frames alone show.
+mod common;
+
+use common::{anchor, cursor};
 use stet_longlist::{Frame, Move, NewRow, ScrollList};
 
 const COUNT: usize = 1_000_000;
@@ -20,22 +23,22 @@ fn assert_no_gaps(frame: &Frame, viewport: u32) {
 #[test]
 fn the_anchor_stays_still_through_many_changes_above_it() {
     let mut list = ScrollList::new(&million_rows(24), 1000, 16).unwrap();
-    let mut anchor = 900_000;
-    list.scroll_to_row(anchor, 333).unwrap();
+    let mut index = 900_000;
+    list.scroll_to_row(index, 333).unwrap();
 
     // Going up the list keeps the index of each heading that's still to be visited.
-    for heading in (0..anchor).step_by(50).rev() {
+    for heading in (0..index).step_by(50).rev() {
         list.measure(heading + 7, 1 + heading as u32 % 97).unwrap();
         list.insert(heading + 9, &[NewRow { estimate: 31, is_heading: false }; 2]).unwrap();
         list.set_collapsed(heading, heading % 150 != 0).unwrap();
         let start = heading + heading % 7; // This is sometimes the heading itself.
         list.remove(start, start + 5).unwrap();
-        anchor -= 3;
+        index -= 3;
 
         let frame = list.frame().unwrap();
         assert_no_gaps(&frame, 1000);
-        assert_eq!(frame.anchor, Some(anchor));
-        assert!(frame.rows.iter().any(|row| (row.index, row.top) == (anchor, 333)));
+        assert_eq!(frame.anchor, Some(index));
+        assert!(frame.rows.iter().any(|row| (row.index, row.top) == (index, 333)));
     }
 }
 
@@ -64,31 +67,19 @@ fn the_largest_heights_and_distances_are_exact() {
 #[test]
 fn the_reader_keeps_their_place_among_the_largest_heights() {
     let mut list = ScrollList::new(&million_rows(u32::MAX), 600, 16).unwrap();
-    let anchor_and_top = |list: &ScrollList| {
-        let frame = list.frame().unwrap();
-        let anchor = frame.rows.iter().find(|row| Some(row.index) == frame.anchor).unwrap();
-        (anchor.index, anchor.top)
-    };
-
     let deepest = 1 - i64::from(u32::MAX);
     list.scroll_to_row(7, deepest).unwrap();
     list.drag_thumb(list.frame().unwrap().thumb.unwrap().top).unwrap();
-    assert_eq!(anchor_and_top(&list), (7, deepest));
+    assert_eq!(anchor(&list), (7, deepest));
     list.measure(7, 1).unwrap();
-    assert_eq!(anchor_and_top(&list), (8, 0));
+    assert_eq!(anchor(&list), (8, 0));
 
     list.scroll_by(i64::MAX).unwrap();
     list.measure(COUNT - 1, 35).unwrap();
-    assert_eq!(anchor_and_top(&list), (COUNT - 1, 565));
+    assert_eq!(anchor(&list), (COUNT - 1, 565));
     list.scroll_by(i64::MIN).unwrap();
     list.measure(0, 35).unwrap();
-    assert_eq!(anchor_and_top(&list), (0, 0));
-}
-
-fn cursor_and_top(list: &ScrollList) -> (usize, i64) {
-    let frame = list.frame().unwrap();
-    let cursor = frame.rows.iter().find(|row| Some(row.index) == frame.cursor).unwrap();
-    (cursor.index, cursor.top)
+    assert_eq!(anchor(&list), (0, 0));
 }
 
 #[test]
@@ -101,9 +92,9 @@ fn the_cursor_steps_over_a_million_hidden_rows() {
     // This would take minutes if a step visited the rows that it skips.
     for _ in 0..50_000 {
         list.move_cursor(Move::Down).unwrap();
-        assert_eq!(cursor_and_top(&list), (COUNT + 50, 24));
+        assert_eq!(cursor(&list), (COUNT + 50, 24));
         list.move_cursor(Move::Up).unwrap();
-        assert_eq!(cursor_and_top(&list), (0, 0));
+        assert_eq!(cursor(&list), (0, 0));
     }
 }
 
@@ -121,10 +112,10 @@ fn the_cursor_moves_exactly_among_the_largest_heights() {
             (Move::First, (0, 0)),
         ] {
             list.move_cursor(step).unwrap();
-            assert_eq!(cursor_and_top(&list), expected);
+            assert_eq!(cursor(&list), expected);
         }
         list.put_cursor(COUNT / 2).unwrap();
-        assert_eq!(cursor_and_top(&list), (COUNT / 2, 0));
+        assert_eq!(cursor(&list), (COUNT / 2, 0));
     }
 }
 

@@ -1,6 +1,9 @@
 //! Runs the advice in README.md. Its code is in readme.rs, and has to match it word for word.
+#[path = "../common/mod.rs"]
+mod common;
 mod readme;
 
+use common::{anchor, offset};
 use readme::{collapse_clicked, go_to_end};
 use stet_longlist::{NewRow, ScrollList};
 
@@ -18,13 +21,6 @@ fn thousand_rows() -> ScrollList {
     ScrollList::new(&rows, 200, 16).unwrap()
 }
 
-/// Returns the anchor's index, its y, and the list's offset.
-fn place(list: &ScrollList) -> (usize, i64, i64) {
-    let frame = list.frame().unwrap();
-    let anchor = frame.rows.iter().find(|row| Some(row.index) == frame.anchor).unwrap();
-    (anchor.index, anchor.top, frame.offset)
-}
-
 #[test]
 fn going_to_the_end_holds_a_list_that_only_fits_by_its_estimates() {
     let mut list = thousand_rows();
@@ -32,7 +28,7 @@ fn going_to_the_end_holds_a_list_that_only_fits_by_its_estimates() {
     list.put_cursor(0).unwrap();
     go_to_end(&mut list).unwrap();
     list.measure(1, 500).unwrap();
-    assert_eq!(place(&list), (4, 180, 390));
+    assert_eq!((anchor(&list), offset(&list)), ((4, 180), 390));
 
     let frame = list.frame().unwrap();
     assert_eq!((frame.cursor, frame.is_following), (Some(0), false));
@@ -43,7 +39,7 @@ fn going_to_the_end_works_when_the_thumb_fills_its_track() {
     let mut list = thousand_rows();
     list.resize(16).unwrap();
     go_to_end(&mut list).unwrap();
-    assert_eq!(list.frame().unwrap().offset, 20184);
+    assert_eq!(offset(&list), 20184);
 }
 
 #[test]
@@ -70,7 +66,7 @@ fn a_click_leaves_a_followed_log_following() {
     list.insert(1000, &[HEADING, ITEM, ITEM]).unwrap();
     list.set_following(true).unwrap();
     click(&mut list, 1000);
-    assert_eq!(place(&list), (1000, 170, 20030));
+    assert_eq!((anchor(&list), offset(&list)), ((1000, 170), 20030));
     assert!(list.frame().unwrap().is_following);
 }
 
@@ -80,10 +76,10 @@ fn a_click_does_even_if_the_cursor_passes_to_a_heading_that_does_not_fit_with_th
     list.set_following(true).unwrap();
     list.put_cursor(999).unwrap();
     list.insert(1000, &[HEADING, NewRow { estimate: 145, ..ITEM }]).unwrap();
-    assert_eq!(place(&list), (999, 5, 20175));
+    assert_eq!((anchor(&list), offset(&list)), ((999, 5), 20175));
 
     click(&mut list, 950);
-    assert_eq!(place(&list), (1001, 55, 19195));
+    assert_eq!((anchor(&list), offset(&list)), ((1001, 55), 19195));
     let frame = list.frame().unwrap();
     assert_eq!((frame.cursor, frame.is_following), (Some(950), true));
 }
@@ -91,13 +87,15 @@ fn a_click_does_even_if_the_cursor_passes_to_a_heading_that_does_not_fit_with_th
 #[test]
 fn a_click_otherwise_keeps_the_heading_under_the_pointer() {
     // The heading is among the rows, pinned, and pushed up by the next.
-    for (row, y, expected) in
-        [(505, 150, (500, 40, 10060)), (520, 0, (500, 0, 10100)), (550, 10, (500, -20, 10120))]
-    {
+    for (row, y, expected) in [
+        (505, 150, ((500, 40), 10060)),
+        (520, 0, ((500, 0), 10100)),
+        (550, 10, ((500, -20), 10120)),
+    ] {
         let mut list = thousand_rows();
         list.scroll_to_row(row, y).unwrap();
         click(&mut list, 500);
-        assert_eq!(place(&list), expected);
+        assert_eq!((anchor(&list), offset(&list)), expected);
         assert!(!list.frame().unwrap().is_following);
     }
 }
