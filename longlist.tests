@@ -113,7 +113,7 @@ test "rows that are uncovered by scrolling up don't push the rows that were in v
   expect list.frame().anchor == 49
 }
 
-test "nor does one whose old measurement is out of date" {
+test "an uncovered row whose measurement is out of date doesn't push the rows that were in view" {
   var list = scrolled_to(items(100, 10), 50)
   list.measure(49, 10)
   list.scroll_by(-10)
@@ -121,7 +121,7 @@ test "nor does one whose old measurement is out of date" {
   expect list.screen() == "49@-5 50@10 51@20"
 }
 
-test "nor do they if the reader turns back before they're measured" {
+test "uncovered rows don't push the others, even if the reader turns back before they're measured" {
   var list = scrolled_to(items(100, 10), 50)
   list.scroll_by(-21)
   list.scroll_by(1)
@@ -185,20 +185,20 @@ test "a tall row that shrinks out of view skips none of the rows after it" {
   expect list.frame().anchor == 11 and list.frame().offset == 500
 }
 
-test "it stays where it is if it still has a pixel in view" {
+test "a tall anchor that shrinks stays where it is, if it still has a pixel in view" {
   var list = deep_in_tall_row(items(200, 20))
   list.measure(10, 801)
   expect list.screen() == "10@-800 11@1 12@21 13@41 14@61 15@81" and list.frame().anchor == 10
 }
 
-test "the next row takes over from it as near the top as there's room for" {
+test "the row after an anchor that shrinks out of view goes as near the top as there's room for" {
   var list = deep_in_tall_row(items(2, 20))
   list.measure(10, 300)
   expect list.screen() == "10@-240 11@60 12@80"
   expect list.frame().anchor == 11 and list.frame().offset == 440
 }
 
-test "the list shows its end if no row comes after it" {
+test "the list shows its end if the anchor shrinks out of view with no row after it" {
   var list = deep_in_tall_row([])
   list.measure(10, 300)
   expect list.screen() == "10@-200" and list.frame().anchor == 10 and list.frame().offset == 400
@@ -255,7 +255,7 @@ test "the next surviving row takes a removed anchor's place" {
   expect list.screen() == "39@-5 40@5 41@12 42@22" and list.frame().anchor == 40
 }
 
-test "it starts at the top if the anchor was cut off" {
+test "the next row starts at the top if the removed anchor was cut off there" {
   var list = ScrollList.new(items(100, 10), 30)
   list.measure(0, 500)
   list.scroll_by(100)
@@ -263,7 +263,7 @@ test "it starts at the top if the anchor was cut off" {
   expect list.screen() == "0@0 1@10 2@20" and list.frame().anchor == 0
 }
 
-test "the last row takes over if none survives below the anchor" {
+test "the last row takes over if none survives below a removed anchor" {
   var list = scrolled_to(items(100, 10), 50)
   list.remove(20, 100)
   expect list.screen() == "17@0 18@10 19@20" and list.frame().anchor == 19
@@ -352,7 +352,7 @@ test "a hidden row doesn't take over from a removed anchor" {
   expect list.screen() == "5@0 14@10 15@20" and list.frame().anchor == 14
 }
 
-test "nor from a collapsed heading that shrinks out of view" {
+test "a hidden row doesn't take over from a collapsed heading that shrinks out of view" {
   var list = ScrollList.new(groups(), 30)
   list.set_collapsed(5, true)
   list.measure(5, 500)
@@ -394,7 +394,7 @@ test "a collapsed heading scrolls away like any other row" {
   expect list.screen() == "0@-4 5@6 6@16 7@26" and pinned(list) == "0@-4"
 }
 
-test "so does one that's taller than the viewport" {
+test "a collapsed heading that's taller than the viewport scrolls away like any other row" {
   var list = ScrollList.new(groups(), 30)
   list.measure(0, 100)
   list.set_collapsed(0, true)
@@ -496,7 +496,7 @@ test "a fling to the top stays there once the screen is measured" {
   expect top_row(list) == "0@0" and anchor(list) == "0@0"
 }
 
-test "so does a fling to the end" {
+test "a fling to the end stays there once the screen is measured" {
   var list = ScrollList.new(items(1000, 20), 600)
   list.scroll_by(each(1_000_000, 19_401, Int.max_value()))
   _ = measure_frame(edit list, _ => 35)
@@ -520,14 +520,14 @@ test "a scroll that lands exactly on the top isn't held there" {
   expect top_row(list) == "12@-30" and anchor(list) == "29@565"
 }
 
-test "nor is one that lands exactly on the end" {
+test "a scroll that lands exactly on the end isn't held there" {
   var list = ScrollList.new(items(1000, 20), 600)
   list.scroll_by(19_400)
   _ = measure_frame(edit list, _ => 35)
   expect top_row(list) == "970@0" and anchor(list) == "970@0"
 }
 
-test "nor is one that's cut short with rows still in view" {
+test "a scroll that's cut short with rows still in view isn't held at the top" {
   var list = ScrollList.new(items(1000, 20), 600)
   list.scroll_to_row(10, 0)
   for index in 10..40 { list.measure(index, 20) }
@@ -537,7 +537,7 @@ test "nor is one that's cut short with rows still in view" {
   expect top_row(list) == "4@-10" and anchor(list) == "10@200"
 }
 
-test "even if that's one tall row, of which a different part is in view" {
+test "a scroll that's cut short isn't a fling if a different part of a tall row stays in view" {
   var list = ScrollList.new(items(1, 20) + items(1, 1000) + items(2, 20), 100)
   list.scroll_to_row(1, -400)
   list.scroll_by(-1_000_000)

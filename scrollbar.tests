@@ -22,14 +22,14 @@ test "taking hold of the thumb doesn't scroll" {
   expect track.dragged(123_456, track.thumb(123_456).top) == 123_456
 }
 
-test "nor does it at any offset, if the thumb has two pixels or more to travel" {
+test "taking hold of a thumb with two pixels or more to travel doesn't scroll at any offset" {
   track = try Track.of(each(12, 13, 100), 10, each(102, 137, 2000))
   for offset in 0..=track.max_offset() {
     expect track.dragged(offset, track.thumb(offset).top) == offset
   }
 }
 
-test "a thumb with less to travel stays at the top until the list ends" {
+test "a thumb with under two pixels to travel stays at the top until the list ends" {
   track = try Track.of(each(10, 11), 10, 400)
   for offset in 0..track.max_offset() { expect track.thumb(offset).top == 0 }
 }

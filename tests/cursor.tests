@@ -18,14 +18,14 @@ test "a put scrolls the least that shows the row below its heading" {
   expect cursor(list) == "50@0"
 }
 
-test "a row in no group needs no clearance" {
+test "a cursor on a row in no group needs no clearance" {
   var list = ScrollList.new(items(100), 200)
   list.scroll_by(1000)
   list.put_cursor(7)
   expect cursor(list) == "7@0"
 }
 
-test "a row whose clearance doesn't fit ends at the viewport's bottom" {
+test "a cursor whose clearance doesn't fit ends at the viewport's bottom" {
   var list = thousand_rows()
   list.measure(20, 190)
   list.scroll_to_row(20, each(-500, 0, 30, 500))
@@ -33,7 +33,7 @@ test "a row whose clearance doesn't fit ends at the viewport's bottom" {
   expect cursor(list) == "20@10"
 }
 
-test "a row that's taller than the viewport scrolls the least that fills it" {
+test "a put on a row that's taller than the viewport scrolls the least that fills it" {
   (from, to) = each((50, 0), (-100, -100), (-400, -300))
   var list = thousand_rows()
   list.measure(20, 500)
@@ -126,7 +126,7 @@ test "a scroll, a drag or going to a row ends tracking, even if nothing moves" {
   expect cursor(list) == "none" and anchor(list) == "9@180" and offset(list) == 10
 }
 
-test "so does a drag in a list that has no thumb" {
+test "a drag ends tracking, even in a list that has no thumb" {
   var list = ScrollList.new(items(10), 200)
   list.put_cursor(9)
   list.drag_thumb(0)
@@ -134,7 +134,7 @@ test "so does a drag in a list that has no thumb" {
   expect cursor(list) == "9@180"
 }
 
-test "so does clearing the cursor" {
+test "clearing the cursor ends tracking" {
   var list = thousand_rows()
   list.put_cursor(9)
   list.clear_cursor()
@@ -142,7 +142,7 @@ test "so does clearing the cursor" {
   expect anchor(list) == "9@180"
 }
 
-test "a refused call doesn't" {
+test "a refused call doesn't end tracking" {
   var list = thousand_rows()
   list.put_cursor(9)
   expect list.scroll_to_row(1000, 0) fails :no_such_row(1000)
@@ -157,7 +157,7 @@ test "a tracked cursor that passes to a taller row shows all of it" {
   expect cursor(list) == "49@170" and anchor(list) == "49@170"
 }
 
-test "one that passes to the last row still grows downward" {
+test "a tracked cursor that passes to the last row still grows downward" {
   var list = thousand_rows()
   list.put_cursor(999)
   list.remove(999, 1000)

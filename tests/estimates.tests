@@ -40,7 +40,7 @@ test "a scroll of up to a screen moves by the distance asked, however wrong the 
 
 // Near an end, the room is what the estimates say. They're all too short here, so that measuring
 // never takes any of it away.
-test "near an end, it moves by the distance asked or by all the room that there is" {
+test "near an end, a scroll moves by the distance asked or by all the room that there is" {
   var rng = random.new(each(0..200))
   viewport = u32(rng.between(1, 100))
   heights = random_rows(edit rng, 12).map(row => row.0)

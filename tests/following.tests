@@ -14,7 +14,7 @@ fn append(edit list: ScrollList, rows: [NewRow]) { list.insert(list.count(), row
 
 fn is_following(list: ScrollList) -> Bool { list.frame().is_following }
 
-test "the end stays in view as rows arrive and the last one grows" {
+test "a followed end stays in view as rows arrive and the last one grows" {
   var list = thousand_rows()
   expect not is_following(list)
 
@@ -30,7 +30,7 @@ test "the end stays in view as rows arrive and the last one grows" {
   expect anchor(list) == "1002@-300" and offset(list) == 20_540 and is_following(list)
 }
 
-test "and through resizes, insertions above it and removals" {
+test "a followed end stays in view through resizes, insertions above it and removals" {
   var list = following_list()
   list.resize(100)
   expect anchor(list) == "999@80" and offset(list) == 20_100
@@ -65,7 +65,7 @@ test "a drag away from the end stops following" {
   expect not is_following(list)
 }
 
-test "a collapsed group at the end is followed by its heading" {
+test "following anchors the heading of a collapsed last group" {
   var list = following_list()
   list.set_collapsed(950, true)
   expect anchor(list) == "950@170" and offset(list) == 19_020
@@ -115,7 +115,7 @@ test "going to a row stops following even at the end, unless it's refused" {
   expect anchor(list) == "999@180" and offset(list) == 20_000
 }
 
-test "turning it off keeps the place, and turning it on again catches up" {
+test "turning following off keeps the place, and turning it on again catches up" {
   var list = following_list()
   list.set_following(false)
   append(edit list, items(3))
@@ -125,7 +125,7 @@ test "turning it off keeps the place, and turning it on again catches up" {
   expect anchor(list) == "1002@180" and offset(list) == 20_060
 }
 
-test "once it's off, the last row grows upward when it's first measured, as after a drag" {
+test "once following is off, the last row grows upward when it's first measured, as after a drag" {
   var list = following_list()
   list.set_following(false)
   list.measure(999, 50)
@@ -158,7 +158,7 @@ test "last keeps following, and leaves the cursor behind" {
   expect cursor(list) == "998@30" and offset(list) == 20_130 and not is_following(list)
 }
 
-test "so does a page down from a tracked cursor, however tall the next estimate is" {
+test "a page down from a tracked cursor keeps following, however tall the next estimate is" {
   var list = following_list()
   list.put_cursor(995)
   list.move_cursor(:page_down)
@@ -171,7 +171,7 @@ test "so does a page down from a tracked cursor, however tall the next estimate 
   expect cursor(list) == "999@160" and is_following(list)
 }
 
-test "either goes to the heading of a collapsed last group, which the cursor keeps to" {
+test "while following, last and page down leave the cursor on a collapsed last group's heading" {
   var list = following_list()
   list.set_collapsed(950, true)
   list.move_cursor(each(Move.last, Move.page_down))
@@ -181,7 +181,7 @@ test "either goes to the heading of a collapsed last group, which the cursor kee
   expect cursor(list) == "950" and anchor(list) == "999@180" and is_following(list)
 }
 
-test "neither pushes the pinned heading off the last row, as turning following on doesn't" {
+test "while following, last and page down don't push the pinned heading off the last row" {
   var list = following_list()
   list.resize(40)
   list.put_cursor(999)
@@ -191,7 +191,7 @@ test "neither pushes the pinned heading off the last row, as turning following o
   expect cursor(list) == "999@20" and pinned(list) == "950@0" and is_following(list)
 }
 
-test "last still tracks the cursor if the list isn't following" {
+test "last tracks the cursor if the list isn't following" {
   var list = thousand_rows()
   list.move_cursor(:last)
   append(edit list, items(10))
@@ -199,7 +199,7 @@ test "last still tracks the cursor if the list isn't following" {
   expect cursor(list) == "999@80" and offset(list) == 20_100
 }
 
-test "so does a put or a step onto the last row, even if it is" {
+test "a put or a step onto the last row tracks the cursor, even if the list is following" {
   var list = following_list()
   if each(true, false) { list.put_cursor(999) } else { list.move_cursor(:down) }
 
@@ -219,7 +219,7 @@ test "the list follows until a tracked cursor reaches the top of the screen, and
   expect cursor(list) == "999@0"
 }
 
-test "it goes as far as it can when one change would take the cursor off the screen" {
+test "following goes as far as it can when one change would take a tracked cursor off the screen" {
   var list = following_list()
   list.put_cursor(995)
   match each(0..3) {
@@ -241,7 +241,7 @@ test "a tracked cursor on the last row is followed to its bottom, however tall i
   expect cursor(list) == "999@-300" and not is_following(list)
 }
 
-test "a cursor that's no longer tracked doesn't hold the list back" {
+test "a cursor that's no longer tracked doesn't hold following back" {
   var list = following_list()
   list.put_cursor(995)
   match each(0..4) {

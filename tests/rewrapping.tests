@@ -3,7 +3,8 @@
 import ../longlist { ScrollList }
 import ./helpers { anchor, cursor, items, offset, thousand_rows }
 
-// Measures row 519 at `height`, and pages up from row 520 at `y`.
+// Measures row 519 at `height`, and pages up from row 520 at `y`. If that's 0, the scroll uncovers
+// 519, which becomes a stale anchor.
 fn paged_up(height: u32, y: Int) -> ScrollList {
   var list = thousand_rows()
   list.measure(519, height)
@@ -35,7 +36,7 @@ test "a measured row that was in view before the page up grows downward" {
   expect anchor(list) == "519@190" and offset(list) == 10_300
 }
 
-test "the uncovered row still grows upward after calls that leave it the anchor" {
+test "a stale anchor still grows upward after calls that leave it the anchor" {
   var list = paged_up(20, 0)
   match each(0..7) {
     0 => list.measure(518, 70)
@@ -55,21 +56,21 @@ test "the uncovered row still grows upward after calls that leave it the anchor"
   expect anchor(list) == "{row}@100"
 }
 
-test "but not once it's measured, even at the height that it had" {
+test "a stale anchor stops growing upward once it's measured, even at the height that it had" {
   var list = paged_up(20, 0)
   list.measure(519, 20)
   list.measure(519, 100)
   expect anchor(list) == "519@180"
 }
 
-test "nor if the reader goes to it, since an estimated row wouldn't" {
+test "a stale anchor grows downward if the reader goes to it, as an estimated row would" {
   var list = paged_up(20, 0)
   list.scroll_to_row(519, 180)
   list.measure(519, 100)
   expect anchor(list) == "519@180"
 }
 
-test "nor does a measured row that takes over from it" {
+test "a measured row that takes over from a stale anchor grows downward" {
   var list = paged_up(20, 0)
   list.measure(518, 20)
   if each(true, false) { list.remove(519, 1000) } else { list.resize(180) }
@@ -79,7 +80,7 @@ test "nor does a measured row that takes over from it" {
   expect before.starts_with("518@") and anchor(list) == before
 }
 
-test "held at the list's end, it grows upward only if no other row has been the anchor since" {
+test "a stale anchor at the list's end grows upward only if no other row has taken over meanwhile" {
   var list = paged_up(20, 0)
   list.remove(520, 1000)
   (visited, expected) = each((519, "519@100"), (518, "519@180"))
@@ -90,7 +91,7 @@ test "held at the list's end, it grows upward only if no other row has been the 
   expect anchor(list) == expected
 }
 
-test "the uncovered row still grows upward after calls that change nothing" {
+test "a stale anchor still grows upward after calls that change nothing" {
   var list = paged_up(20, 0)
   list.insert(519, [])
   list.remove(519, 519)
@@ -105,7 +106,7 @@ test "the uncovered row still grows upward after calls that change nothing" {
   expect anchor(list) == "519@100" and offset(list) == 10_390
 }
 
-test "the uncovered row holds its top once the cursor is moved onto it" {
+test "a stale anchor holds its top once the cursor is moved onto it" {
   var list = paged_up(20, 0)
   list.move_cursor(:down)
   expect cursor(list) == "519@180"
@@ -113,7 +114,7 @@ test "the uncovered row holds its top once the cursor is moved onto it" {
   expect cursor(list) == "519@180" and offset(list) == 10_310
 }
 
-test "the uncovered row grows upward after following, unless a new row was the anchor meanwhile" {
+test "a stale anchor grows upward after following, unless a new row took over meanwhile" {
   (is_appended_to, expected) = each((false, ("519@100", 10_390)), (true, ("519@180", 10_310)))
   var list = paged_up(20, 0)
   list.remove(520, 1000)

@@ -71,7 +71,7 @@ fn a_click_leaves_a_followed_log_following() {
 }
 
 #[test]
-fn a_click_does_even_if_the_cursor_passes_to_a_heading_that_does_not_fit_with_the_end() {
+fn a_click_keeps_following_even_if_the_cursor_passes_to_a_heading_far_from_the_end() {
     let mut list = thousand_rows();
     list.set_following(true).unwrap();
     list.put_cursor(999).unwrap();
@@ -85,7 +85,7 @@ fn a_click_does_even_if_the_cursor_passes_to_a_heading_that_does_not_fit_with_th
 }
 
 #[test]
-fn a_click_otherwise_keeps_the_heading_under_the_pointer() {
+fn a_click_keeps_the_heading_under_the_pointer_if_the_list_is_not_following() {
     // The heading is among the rows, pinned, and pushed up by the next.
     for (row, y, expected) in [
         (505, 150, ((500, 40), 10060)),
