@@ -1,5 +1,5 @@
 //! Checks that values and errors cross between Rust and the library.
-use stet_longlist::{stet, NewRow, Problem, ScrollList};
+use stet_longlist::{stet, Move, NewRow, Problem, ScrollList};
 
 const ITEM: NewRow = NewRow { estimate: 10, is_heading: false };
 
@@ -82,4 +82,18 @@ fn one_estimate_of_zero_keeps_a_whole_batch_out() {
 #[test]
 fn resizing_to_zero_leaves_the_list_unchanged_and_usable() {
     assert_rejected(|list| list.resize(0).unwrap_err());
+}
+
+#[test]
+fn the_cursor_and_following_arrive_in_the_frame() {
+    let mut list = ScrollList::new(&[ITEM; 100], 60, 16).unwrap();
+    list.put_cursor(70).unwrap();
+    list.move_cursor(Move::Down).unwrap();
+    assert_eq!(list.frame().unwrap().cursor, Some(71));
+
+    list.set_following(true).unwrap();
+    list.insert(100, &[NewRow { estimate: 40, ..ITEM }]).unwrap();
+    let frame = list.frame().unwrap();
+    assert!(frame.is_following);
+    assert_eq!(frame.rows.last().map(|row| (row.index, row.top)), Some((100, 20)));
 }
