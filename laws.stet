@@ -343,8 +343,8 @@ proof fn shifts_around_anchor(list: ScrollList, index: Size, height: Height, oth
   claim is_shifted(rows, index, measured, list.anchor())
     and is_shifted(rows, index, measured, other)
 
-  measuring_shifts_rows_below(rows, index, measured, list.anchor())
-  measuring_shifts_rows_below(rows, index, measured, other)
+  measuring_shifts_rows_below(rows, index, measured, list.anchor())  // Where the anchor goes.
+  measuring_shifts_rows_below(rows, index, measured, other)          // Where the other row goes.
 }
 
 spec fn Frame.has_in_full(self, index: Int, viewport: Int) -> Bool {

@@ -210,6 +210,8 @@ pub fn Place.scrolled(self, rows: Tree, viewport: Height, pixels: Int) -> Place 
   }
 
   prove every at in 1..view.size { 0 < view[at].top < viewport }
+
+  // A row was in view before just if it ends below where the viewport's top edge was.
   prove every at in 1..view.size {
     if view[at - 1].index < @anchor {
       (view[at].top > -moved) == is_in_view(list, viewport, @offset, view[at - 1].index)
